@@ -1,0 +1,3 @@
+# Compound Word Shuffleboard
+
+A web page, written in Stet. SPEC.md has the brief.
