@@ -1,0 +1,96 @@
+// Which pucks are coupled, and whose each compound is. The physics says only that two pucks have
+// met and how hard, and this file decides what comes of it.
+import ./lexicon { Compound, are_partners, is_listed }
+
+// A puck is known by its position in the round's words, and a player by their seat.
+pub data Bond { head: Int, tail: Int, owner: Int }
+
+pub fn Bond.holds(self, puck: Int) -> Bool { @head == puck or @tail == puck }
+
+pub type Force = soft | hard
+
+pub type Couplings { pub readonly words: List<Text>, pub readonly bonds: List<Bond> }
+  // Two pucks couple only if their words make an entry in the list.
+  claim every bond in @bonds {
+    0 <= bond.head < @words.size
+      and 0 <= bond.tail < @words.size
+      and bond.head != bond.tail
+      and is_listed(@words[bond.head], @words[bond.tail])
+  }
+  // A puck has at most one partner.
+  claim every puck: Int { @bonds.count(bond => bond.holds(puck)) <= 1 }
+  // Every dealt puck has a possible partner.
+  claim every puck in 0..@words.size {
+    any other in 0..@words.size { other != puck and are_partners(@words[puck], @words[other]) }
+  }
+
+// Makes a loose puck of each half. The heads come first, and then the tails in the same order.
+pub fn Couplings.new(dealt: [Compound]) -> Couplings {
+  proved require every entry in dealt { is_listed(entry.head, entry.tail) }
+  claim result.words == dealt.map(entry => entry.head) + dealt.map(entry => entry.tail)
+  claim result.bonds.is_empty()
+
+  words = dealt.map(entry => entry.head) + dealt.map(entry => entry.tail)
+  Couplings { words, bonds: [] }
+}
+
+pub fn Couplings.is_loose(self, puck: Int) -> Bool {
+  claim result == every bond in @bonds { bond.head != puck and bond.tail != puck }
+
+  not @bonds.any(bond => bond.holds(puck))
+}
+
+pub fn Couplings.bond_of(self, puck: Int) -> Bond? { @bonds.first_where(bond => bond.holds(puck)) }
+
+pub fn Couplings.partner_of(self, puck: Int) -> Int? {
+  bond = try @bond_of(puck)
+  if bond.head == puck { bond.tail } else { bond.head }
+}
+
+pub fn Couplings.spelling(self, bond: Bond) -> Text { "{@words[bond.head]}{@words[bond.tail]}" }
+
+// Breaks the coupling that the puck is in, if it's in one.
+pub fn Couplings.release(edit self, puck: Int) {
+  claim @words == old @words
+  claim @bonds == (old @bonds).filter(bond => not bond.holds(puck))
+
+  @bonds.retain(bond => not bond.holds(puck))
+}
+
+// One puck runs into another during the shooter's turn. Returns the bond that they form, if any.
+pub fn Couplings.meet(edit self, striker: Int, struck: Int, force: Force, shooter: Int) -> Bond? {
+  require 0 <= striker < @words.size, 0 <= struck < @words.size, striker != struck
+  spec kept =
+    (old @bonds).filter(bond => force == :soft or not (bond.holds(striker) or bond.holds(struck)))
+  spec are_free = force == :hard or (old @is_loose(striker) and old @is_loose(struck))
+
+  claim @words == old @words
+  claim (result is not none) == (are_free and are_partners(@words[striker], @words[struck]))
+  claim if result is some(bond) { @bonds == kept + [bond] } else { @bonds == kept }
+  claim if result is some(bond) {
+    bond.holds(striker) and bond.holds(struck) and bond.owner == shooter
+  }
+
+  // Nobody loses a compound to a gentle touch, or to a hit on other pucks.
+  claim every bond in old @bonds {
+    @bonds.has(bond) or (force == :hard and (bond.holds(striker) or bond.holds(struck)))
+  }
+
+  if force == :hard {
+    @bonds.retain(bond => not (bond.holds(striker) or bond.holds(struck)))
+  }
+
+  if not @is_loose(striker) or not @is_loose(struck) { return none }
+
+  // Where both orders are listed, as with houseboat and boathouse, the striker leads.
+  bond = if is_listed(@words[striker], @words[struck]) {
+    Bond { head: striker, tail: struck, owner: shooter }
+  } else if is_listed(@words[struck], @words[striker]) {
+    Bond { head: struck, tail: striker, owner: shooter }
+  } else {
+    return none
+  }
+
+  @bonds.push(bond)
+  bond
+}
