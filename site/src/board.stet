@@ -1,0 +1,177 @@
+// The pucks on the table, where the physics meets the rules for coupling.
+import ./couplings { Bond, Couplings, Force }
+import ./layout
+import ./motion { Body, Disc }
+import ./vector { Vector }
+
+// Pucks that meet at least this fast break the couplings that they're in.
+pub const breaking_speed = 560.0
+
+// Something that a player would see or hear.
+pub type Event =
+  | knock(striker: Int, struck: Int, speed: F64)
+  | rail(puck: Int, speed: F64)
+  | coupled(bond: Bond, at: Vector)
+  | split(bond: Bond, at: Vector)
+  | fell(puck: Int, disc: Disc)
+  | swept(puck: Int, disc: Disc)
+
+// A puck that's in a hand, or has left the table, has no disc.
+pub type Board { pub readonly couplings: Couplings, pub readonly discs: List<Disc?> }
+
+pub fn Board.new(take couplings: Couplings) -> Board {
+  Board { discs: List.filled(couplings.words.size, none), couplings }
+}
+
+pub fn Board.word(self, puck: Int) -> Str { @couplings.words[puck] }
+
+pub fn Board.place(edit self, puck: Int, position: Vector, velocity: Vector = Vector {}) {
+  @discs[puck] = Disc { position, velocity, radius: layout.radius_for(@word(puck)) }
+}
+
+pub fn Board.disc(self, puck: Int) -> Disc {
+  @discs[puck] else panic("the puck isn't on the table")
+}
+
+pub fn Board.is_still(self) -> Bool { not @discs.any(disc => disc?.is_moving() else false) }
+
+// The point where a compound's halves join, which is what counts as its place.
+pub fn Board.clasp(self, bond: Bond) -> Vector { @disc(bond.head).edge_toward(@disc(bond.tail)) }
+
+pub fn Board.points(self, bond: Bond) -> Int { layout.points_at(@clasp(bond).x) }
+
+// Moves everything on by one step of time, during the shooter's turn.
+pub fn Board.step(edit self, shooter: Int, edit events: List<Event>) {
+  // Whatever forms during a turn is the shooter's, and no other compound changes hands.
+  claim every bond in @couplings.bonds { (old @couplings.bonds).has(bond) or bond.owner == shooter }
+
+  for edit slot in @discs {
+    if edit slot is some(disc) { disc.glide() }
+  }
+
+  for bond in copy @couplings.bonds { @hold(bond) }
+  for (one, other) in @touching_pairs() { @collide(one, other, shooter, edit events) }
+  for puck in 0..@discs.size { @keep_within_rails(puck, edit events) }
+  for puck in 0..@discs.size {
+    if not @is_over_the_edge(puck) { continue }
+    for (lost, disc) in @remove(puck) { events.push(:fell(lost, disc)) }
+  }
+}
+
+// Clears away any puck that stopped short of the foul line, along with its partner.
+pub fn Board.sweep(edit self, edit events: List<Event>) {
+  claim every bond in @couplings.bonds { (old @couplings.bonds).has(bond) }
+
+  for puck in 0..@discs.size {
+    disc = @discs[puck] else continue
+    if disc.position.x >= layout.foul_line { continue }
+    for (lost, lost_disc) in @remove(puck) { events.push(:swept(lost, lost_disc)) }
+  }
+}
+
+fn Board.touching_pairs(self) -> List<(Int, Int)> {
+  var pairs = List<(Int, Int)>()
+  for one in 0..@discs.size {
+    disc = @discs[one] else continue
+    for other in one + 1..@discs.size {
+      other_disc = @discs[other] else continue
+      if disc.touches(other_disc) and @couplings.partner_of(one) != other {
+        pairs.push((one, other))
+      }
+    }
+  }
+
+  pairs
+}
+
+fn Board.collide(edit self, one: Int, other: Int, shooter: Int, edit events: List<Event>) {
+  // An earlier collision in the same step may have moved these two apart.
+  if not @disc(one).touches(@disc(other)) { return }
+
+  is_faster = @disc(one).velocity.length() >= @disc(other).velocity.length()
+  (striker, struck) = if is_faster { (one, other) } else { (other, one) }
+  speed = @bounce(striker, struck)
+  events.push(:knock(striker, struck, speed))
+
+  force: Force = if speed >= breaking_speed { :hard } else { :soft }
+  before = copy @couplings.bonds
+  formed = @couplings.meet(striker, struck, force, shooter)
+  for bond in before {
+    if @couplings.bonds.has(bond) { continue }
+    events.push(:split(bond, @clasp(bond)))
+    @spring(bond, if bond.holds(striker) { striker } else { struck })
+  }
+
+  if formed is some(bond) {
+    @hold(bond)
+    events.push(:coupled(bond, @clasp(bond)))
+  }
+}
+
+// Returns the speed at which the two pucks met.
+fn Board.bounce(edit self, striker: Int, struck: Int) -> F64 {
+  var one = @body(striker), other = @body(struck)
+  speed = motion.collide(edit one, edit other)
+  @put(striker, one)
+  @put(struck, other)
+  speed
+}
+
+fn Board.hold(edit self, bond: Bond) {
+  var head = @disc(bond.head), tail = @disc(bond.tail)
+  motion.hold_together(edit head, edit tail)
+  @discs[bond.head] = head
+  @discs[bond.tail] = tail
+}
+
+fn Board.spring(edit self, broken: Bond, hit: Int) {
+  freed = if broken.head == hit { broken.tail } else { broken.head }
+  var hit_disc = @disc(hit), freed_disc = @disc(freed)
+  motion.spring_apart(edit hit_disc, edit freed_disc)
+  @discs[hit] = hit_disc
+  @discs[freed] = freed_disc
+}
+
+// There's a rail along each side and one behind the players, but none at the far end.
+fn Board.keep_within_rails(edit self, puck: Int, edit events: List<Event>) {
+  disc = @discs[puck] else return
+  (x, y, radius) = (disc.position.x, disc.position.y, disc.radius)
+  if y < radius { @rebound(puck, Vector { y: 1.0 }, radius - y, edit events) }
+  if y > layout.width - radius {
+    @rebound(puck, Vector { y: -1.0 }, y + radius - layout.width, edit events)
+  }
+
+  if x < radius { @rebound(puck, Vector { x: 1.0 }, radius - x, edit events) }
+}
+
+fn Board.rebound(edit self, puck: Int, inward: Vector, depth: F64, edit events: List<Event>) {
+  var body = @body(puck)
+  events.push(:rail(puck, body.rebound(inward, depth)))
+  @put(puck, body)
+}
+
+// A loose puck falls when its center passes the end, and a compound when its clasp does.
+fn Board.is_over_the_edge(self, puck: Int) -> Bool {
+  disc = @discs[puck] else return false
+  if disc.position.x < layout.length { return false }
+  bond = @couplings.bond_of(puck) else return true
+  @clasp(bond).x >= layout.length
+}
+
+// Takes a puck and its partner off the table, and returns them as they last were.
+fn Board.remove(edit self, puck: Int) -> List<(Int, Disc)> {
+  var removed: List<(Int, Disc)> = [(puck, @disc(puck))]
+  if @couplings.partner_of(puck) is some(partner) { removed.push((partner, @disc(partner))) }
+  for (lost, _) in removed { @discs[lost] = none }
+  @couplings.release(puck)
+  removed
+}
+
+fn Board.body(self, puck: Int) -> Body {
+  Body { disc: @disc(puck), partner: @couplings.partner_of(puck).map(partner => @disc(partner)) }
+}
+
+fn Board.put(edit self, puck: Int, body: Body) {
+  @discs[puck] = body.disc
+  if @couplings.partner_of(puck) is some(partner) { @discs[partner] = body.partner }
+}
