@@ -1,0 +1,82 @@
+// One round: the players take turns until their hands are empty.
+import random { Rng }
+import ./board { Board, Event }
+import ./couplings { Bond }
+import ./deal
+import ./layout
+import ./shot { Shot }
+import ./vector { Vector }
+
+pub type Stage = aiming | sliding | over
+
+pub type Round {
+  pub readonly board: Board,
+  pub readonly hands: List<List<Int>>,
+  pub readonly shooter: Int,
+  pub readonly stage: Stage = :aiming,
+}
+
+pub fn Round.new(edit rng: Rng, player_count: Int, first_seat: Int) -> Round {
+  dealt = deal.deal(edit rng, player_count, first_seat)
+  var board = Board(dealt.couplings)
+
+  // Each opening puck has a strip of the table to itself, so none is hidden or touches another.
+  var distances = [470.0, 570.0, 670.0, 770.0]
+  rng.shuffle(edit distances)
+  strip = layout.width / F64(deal.opening_count)
+  for i, puck in dealt.opening {
+    board.place(puck, Vector { x: distances[i] + 50.0 * rng.float(), y: strip * (F64(i) + 0.5) })
+  }
+
+  Round { board, hands: dealt.hands, shooter: first_seat }
+}
+
+pub fn Round.hand(self) -> [Int] { @hands[@shooter] }
+
+// Returns false, and changes nothing, unless the table is ready and the puck is the shooter's.
+pub fn Round.slide(edit self, shot: Shot) -> Bool {
+  claim result == (old @stage == :aiming and (old @hands)[old @shooter].has(shot.puck))
+  claim if result {
+    @stage == :sliding and not @hand().has(shot.puck)
+  } else {
+    identical(self, old self)
+  }
+
+  claim @shooter == old @shooter and @board.couplings == old @board.couplings
+
+  if @stage != :aiming or not @hand().has(shot.puck) { return false }
+  @hands[@shooter].retain(puck => puck != shot.puck)
+  @board.place(shot.puck, shot.start(), velocity: shot.velocity())
+  @stage = :sliding
+  true
+}
+
+// Moves a shot on by one step of time. Once everything has stopped, the turn passes.
+pub fn Round.step(edit self, edit events: List<Event>) {
+  claim every bond in @board.couplings.bonds {
+    (old @board.couplings.bonds).has(bond) or bond.owner == old @shooter
+  }
+
+  claim if @stage == :sliding { @shooter == old @shooter }
+
+  if @stage != :sliding { return }
+  @board.step(@shooter, edit events)
+  if not @board.is_still() { return }
+  @board.sweep(edit events)
+  @shooter = (@shooter + 1) % @hands.size
+  @stage = if @hand().is_empty() { :over } else { :aiming }
+}
+
+// Plays out the shot that's under way, all at once.
+pub fn Round.settle(edit self) -> List<Event> {
+  var events = List<Event>()
+  while @stage == :sliding { @step(edit events) }
+  events
+}
+
+pub fn Round.bonds_of(self, seat: Int) -> List<Bond> {
+  @board.couplings.bonds.filter(bond => bond.owner == seat)
+}
+
+// What the player would score if the round ended now.
+pub fn Round.points(self, seat: Int) -> Int { @bonds_of(seat).sum(bond => @board.points(bond)) }
