@@ -1,0 +1,60 @@
+// A whole game, which is several rounds with fresh words in each.
+import random { Rng }
+import ./round { Round }
+
+pub type PlayerCount = Int where 2 <= it <= 4
+
+pub type Contest {
+  pub readonly player_count: PlayerCount,
+  pub round: Round,
+  earlier_scores: List<List<Int>> = [],  // There's a list for each round, with each seat's points.
+  rng: Rng,
+}
+
+pub fn Contest.new(seed: Int, player_count: PlayerCount) -> Contest {
+  var rng = random.new(seed)
+  round = Round(edit rng, player_count, 0)
+  Contest { player_count, round, rng }
+}
+
+// The last shot of a round can't be answered, so everyone gets it equally often.
+pub fn Contest.round_count(self) -> Int {
+  claim result > 0 and result % @player_count == 0
+
+  if @player_count == 3 { 3 } else { 4 }
+}
+
+pub fn Contest.round_number(self) -> Int { @earlier_scores.size + 1 }
+
+pub fn Contest.is_over(self) -> Bool { @round.stage == :over and @round_number() == @round_count() }
+
+// A player's points in each round that has ended.
+pub fn Contest.scores(self, seat: Int) -> List<Int> {
+  var scores = @earlier_scores.map(points => points[seat])
+  if @round.stage == :over { scores.push(@round.points(seat)) }
+  scores
+}
+
+pub fn Contest.total(self, seat: Int) -> Int { @scores(seat).sum() }
+
+// Does nothing unless a round has ended and there's another to play.
+pub fn Contest.start_next_round(edit self) {
+  if @round.stage != :over or @is_over() { return }
+  @earlier_scores.push(List.filled_by(@player_count, seat => @round.points(seat)))
+  @round = Round(edit @rng, @player_count, @earlier_scores.size % @player_count)
+}
+
+// The seats with the highest total. Players who tie share the lead.
+pub fn Contest.leaders(self) -> List<Int> {
+  highest_of(List.filled_by(@player_count, seat => @total(seat)))
+}
+
+fn highest_of(totals: [Int]) -> List<Int> {
+  claim every seat in 0..totals.size {
+    result.has(seat) == totals.all(other => other <= totals[seat])
+  }
+
+  List
+    .filled_by(totals.size, seat => seat)
+    .filter(seat => totals.all(other => other <= totals[seat]))
+}
