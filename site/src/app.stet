@@ -1,8 +1,11 @@
-import ./lexicon
+// Compound Word Shuffleboard. README.md has a map of the files.
+import ./stage { Stage }
 
 view Page() {
-  <main class="flow narrow">
-    <h1>"Compound Word Shuffleboard"</h1>
-    <p>"{lexicon.compounds.size} compounds"</p>
+  <main class="parlor dark">
+    <header>
+      <h1><span>"Compound Word "</span>"Shuffle"<em>"board"</em></h1>
+    </header>
+    <Stage/>
   </main>
 }

@@ -1,0 +1,34 @@
+// Where the table lies on the screen. It runs from left to right in a wide window, and from bottom
+// to top in a tall one.
+import ./layout
+import ./vector { Vector }
+
+pub const rail = 22.0
+pub const gutter = 66.0
+pub const full_length = layout.length + gutter + 2.0 * rail
+pub const full_width = layout.width + 2.0 * rail
+
+const tall_window = "(orientation: portrait)"
+
+pub var is_tall = Window.matches_media(tall_window)
+
+task follow_window {
+  loop {
+    await Window.wait_for(["resize"])
+    @is_tall = Window.matches_media(tall_window)
+  }
+}
+
+pub live view_box = if @is_tall {
+  "{-rail} {rail - full_length} {full_width} {full_length}"
+} else {
+  "{-rail} {-rail} {full_length} {full_width}"
+}
+
+pub live table_transform = if @is_tall { "rotate(-90)" } else { "rotate(0)" }
+
+// A transform that puts something on the table and keeps it upright, so that it can be read.
+pub fn upright_at(position: Vector) -> Text {
+  place = "translate({position.x.to_fixed(1)} {position.y.to_fixed(1)})"
+  if @is_tall { "{place} rotate(90)" } else { place }
+}
