@@ -1,13 +1,76 @@
-import test_tabs { css, open_tab }
+import test_tabs { css, wait }
+import ./helpers { compounds_of, line_up, make_seahorse, open_game, place_of, play, shooter }
 
 with test_tabs
 
-test "a round opens with four pucks on the table, which the address can choose" {
-  tab = open_tab("/?seed=7")
-  words = tab.texts(css("#table .puck"))
-  expect words.size == 4
-  tab.reload()
-  expect tab.texts(css("#table .puck")) == words
+test "a round opens with four pucks on the table and one on the launch line" {
+  tab = open_game()
+  expect tab.texts(css("#table .puck")) == ["sand", "horse", "bird", "house", "black"]
+  expect place_of(tab, "[data-word=horse]") == (478.6, 180.0)
+  expect tab.texts(css(".hand button")) == ["black", "box", "ground", "sea", "snow", "wood"]
+  expect tab.texts(css(".seat-1 .held")) == ["back · out · port · shoe · work · worm"]
+  expect shooter(tab) == ["Red"] and tab.texts(css(".total")) == ["0", "0"]
+}
+
+test "another seed deals other words" {
+  tab = open_game()
   tab.visit("/?seed=8")
-  expect tab.texts(css("#table .puck")) != words
+  expect tab.texts(css("#table .puck")) != ["sand", "horse", "bird", "house", "black"]
+}
+
+test "the sliders move the chosen puck, and say how they're set" {
+  tab = open_game()
+  line_up(tab, "snow", 10, 73, angle: -125)
+  expect place_of(tab, ".ready [data-word=snow]") == (170.0, 84.0)
+  expect tab.texts(css(".controls b")) == ["10", "12.5° left", "73%"]
+}
+
+test "a compound is drawn and counted as its maker's, and then the turn passes" {
+  tab = open_game()
+  make_seahorse(tab)
+  expect tab.texts(css(".pair.seat-0 text")) == ["sea", "horse", "2"]
+  expect place_of(tab, ".clasp").0.is_near(682.0, 4.0)
+  expect compounds_of(tab, 0) == ["seahorse 2"] and compounds_of(tab, 1).is_empty()
+  expect tab.texts(css(".seat-0 .pending")) == ["+2"] and tab.texts(css(".total")) == ["0", "0"]
+  expect tab.texts(css(".seat-0 .held")) == ["black · box · ground · snow · wood"]
+  expect shooter(tab) == ["Blue"] and tab.texts(css(".ready")) == ["back"]
+}
+
+test "a hard hit steals half of a rival's compound" {
+  tab = open_game()
+  make_seahorse(tab)
+  play(tab, "port", 35, 80)
+  expect compounds_of(tab, 0).is_empty() and compounds_of(tab, 1) == ["seaport 2"]
+  expect tab.texts(css(".pair.seat-1 .puck")) == ["sea", "port"]
+}
+
+test "a soft hit doesn't" {
+  tab = open_game()
+  make_seahorse(tab)
+  play(tab, "port", 35, 40)
+  expect compounds_of(tab, 0) == ["seahorse 2"] and compounds_of(tab, 1).is_empty()
+}
+
+test "a double click slides one puck, and the controls wait for it to stop" {
+  tab = open_game()
+  tab.double_click("Slide")
+  wait(300ms)
+  expect tab.is_disabled("Slide") and tab.is_disabled("Power") and tab.is_disabled("box")
+  wait(4s)
+  expect tab.is_enabled("Slide") and shooter(tab) == ["Blue"]
+  expect tab.count(css(".hand button")) == 6
+}
+
+test "a shot ends in the same place at any frame rate, even if the tab is hidden partway" {
+  (slow, fast) = (open_game(), open_game())
+  make_seahorse(slow)
+  fast.set_frame_rate(144)
+  line_up(fast, "sea", 35, 80)
+  fast.click("Slide")
+  wait(300ms)
+  fast.hide()
+  wait(1m)
+  fast.show()
+  wait(3s)
+  expect place_of(fast, ".clasp") == place_of(slow, ".clasp")
 }

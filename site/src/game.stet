@@ -1,12 +1,67 @@
-// The game that's being played on this page.
+// The game that's being played on this page, and the shot that's being lined up.
 import router
+import ./board { Event }
 import ./contest { Contest }
+import ./motion
+import ./players { Lineup }
+import ./shot { Angle, Lane, Power, Shot }
 
-pub var contest = Contest(first_seed(), 2)
+const step_ms = 1000.0 / F64(motion.steps_per_second)
 
+pub var lineup: Lineup = players.usual_lineup
+pub var contest = Contest(first_seed(), @lineup.size)
+pub var shot = first_try()
+
+pub live round = @contest.round
 pub live board = @contest.round.board
+pub live stage = @contest.round.stage
+pub live shooter = @contest.round.shooter
+pub live can_aim = @stage == :aiming
 
 // An address such as "?seed=7" deals the same words each time, for friends to compare scores.
 fn first_seed() -> Int {
   router.query("seed")?.to_int() else Random.below(1_000_000_000)
+}
+
+fn first_try() -> Shot { Shot { puck: @contest.round.hand().first() else 0 } }
+
+pub fn choose_puck(puck: Int) {
+  if @can_aim and @round.hand().has(puck) { @shot.puck = puck }
+}
+
+pub fn set_lane(lane: Lane) {
+  if @can_aim { @shot.lane = lane }
+}
+
+pub fn set_angle(angle: Angle) {
+  if @can_aim { @shot.angle = angle }
+}
+
+pub fn set_power(power: Power) {
+  if @can_aim { @shot.power = power }
+}
+
+pub fn slide() {
+  if @can_aim { _ = @contest.round.slide(@shot) }
+}
+
+// Time moves in fixed steps, so a shot ends the same way at any frame rate.
+task play_shot {
+  run while @stage == :sliding
+
+  var last_frame = await Window.next_frame(), unplayed_ms = 0.0
+  loop {
+    now = await Window.next_frame()
+
+    // A hidden tab gets no frames, so a long gap counts as a short one.
+    unplayed_ms += min(now - last_frame, 100.0)
+    last_frame = now
+    var events = List<Event>()
+    while unplayed_ms >= step_ms {
+      @contest.round.step(edit events)
+      unplayed_ms -= step_ms
+    }
+
+    if @stage == :aiming { @shot = first_try() }
+  }
 }

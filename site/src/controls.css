@@ -1,0 +1,41 @@
+.hand { grid-area: hand; display: flex; gap: 0.5rem; width: 28rem; height: 4.25rem }
+
+.hand button {
+  position: relative;
+  display: grid;
+  place-items: center;
+  width: 4.25rem;
+  height: 4.25rem;
+  padding: 0;
+  border: 4px solid #aab1b8;
+  border-radius: 50%;
+  background: linear-gradient(160deg, white, var(--ivory) 50%, #e2d8c2);
+  box-shadow: 0 3px 6px #0008;
+  color: var(--ink);
+  font: 700 1.2rem var(--font-heading);
+  transition: translate 0.15s, box-shadow 0.15s;
+}
+
+.hand .letters-5 { font-size: 1.05rem }
+.hand .letters-6 { font-size: 0.95rem }
+.hand button:hover:enabled { translate: 0 -3px }
+.hand button:disabled { opacity: 0.6 }
+.hand [aria-pressed="true"] { border-color: var(--seat); box-shadow: 0 0 0 3px var(--seat-light) }
+
+.controls {
+  grid-area: controls;
+  display: grid;
+  grid-template-columns: repeat(3, minmax(0, 1fr)) auto;
+  align-items: center;
+  gap: 1.1rem;
+  min-width: 0;
+  margin: 0;
+  padding: 0;
+  border: none;
+}
+
+label { gap: 0.2rem }
+label span { display: flex; justify-content: space-between; color: #b7ccc7; font-size: 0.8rem; white-space: nowrap }
+label b { color: var(--ivory); font-variant-numeric: tabular-nums }
+input { width: 100%; min-width: 0 }
+.primary { height: 3rem; padding-inline: 1.6rem; font-size: 1.1rem; font-weight: 700 }

@@ -1,0 +1,79 @@
+// The shooter's hand, and the sliders that line up a shot.
+import ./game
+import ./shot { Angle, widest_angle }
+
+pub view Hand() {
+  <div class="hand seat-{game.shooter}" role="group" aria-label="Pucks in hand">
+    for puck in game.round.hand() {
+      word = game.board.word(puck)
+      <button
+        class="plain letters-{word.size}"
+        aria-pressed={game.can_aim and game.shot.puck == puck}
+        disabled={not game.can_aim}
+        on.click={game.choose_puck(puck)}
+      >
+        {word}
+      </button>
+    }
+  </div>
+}
+
+pub view Controls() {
+  <fieldset class="controls" aria-label="The shot" disabled={not game.can_aim}>
+    <Slider
+      label="Position"
+      reading="{game.shot.lane}"
+      low={0}
+      high={100}
+      setting={game.shot.lane}
+      on.move={game.set_lane(value)}
+    />
+    <Slider
+      label="Aim"
+      reading={describe(game.shot.angle)}
+      low={-widest_angle}
+      high={widest_angle}
+      step={5}
+      setting={game.shot.angle}
+      on.move={game.set_angle(value)}
+    />
+    <Slider
+      label="Power"
+      reading="{game.shot.power}%"
+      low={1}
+      high={100}
+      setting={game.shot.power}
+      on.move={game.set_power(value)}
+    />
+    <button class="primary" on.click={game.slide()}>"Slide"</button>
+  </fieldset>
+}
+
+view Slider(
+  label: Str,
+  reading: Str,
+  low: Int,
+  high: Int,
+  step: Int = 1,
+  setting: Int,
+  on.move: Int,
+) {
+  <label>
+    <span>{label} <b>{reading}</b></span>
+    <input
+      type="range"
+      aria-label={label}
+      aria-valuetext={reading}
+      min={low}
+      max={high}
+      step={step}
+      value={setting}
+      on.input={on.move(value)}
+    />
+  </label>
+}
+
+fn describe(angle: Angle) -> Text {
+  if angle == 0 { return "straight" }
+  "{(F64(angle.abs()) / 10.0).to_fixed(1)}° {if angle < 0 { "left" } else { "right" }}"
+}

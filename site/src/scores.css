@@ -1,0 +1,25 @@
+.scores { grid-area: scores; display: grid; grid-auto-flow: column; grid-auto-columns: minmax(0, 1fr); gap: 0.6rem }
+
+/* The rows have fixed heights, so that the table doesn't move when a compound forms. */
+.player {
+  display: grid;
+  grid-template: "name held score" 1.5rem "compounds compounds score" 1.6rem / auto minmax(0, 1fr) auto;
+  align-items: center;
+  gap: 0.15rem 0.75rem;
+  padding: 0.45rem 0.9rem;
+  border: 2px solid transparent;
+  border-radius: var(--radius);
+  background: var(--panel);
+  transition: border-color 0.3s, background 0.3s;
+}
+
+.player[aria-current="true"] { border-color: var(--seat-light); background: color-mix(in srgb, var(--seat) 22%, transparent) }
+
+h2, p, ul { margin: 0; padding: 0; white-space: nowrap }
+h2 { grid-area: name; overflow: hidden; color: var(--seat-light); font-size: 1.15rem; text-overflow: ellipsis }
+.held { grid-area: held; overflow: hidden; color: #b7ccc7; font-size: 0.85rem; text-overflow: ellipsis }
+.score { grid-area: score; display: flex; align-items: baseline; gap: 0.3rem; line-height: 1 }
+.total { color: var(--ivory); font-size: 2.2rem }
+.pending { color: var(--gold); font-size: 1.2rem; font-weight: 700 }
+ul { grid-area: compounds; display: flex; gap: 0.3rem; overflow-x: auto; list-style: none; scrollbar-width: none }
+li { margin: 0; padding: 0.05rem 0.55rem; border-radius: 1rem; background: var(--seat); color: white; font: 0.95rem/1.4 var(--font-heading) }
