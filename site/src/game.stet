@@ -41,6 +41,11 @@ pub fn set_power(power: Power) {
   if @can_aim { @shot.power = power }
 }
 
+// Takes all but the puck from another shot.
+pub fn aim_like(other: Shot) {
+  if @can_aim { @shot = Shot { ..other, puck: @shot.puck } }
+}
+
 pub fn slide() {
   if @can_aim { _ = @contest.round.slide(@shot) }
 }

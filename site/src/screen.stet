@@ -32,3 +32,10 @@ pub fn upright_at(position: Vector) -> Text {
   place = "translate({position.x.to_fixed(1)} {position.y.to_fixed(1)})"
   if @is_tall { "{place} rotate(90)" } else { place }
 }
+
+// Where on the table an event on the drawing happened.
+pub fn table_point(event: PointerEvent) -> Vector {
+  (across, down) = (event.x / event.width, event.y / event.height)
+  (x, y) = if @is_tall { (1.0 - down, across) } else { (across, down) }
+  Vector { x: x * full_length - rail, y: y * full_width - rail }
+}

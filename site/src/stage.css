@@ -5,6 +5,7 @@
 #table {
   width: min(100cqw, 100cqh * 1190 / 524);
   overflow: visible;
+  touch-action: none;
   user-select: none;
   text-anchor: middle;
   dominant-baseline: central;
@@ -13,3 +14,10 @@
 @media (orientation: portrait) {
   #table { width: min(100cqw, 100cqh * 524 / 1190) }
 }
+
+#table.can-aim { cursor: grab }
+#table.is-held { cursor: grabbing }
+
+.band line { stroke: var(--seat); stroke-width: 9; stroke-linecap: round; opacity: 0.75 }
+.band circle { fill: var(--seat); stroke: white; stroke-width: 2 }
+.band text { fill: white; font: 700 17px var(--font-sans) }

@@ -1,4 +1,5 @@
 // The table and everything that's drawn on it.
+import ./dragging
 import ./game
 import ./layout
 import ./motion { Disc }
@@ -8,11 +9,23 @@ import ./surface { Surface }
 
 pub view Stage() {
   <div class="stage">
-    <svg id="table" viewBox={screen.view_box} role="img" aria-label="The table">
+    <svg
+      id="table"
+      viewBox={screen.view_box}
+      role="img"
+      aria-label="The table"
+      class.can-aim={game.can_aim}
+      class.is-held={dragging.sling is not none}
+      on.pointerdown={dragging.press(event)}
+      on.pointermove={dragging.move(event)}
+      on.pointerup={dragging.release(event)}
+      on.pointercancel={dragging.cancel()}
+    >
       <pucks.Finishes/>
       <g transform={screen.table_transform}>
         <Surface/>
         <pucks.Pucks board={game.board}/>
+        <Band/>
         if game.stage == :aiming { <ReadyPuck/> }
       </g>
     </svg>
@@ -27,5 +40,21 @@ view ReadyPuck() {
       word={@word}
       disc={Disc { position: game.shot.start(), radius: layout.radius_for(@word) }}
     />
+  </g>
+}
+
+view Band() {
+  sling = dragging.sling else return
+
+  if not sling.is_taut() { return }
+
+  (anchor, hand) = sling.band()
+
+  <g class="band seat-{game.shooter}">
+    <line x1={anchor.x} y1={anchor.y} x2={hand.x} y2={hand.y}/>
+    <g transform={screen.upright_at(hand)}>
+      <circle r="21"/>
+      <text>"{game.shot.power}"</text>
+    </g>
   </g>
 }

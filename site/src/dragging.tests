@@ -1,0 +1,77 @@
+import test_tabs { BrowserTab, css, wait }
+import ./helpers { compounds_of, open_game, place_of, shooter }
+
+with test_tabs
+
+const table_picture = "#table"
+
+fn point(tab: BrowserTab, x: F64, y: F64) { tab.point_at(css(table_picture), x, y) }
+
+fn pull_back(tab: BrowserTab) {
+  point(tab, 170.0, 181.5)
+  tab.pointer_down()
+  point(tab, 18.0, 181.5)
+}
+
+fn nothing_was_played(tab: BrowserTab) -> Bool {
+  wait(4s)
+  shooter(tab) == ["Red"] and tab.count(css(".hand button")) == 6 and tab.count(css(".band")) == 0
+}
+
+test "pulling back from the launch line and letting go slides the puck" {
+  tab = open_game()
+  tab.click("sea")
+  pull_back(tab)
+  expect tab.texts(css(".controls b")) == ["35", "straight", "80%"]
+  expect tab.texts(css(".band")) == ["80"]
+  tab.pointer_up()
+  wait(4s)
+  expect compounds_of(tab, 0) == ["seahorse 2"]
+}
+
+test "a tap behind the foul line only moves the puck" {
+  tab = open_game()
+  point(tab, 200.0, 396.0)
+  tab.pointer_down()
+  tab.pointer_up()
+  expect nothing_was_played(tab) and place_of(tab, ".ready .puck") == (170.0, 396.0)
+}
+
+test "Escape gives up a pull" {
+  tab = open_game()
+  pull_back(tab)
+  tab.press("escape")
+  tab.pointer_up()
+  expect nothing_was_played(tab)
+}
+
+test "a second finger doesn't take over a pull, and an interrupted touch is no shot" {
+  tab = open_game()
+  tab.finger_down(css(table_picture), 600.0, 100.0)
+  tab.finger_move(css(table_picture), 300.0, 100.0)
+  tab.finger_down(css(table_picture), 100.0, 50.0, finger: 2)
+  tab.finger_up(finger: 2)
+  expect tab.texts(css(".controls b")) == ["50", "straight", "100%"]
+  expect tab.count(css(".band")) == 1
+  tab.cancel_touch()
+  expect nothing_was_played(tab)
+}
+
+test "a pull that's held while the shot is played another way doesn't play the rival's puck" {
+  tab = open_game()
+  pull_back(tab)
+  tab.press_in("Slide", "enter")
+  wait(4s)
+  tab.pointer_up()
+  wait(4s)
+  expect shooter(tab) == ["Blue"] and tab.count(css(".hand button")) == 6
+}
+
+test "in a tall window the table points up, so a pull goes down" {
+  tab = open_game()
+  tab.resize(600, 1000)
+  point(tab, 200.0, -800.0)
+  tab.pointer_down()
+  point(tab, 100.0, -700.0)
+  expect tab.texts(css(".controls b")) == ["50", "45.0° right", "74%"]
+}
