@@ -1,6 +1,7 @@
 // The pucks on the table, where the physics meets the rules for coupling.
 import ./couplings { Bond, Couplings, Force }
 import ./layout
+import ./lexicon
 import ./motion { Body, Disc }
 import ./vector { Vector }
 
@@ -39,6 +40,13 @@ pub fn Board.is_still(self) -> Bool { not @discs.any(disc => disc?.is_moving() e
 pub fn Board.clasp(self, bond: Bond) -> Vector { @disc(bond.head).edge_toward(@disc(bond.tail)) }
 
 pub fn Board.points(self, bond: Bond) -> Int { layout.points_at(@clasp(bond).x) }
+
+// The pucks on the table, loose or not, whose words make a compound with this one's.
+pub fn Board.partners_for(self, puck: Int) -> List<Int> {
+  List
+    .filled_by(@discs.size, other => other)
+    .filter(other => @discs[other] is not none and lexicon.are_partners(@word(puck), @word(other)))
+}
 
 // Moves everything on by one step of time, during the shooter's turn.
 pub fn Board.step(edit self, shooter: Int, edit events: List<Event>) {

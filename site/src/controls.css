@@ -22,6 +22,18 @@
 .hand button:disabled { opacity: 0.6 }
 .hand [aria-pressed="true"] { border-color: var(--seat); box-shadow: 0 0 0 3px var(--seat-light) }
 
+.has-partner::after {
+  content: "";
+  position: absolute;
+  top: -3px;
+  right: -3px;
+  width: 1rem;
+  height: 1rem;
+  border: 2px solid #0b1f1f;
+  border-radius: 50%;
+  background: var(--gold);
+}
+
 .controls {
   grid-area: controls;
   display: grid;

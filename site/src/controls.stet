@@ -1,5 +1,6 @@
 // The shooter's hand, and the sliders that line up a shot.
 import ./game
+import ./preferences
 import ./shot { Angle, widest_angle }
 
 pub view Hand() {
@@ -8,6 +9,9 @@ pub view Hand() {
       word = game.board.word(puck)
       <button
         class="plain letters-{word.size}"
+        class.has-partner={
+          preferences.shows_hints and game.can_aim and not game.board.partners_for(puck).is_empty()
+        }
         aria-pressed={game.can_aim and game.shot.puck == puck}
         disabled={not game.can_aim}
         on.click={game.choose_puck(puck)}

@@ -39,3 +39,12 @@ pub fn table_point(event: PointerEvent) -> Vector {
   (x, y) = if @is_tall { (1.0 - down, across) } else { (across, down) }
   Vector { x: x * full_length - rail, y: y * full_width - rail }
 }
+
+// Where a label for a point can go: just above it on the screen, and not off the drawing.
+pub fn room_for_label(point: Vector) -> Vector {
+  if @is_tall {
+    Vector { x: min(point.x + 62.0, layout.length), y: point.y.clamp(70.0, layout.width - 70.0) }
+  } else {
+    Vector { x: min(point.x, layout.length), y: max(point.y - 58.0, 0.0) }
+  }
+}

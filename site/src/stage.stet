@@ -1,8 +1,7 @@
 // The table and everything that's drawn on it.
 import ./dragging
 import ./game
-import ./layout
-import ./motion { Disc }
+import ./guide { Guide, Halos }
 import ./pucks
 import ./screen
 import ./surface { Surface }
@@ -24,23 +23,13 @@ pub view Stage() {
       <pucks.Finishes/>
       <g transform={screen.table_transform}>
         <Surface/>
+        if game.stage == :aiming { <Halos/> }
         <pucks.Pucks board={game.board}/>
         <Band/>
-        if game.stage == :aiming { <ReadyPuck/> }
+        if game.stage == :aiming { <Guide/> }
       </g>
     </svg>
   </div>
-}
-
-view ReadyPuck() {
-  live word = game.board.word(game.shot.puck)
-
-  <g class="ready">
-    <pucks.Puck
-      word={@word}
-      disc={Disc { position: game.shot.start(), radius: layout.radius_for(@word) }}
-    />
-  </g>
 }
 
 view Band() {

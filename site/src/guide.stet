@@ -1,0 +1,52 @@
+// What's drawn while a shot is lined up: the puck, its path, and hints about its partners.
+import ./forecast { Outcome, forecast }
+import ./game
+import ./layout
+import ./motion { Disc }
+import ./preferences
+import ./pucks
+import ./screen
+
+// This goes under the pucks.
+pub view Halos() {
+  if not preferences.shows_hints { return }
+  for partner in game.board.partners_for(game.shot.puck) {
+    disc = game.board.disc(partner)
+    <circle
+      class="halo"
+      data-around={game.board.word(partner)}
+      cx={disc.position.x}
+      cy={disc.position.y}
+      r={disc.radius + 7.0}
+    />
+  }
+}
+
+pub view Guide() {
+  live word = game.board.word(game.shot.puck)
+  live radius = layout.radius_for(@word)
+  live expected = forecast(game.board, game.shot)
+  live end = @expected.path.last() else game.shot.start()
+
+  <g class="guide seat-{game.shooter}">
+    <polyline points={@expected.path.map(point => "{point.x},{point.y}").join(" ")}/>
+    <g class="ghost" transform={screen.upright_at(@end)}><circle r={@radius}/></g>
+    <g class="ready">
+      <pucks.Puck word={@word} disc={Disc { position: game.shot.start(), radius: @radius }}/>
+    </g>
+    if preferences.shows_hints and caption(@expected.outcome) is some(words) {
+      <g class="caption" transform={screen.upright_at(screen.room_for_label(@end))}>
+        <text>{words}</text>
+      </g>
+    }
+  </g>
+}
+
+table caption(outcome: Outcome) -> Text? {
+  :couples(formed)   => formed
+  :steals(_, formed) => "{formed}!"
+  :splits(_)         => "split!"
+  :falls_short       => "too short"
+  :falls_off         => "too far"
+  :stops or :bounces => none
+}
