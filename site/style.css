@@ -8,6 +8,7 @@
   --ivory: #fffaec;
   --ink: #2a1a0e;
   --gold: #f7cd5f;
+  --quiet: #b7ccc7;
   --panel: #ffffff0d;
 }
 
@@ -36,6 +37,7 @@ body { background: radial-gradient(ellipse at 50% 45%, #1d4a44, #0b1f1f 85%) fix
 }
 
 .parlor > header { grid-area: header; display: flex; align-items: center; gap: 0.25rem }
-h1 { margin: 0 auto 0 0; font-size: 1.6rem; color: var(--ivory); white-space: nowrap }
+h1 { margin: 0; font-size: 1.6rem; color: var(--ivory); white-space: nowrap }
 h1 span { font-weight: 400 }
 h1 em { color: var(--gold); font-style: normal }
+.round { margin: 0 auto 0 1rem; color: var(--quiet); white-space: nowrap }

@@ -2,6 +2,7 @@
 import icons { Icon }
 import ./controls { Controls, Hand }
 import ./dragging
+import ./game
 import ./preferences
 import ./scores { Scores }
 import ./stage { Stage }
@@ -10,6 +11,7 @@ view Page() {
   <main class="parlor dark" on.keydown.escape={dragging.cancel()}>
     <header>
       <h1><span>"Compound Word "</span>"Shuffle"<em>"board"</em></h1>
+      <p class="round">"Round {game.contest.round_number()} of {game.contest.round_count()}"</p>
       <button
         class="ghost"
         aria-label="Hints"

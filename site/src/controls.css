@@ -47,7 +47,7 @@
 }
 
 label { gap: 0.2rem }
-label span { display: flex; justify-content: space-between; color: #b7ccc7; font-size: 0.8rem; white-space: nowrap }
+label span { display: flex; justify-content: space-between; color: var(--quiet); font-size: 0.8rem; white-space: nowrap }
 label b { color: var(--ivory); font-variant-numeric: tabular-nums }
 input { width: 100%; min-width: 0 }
 .primary { height: 3rem; padding-inline: 1.6rem; font-size: 1.1rem; font-weight: 700 }

@@ -6,6 +6,7 @@ import ./motion
 import ./players { Lineup }
 import ./shot { Angle, Lane, Power, Shot }
 
+const seed_count = 1_000_000_000
 const step_ms = 1000.0 / F64(motion.steps_per_second)
 
 pub var lineup: Lineup = players.usual_lineup
@@ -19,11 +20,20 @@ pub live shooter = @contest.round.shooter
 pub live can_aim = @stage == :aiming
 
 // An address such as "?seed=7" deals the same words each time, for friends to compare scores.
-fn first_seed() -> Int {
-  router.query("seed")?.to_int() else Random.below(1_000_000_000)
-}
+fn first_seed() -> Int { router.query("seed")?.to_int() else Random.below(seed_count) }
 
 fn first_try() -> Shot { Shot { puck: @contest.round.hand().first() else 0 } }
+
+pub fn start(new_lineup: Lineup) {
+  @lineup = new_lineup
+  @contest = Contest(Random.below(seed_count), new_lineup.size)
+  @shot = first_try()
+}
+
+pub fn start_next_round() {
+  @contest.start_next_round()
+  @shot = first_try()
+}
 
 pub fn choose_puck(puck: Int) {
   if @can_aim and @round.hand().has(puck) { @shot.puck = puck }

@@ -17,7 +17,7 @@
 
 h2, p, ul { margin: 0; padding: 0; white-space: nowrap }
 h2 { grid-area: name; overflow: hidden; color: var(--seat-light); font-size: 1.15rem; text-overflow: ellipsis }
-.held { grid-area: held; overflow: hidden; color: #b7ccc7; font-size: 0.85rem; text-overflow: ellipsis }
+.held { grid-area: held; overflow: hidden; color: var(--quiet); font-size: 0.85rem; text-overflow: ellipsis }
 .score { grid-area: score; display: flex; align-items: baseline; gap: 0.3rem; line-height: 1 }
 .total { color: var(--ivory); font-size: 2.2rem }
 .pending { color: var(--gold); font-size: 1.2rem; font-weight: 700 }

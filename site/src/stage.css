@@ -1,9 +1,12 @@
-.stage { grid-area: stage; container-type: size; display: grid; place-items: center; position: relative }
+.stage { grid-area: stage; container-type: size; display: grid; place-items: center }
 
 /* The drawing has to fill its element exactly, since the pointer's position is scaled by that. The
    ratio is screen.stet's full_length to its full_width. */
+.frame { position: relative; width: min(100cqw, 100cqh * 1190 / 524) }
+
 #table {
-  width: min(100cqw, 100cqh * 1190 / 524);
+  display: block;
+  width: 100%;
   overflow: visible;
   touch-action: none;
   user-select: none;
@@ -12,7 +15,7 @@
 }
 
 @media (orientation: portrait) {
-  #table { width: min(100cqw, 100cqh * 524 / 1190) }
+  .frame { width: min(100cqw, 100cqh * 524 / 1190) }
 }
 
 #table.can-aim { cursor: grab }

@@ -3,32 +3,36 @@ import ./dragging
 import ./game
 import ./guide { Guide, Halos }
 import ./pucks
+import ./results { Results }
 import ./screen
 import ./surface { Surface }
 
 pub view Stage() {
   <div class="stage">
-    <svg
-      id="table"
-      viewBox={screen.view_box}
-      role="img"
-      aria-label="The table"
-      class.can-aim={game.can_aim}
-      class.is-held={dragging.sling is not none}
-      on.pointerdown={dragging.press(event)}
-      on.pointermove={dragging.move(event)}
-      on.pointerup={dragging.release(event)}
-      on.pointercancel={dragging.cancel()}
-    >
-      <pucks.Finishes/>
-      <g transform={screen.table_transform}>
-        <Surface/>
-        if game.stage == :aiming { <Halos/> }
-        <pucks.Pucks board={game.board}/>
-        <Band/>
-        if game.stage == :aiming { <Guide/> }
-      </g>
-    </svg>
+    <div class="frame">
+      <svg
+        id="table"
+        viewBox={screen.view_box}
+        role="img"
+        aria-label="The table"
+        class.can-aim={game.can_aim}
+        class.is-held={dragging.sling is not none}
+        on.pointerdown={dragging.press(event)}
+        on.pointermove={dragging.move(event)}
+        on.pointerup={dragging.release(event)}
+        on.pointercancel={dragging.cancel()}
+      >
+        <pucks.Finishes/>
+        <g transform={screen.table_transform}>
+          <Surface/>
+          if game.stage == :aiming { <Halos/> }
+          <pucks.Pucks board={game.board}/>
+          <Band/>
+          if game.stage == :aiming { <Guide/> }
+        </g>
+      </svg>
+      if game.stage == :over { <Results/> }
+    </div>
   </div>
 }
 

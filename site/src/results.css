@@ -1,0 +1,32 @@
+.results {
+  position: absolute;
+  top: 50%;
+  right: 77%;
+  translate: 0 -50%;
+  display: grid;
+  gap: 0.7rem;
+  width: max(19.5%, 11rem);
+  padding: 1rem;
+  border: 1px solid #ffffff30;
+  border-radius: 1rem;
+  background: #0f2827;
+  box-shadow: 0 10px 30px #0008;
+  animation: appear 0.4s;
+}
+
+@keyframes appear { from { opacity: 0; scale: 0.9 } }
+
+h2 { margin: 0; color: var(--ivory); font-size: 1.3rem; text-align: center; overflow-wrap: anywhere }
+.verdict { color: var(--gold); font-size: 1.7rem; line-height: 1.15 }
+ul { display: grid; gap: 0.4rem; margin: 0; padding: 0; list-style: none }
+li { display: grid; grid-template-columns: minmax(0, 1fr) auto; align-items: baseline; margin: 0; line-height: 1.2 }
+li span { overflow: hidden; color: var(--seat-light); font-weight: 700; text-overflow: ellipsis }
+li b { color: var(--ivory); font-size: 1.3rem }
+li small { color: var(--quiet) }
+.primary { font-weight: 700 }
+
+@media (orientation: portrait) {
+  .results { top: auto; right: 4%; bottom: 1.5%; translate: none; width: 92%; gap: 0.4rem; padding: 0.6rem 0.9rem }
+  ul { grid-template-columns: 1fr 1fr; column-gap: 1.2rem }
+  h2, .verdict { font-size: 1.15rem }
+}

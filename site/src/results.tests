@@ -1,0 +1,37 @@
+import test_tabs { css }
+import ./helpers { compounds_of, make_seahorse, open_game, shooter, waste_shots }
+
+with test_tabs
+
+test "a round's compounds are added to the totals when it ends, and the next starts afresh" {
+  tab = open_game()
+  make_seahorse(tab)
+  waste_shots(tab, 10)
+  expect not tab.is_visible("End of round 1") and tab.texts(css(".total")) == ["0", "0"]
+  waste_shots(tab, 1)
+  expect tab.is_visible("End of round 1") and tab.texts(css(".results b")) == ["+2", "+0"]
+  expect tab.texts(css(".total")) == ["2", "0"] and tab.count(css(".pending")) == 0
+  expect tab.is_disabled("Slide") and tab.is_focused("Next round")
+
+  tab.click("Next round")
+  expect tab.is_visible("Round 2 of 4") and shooter(tab) == ["Blue"]
+  expect tab.texts(css(".total")) == ["2", "0"] and compounds_of(tab, 0).is_empty()
+  expect tab.count(css("#table .puck")) == 5 and tab.count(css(".hand button")) == 6
+}
+
+test "after four rounds the higher total wins, and playing again starts from nothing" {
+  set_time_limit(120s)
+  tab = open_game()
+  make_seahorse(tab)
+  waste_shots(tab, 11)
+  for _ in 0..3 {
+    tab.click("Next round")
+    waste_shots(tab, 12)
+  }
+
+  expect tab.texts(css(".results h2")) == ["Red won!"]
+    and tab.texts(css(".results b")) == ["2", "0"]
+  expect tab.texts(css(".results small")) == ["2 + 0 + 0 + 0", "0 + 0 + 0 + 0"]
+  tab.click("Play again")
+  expect tab.is_visible("Round 1 of 4") and tab.texts(css(".total")) == ["0", "0"]
+}

@@ -1,0 +1,14 @@
+// The sentences that the page puts together. They're in the past tense, which reads well whether a
+// player is called Ada or You.
+
+fn listed(items: [Text]) -> Text {
+  last = items.last() else return ""
+  if items.size == 1 { last } else { "{items[..items.size - 1].join(", ")} and {last}" }
+}
+
+pub fn verdict(winners: [Text]) -> Text {
+  "{listed(winners)} {if winners.size == 1 { "won!" } else { "tied!" }}"
+}
+
+expect verdict(["You"]) == "You won!"
+expect verdict(["Ada", "Bo", "Cy"]) == "Ada, Bo and Cy tied!"
