@@ -6,7 +6,7 @@ import ./motion { Body, Disc }
 import ./vector { Vector }
 
 // Pucks that meet at least this fast break the couplings that they're in.
-pub const breaking_speed = 560.0
+pub const breaking_speed = 700.0
 
 // Something that a player would see or hear.
 pub type Event =

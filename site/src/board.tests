@@ -78,14 +78,14 @@ test "a soft hit pushes a compound along, and it stays its owner's" {
 
 test "a hard hit with a partner steals half of a compound" {
   var board = with_sunflower()
-  _ = slide(edit board, pot, 240.0, 850.0, 1)
+  _ = slide(edit board, pot, 240.0, 950.0, 1)
   expect compounds_on(board) == ["flowerpot 1"]
   expect board.couplings.is_loose(sun) and board.discs[sun] is not none
 }
 
 test "a hard hit with any other word leaves the halves apart" {
   var board = with_sunflower()
-  _ = slide(edit board, tea, 240.0, 850.0, 1)
+  _ = slide(edit board, tea, 240.0, 950.0, 1)
   expect compounds_on(board).is_empty()
   expect not board.disc(sun).touches(board.disc(flower))
 }

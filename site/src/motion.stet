@@ -8,7 +8,7 @@ pub const steps_per_second = 240
 pub const friction = 400.0  // This is the speed that a puck loses each second.
 
 const step_seconds = 1.0 / F64(steps_per_second)
-const puck_bounce = 0.9
+const puck_bounce = 0.7
 const rail_bounce = 0.8
 const spring_speed = 110.0
 

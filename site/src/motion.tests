@@ -27,7 +27,7 @@ test "a square hit hands most of the speed to a puck of the same size" {
   var one = Body { disc: disc_at(0.0, 0.0, 40.0) }, other = Body { disc: disc_at(80.0, 0.0, 40.0) }
   one.disc.velocity.x = 100.0
   expect collide(edit one, edit other) == 100.0
-  expect one.disc.velocity.x.is_near(5.0, 1e-9) and other.disc.velocity.x.is_near(95.0, 1e-9)
+  expect one.disc.velocity.x.is_near(15.0, 1e-9) and other.disc.velocity.x.is_near(85.0, 1e-9)
   expect not one.disc.touches(other.disc)
 }
 
@@ -52,7 +52,7 @@ test "a hit on a pair keeps the momentum, adds no energy and leaves the pair joi
   expect energy(after) <= energy(before) + 1e-3
   expect (after[2].position - after[1].position).length().is_near(85.0, 1e-6)
   if speed > 0.0 {
-    expect (after[1].velocity.x - after[0].velocity.x).is_near(0.9 * speed, 1e-6)
+    expect (after[1].velocity.x - after[0].velocity.x).is_near(0.7 * speed, 1e-6)
   }
 }
 
