@@ -5,26 +5,41 @@ import ./dragging
 import ./game
 import ./preferences
 import ./scores { Scores }
+import ./setup { Setup }
 import ./stage { Stage }
+
+type Popup = setup
+
+var popup: Popup? = none
 
 view Page() {
   <main class="parlor dark" on.keydown.escape={dragging.cancel()}>
-    <header>
-      <h1><span>"Compound Word "</span>"Shuffle"<em>"board"</em></h1>
-      <p class="round">"Round {game.contest.round_number()} of {game.contest.round_count()}"</p>
-      <button
-        class="ghost"
-        aria-label="Hints"
-        aria-pressed={preferences.shows_hints}
-        on.click={preferences.toggle_hints()}
-      >
-        <Icon name={if preferences.shows_hints { icons.lightbulb } else { icons.lightbulb_off }}/>
-        <span class="wide-only">"Hints"</span>
-      </button>
-    </header>
+    <Header/>
     <Scores/>
     <Stage/>
     <Hand/>
     <Controls/>
+    if @popup is some(:setup) { <Setup on.close={@popup = none}/> }
   </main>
+}
+
+view Header() {
+  <header>
+    <h1><span>"Compound Word "</span>"Shuffle"<em>"board"</em></h1>
+    <p class="round">"Round {game.contest.round_number()} of {game.contest.round_count()}"</p>
+    <Tool
+      label="Hints"
+      aria-pressed={preferences.shows_hints}
+      on.click={preferences.toggle_hints()}
+    >
+      <Icon name={if preferences.shows_hints { icons.lightbulb } else { icons.lightbulb_off }}/>
+    </Tool>
+    <Tool label="New game" on.click={@popup = :setup}><Icon name={icons.users}/></Tool>
+  </header>
+}
+
+view Tool(label: Str, children: view(), ...button) {
+  <button class="ghost tool" aria-label={label} title={label} ...>
+    children()<span>{label}</span>
+  </button>
 }

@@ -12,7 +12,7 @@ pub view Hand() {
         class.has-partner={
           preferences.shows_hints and game.can_aim and not game.board.partners_for(puck).is_empty()
         }
-        aria-pressed={game.can_aim and game.shot.puck == puck}
+        aria-pressed={game.stage == :aiming and game.shot.puck == puck}
         disabled={not game.can_aim}
         on.click={game.choose_puck(puck)}
       >

@@ -3,21 +3,25 @@ import router
 import ./board { Event }
 import ./contest { Contest }
 import ./motion
+import ./planner { Planner, Skill }
 import ./players { Lineup }
+import ./preferences
 import ./shot { Angle, Lane, Power, Shot }
 
 const seed_count = 1_000_000_000
 const step_ms = 1000.0 / F64(motion.steps_per_second)
 
-pub var lineup: Lineup = players.usual_lineup
+pub var lineup: Lineup = preferences.lineup
 pub var contest = Contest(first_seed(), @lineup.size)
 pub var shot = first_try()
+pub var games_started = 0
 
 pub live round = @contest.round
 pub live board = @contest.round.board
 pub live stage = @contest.round.stage
 pub live shooter = @contest.round.shooter
-pub live can_aim = @stage == :aiming
+pub live player = @lineup[@shooter]
+pub live can_aim = @stage == :aiming and @player.control == :person
 
 // An address such as "?seed=7" deals the same words each time, for friends to compare scores.
 fn first_seed() -> Int { router.query("seed")?.to_int() else Random.below(seed_count) }
@@ -25,6 +29,7 @@ fn first_seed() -> Int { router.query("seed")?.to_int() else Random.below(seed_c
 fn first_try() -> Shot { Shot { puck: @contest.round.hand().first() else 0 } }
 
 pub fn start(new_lineup: Lineup) {
+  @games_started += 1
   @lineup = new_lineup
   @contest = Contest(Random.below(seed_count), new_lineup.size)
   @shot = first_try()
@@ -79,4 +84,33 @@ task play_shot {
 
     if @stage == :aiming { @shot = first_try() }
   }
+}
+
+task play_for_computer {
+  run while @stage == :aiming
+  restart on @games_started
+
+  skill = @player.control.skill else return
+  await sleep(700ms)
+  chosen = await plan(skill)
+
+  // It lines the shot up in plain view, so that the others can see what it's trying.
+  resting = @shot
+  for twentieths in 1..=20 {
+    @shot = resting.blended(chosen, F64(twentieths) / 20.0)
+    await sleep(25ms)
+  }
+
+  await sleep(700ms)
+  _ = @contest.round.slide(chosen)
+}
+
+fn plan(skill: Skill) -> Shot {
+  var planner = Planner(@round, skill, Random.below(seed_count))
+  while not planner.is_done() {
+    planner.try_a_shot()
+    await sleep(1ms)
+  }
+
+  planner.play()
 }

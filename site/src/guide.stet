@@ -9,7 +9,7 @@ import ./screen
 
 // This goes under the pucks.
 pub view Halos() {
-  if not preferences.shows_hints { return }
+  if not preferences.shows_hints or not game.can_aim { return }
   for partner in game.board.partners_for(game.shot.puck) {
     disc = game.board.disc(partner)
     <circle

@@ -4,7 +4,13 @@ import test_tabs { BrowserTab, css, open_tab, wait }
 // house at (603, 420). Red holds black, box, ground, sea, snow and wood. Blue holds back, out,
 // port, shoe, work and worm.
 pub fn open_game() -> BrowserTab {
-  tab = open_tab("/?seed=7")
+  open_with(`[{"name": "Red", "control": "person"}, {"name": "Blue", "control": "person"}]`)
+}
+
+fn open_with(lineup: Str) -> BrowserTab {
+  tab = open_tab("/")
+  tab.store(:local, "lineup", lineup)
+  tab.visit("/?seed=7")
   tab.set_frame_rate(10)
   tab
 }

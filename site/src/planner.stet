@@ -37,7 +37,10 @@ pub fn Planner.try_a_shot(edit self) {
   if worth <= @best_worth { return }
 
   // A fluke is no use to an unsteady hand, so a promising shot has to survive some slips.
-  for _ in 0..2 { worth += worth_of(@round, wobbled(shot, @skill, edit @rng)) }
+  for _ in 0..2 {
+    worth += worth_of(copy @round, wobbled(shot, @skill, edit @rng))
+  }
+
   if worth / 3.0 > @best_worth { (@best, @best_worth) = (shot, worth / 3.0) }
 }
 

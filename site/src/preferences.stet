@@ -1,8 +1,12 @@
 // The choices that last from one visit to the next.
 import storage
+import ./players { Lineup }
 
 live hints = storage.slot("hints", true)
+live saved_lineup = storage.slot<Lineup>("lineup", players.usual_lineup)
 
 pub live shows_hints = @hints.value
+pub live lineup = @saved_lineup.value
 
 pub fn toggle_hints() { @hints.set(not @shows_hints) }
+pub fn save_lineup(chosen: Lineup) { @saved_lineup.set(chosen) }

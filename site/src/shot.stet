@@ -23,6 +23,18 @@ pub fn Shot.start(self) -> Vector {
 pub fn Shot.direction(self) -> Vector { Vector.from_degrees(F64(@angle) / 10.0) }
 pub fn Shot.velocity(self) -> Vector { @direction() * (250.0 + 11.0 * F64(@power)) }
 
+// A shot with the goal's puck, which is some fraction of the way from this one to the goal.
+pub fn Shot.blended(self, goal: Shot, fraction: F64) -> Shot {
+  Shot {
+    puck: goal.puck,
+    lane: between(@lane, goal.lane, fraction).to_int_clamped(0, 100),
+    angle: between(@angle, goal.angle, fraction).to_int_clamped(-widest_angle, widest_angle),
+    power: between(@power, goal.power, fraction).to_int_clamped(1, 100),
+  }
+}
+
+fn between(from: Int, to: Int, fraction: F64) -> F64 { F64(from) + F64(to - from) * fraction }
+
 pub fn lane_nearest(y: F64) -> Lane {
   ((y - layout.largest_radius) / lane_spacing).round().to_int_clamped(0, 100)
 }

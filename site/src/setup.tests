@@ -1,0 +1,74 @@
+import test_tabs { becomes_true, css, open_tab, wait }
+import ./helpers { compounds_of, line_up, make_seahorse, open_game, shooter }
+
+with test_tabs
+
+test "a first visit is a game against the computer, which takes its turn and hands back" {
+  tab = open_tab("/?seed=7")
+  tab.set_frame_rate(10)
+  expect tab.texts(css(".player h2")) == ["You", "Webster"]
+  line_up(tab, "sea", 35, 80)
+  tab.click("Slide")
+  expect becomes_true(4s, () => shooter(tab) == ["Webster"])
+  expect tab.is_disabled("Slide") and tab.is_disabled("port")
+  wait(8s)
+  expect shooter(tab) == ["You"] and tab.is_enabled("Slide")
+  expect tab.texts(css(".held")).map(held => held.split_text(" · ").list().size) == [5, 5]
+}
+
+test "players can be added, named and removed, and are remembered" {
+  tab = open_game()
+  tab.click("New game")
+  expect tab.is_disabled("Remove Red")
+  tab.click("Add a player")
+  tab.click("Add a player")
+  expect tab.is_disabled("Add a player")
+  tab.type("Green's name", " Ada ")
+  tab.click("Remove Blue")
+  tab.click("Start")
+  expect tab.texts(css(".player h2")) == ["Red", "Ada", "Green"]
+  expect tab.is_visible("Round 1 of 3") and tab.count(css(".hand button")) == 4
+  tab.reload()
+  expect tab.texts(css(".player h2")) == ["Red", "Ada", "Green"]
+}
+
+test "a canceled form leaves the game alone, and is forgotten" {
+  tab = open_game()
+  make_seahorse(tab)
+  tab.click("New game")
+  tab.type("Red's name", "Ada")
+  tab.click("Cancel")
+  expect compounds_of(tab, 0) == ["seahorse 2"] and tab.texts(css(".player h2")) == ["Red", "Blue"]
+  tab.click("New game")
+  expect tab.value("Red's name") == "Red"
+}
+
+test "a new game stops a puck that's sliding" {
+  tab = open_game()
+  tab.click("Slide")
+  wait(200ms)
+  tab.click("New game")
+  tab.click("Start")
+  wait(5s)
+  expect shooter(tab) == ["Red"] and tab.count(css("#table .puck")) == 5
+}
+
+test "a computer that's lining up doesn't play in the game that replaces its own" {
+  tab = open_game()
+  tab.click("New game")
+  tab.type("Who plays Red", "Sharp computer")
+  tab.click("Start")
+  wait(1s)
+  tab.click("New game")
+  tab.type("Who plays Red", "Person")
+  tab.click("Start")
+  wait(10s)
+  expect shooter(tab) == ["Red"] and tab.count(css(".hand button:enabled")) == 6
+}
+
+test "a saved lineup that makes no sense is ignored" {
+  tab = open_tab("/")
+  tab.store(:local, "lineup", `[{"name": "Alone", "control": "person"}]`)
+  tab.reload()
+  expect tab.texts(css(".player h2")) == ["You", "Webster"]
+}
