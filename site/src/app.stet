@@ -3,6 +3,7 @@ import icons { Icon }
 import ./controls { Controls, Hand }
 import ./dragging
 import ./game
+import ./news { News }
 import ./preferences
 import ./scores { Scores }
 import ./setup { Setup }
@@ -16,6 +17,7 @@ view Page() {
   <main class="parlor dark" on.keydown.escape={dragging.cancel()}>
     <Header/>
     <Scores/>
+    <News/>
     <Stage/>
     <Hand/>
     <Controls/>

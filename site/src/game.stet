@@ -2,10 +2,12 @@
 import router
 import ./board { Event }
 import ./contest { Contest }
+import ./effects
 import ./motion
 import ./planner { Planner, Skill }
 import ./players { Lineup }
 import ./preferences
+import ./report { report }
 import ./shot { Angle, Lane, Power, Shot }
 
 const seed_count = 1_000_000_000
@@ -14,6 +16,7 @@ const step_ms = 1000.0 / F64(motion.steps_per_second)
 pub var lineup: Lineup = preferences.lineup
 pub var contest = Contest(first_seed(), @lineup.size)
 pub var shot = first_try()
+pub var last_shot = ""  // What the last shot of this round did, in words.
 pub var games_started = 0
 
 pub live round = @contest.round
@@ -32,12 +35,18 @@ pub fn start(new_lineup: Lineup) {
   @games_started += 1
   @lineup = new_lineup
   @contest = Contest(Random.below(seed_count), new_lineup.size)
-  @shot = first_try()
+  begin_round()
 }
 
 pub fn start_next_round() {
   @contest.start_next_round()
+  begin_round()
+}
+
+fn begin_round() {
   @shot = first_try()
+  @last_shot = ""
+  effects.clear()
 }
 
 pub fn choose_puck(puck: Int) {
@@ -65,25 +74,35 @@ pub fn slide() {
   if @can_aim { _ = @contest.round.slide(@shot) }
 }
 
-// Time moves in fixed steps, so a shot ends the same way at any frame rate.
 task play_shot {
   run while @stage == :sliding
 
+  (name, word, before) = (copy @player.name, Text(@board.word(@shot.puck)), copy @board)
+  var events = List<Event>()
   var last_frame = await Window.next_frame(), unplayed_ms = 0.0
-  loop {
+  while @stage == :sliding {
     now = await Window.next_frame()
 
     // A hidden tab gets no frames, so a long gap counts as a short one.
     unplayed_ms += min(now - last_frame, 100.0)
     last_frame = now
-    var events = List<Event>()
-    while unplayed_ms >= step_ms {
-      @contest.round.step(edit events)
-      unplayed_ms -= step_ms
-    }
-
-    if @stage == :aiming { @shot = first_try() }
+    events.append(advance(edit unplayed_ms))
   }
+
+  @last_shot = report(name, word, before, @board, events)
+  @shot = first_try()
+}
+
+// Time moves in fixed steps, so a shot ends the same way at any frame rate.
+fn advance(edit unplayed_ms: F64) -> List<Event> {
+  var events = List<Event>()
+  while unplayed_ms >= step_ms {
+    @contest.round.step(edit events)
+    unplayed_ms -= step_ms
+  }
+
+  for event in events { effects.show(event, @board) }
+  events
 }
 
 task play_for_computer {

@@ -1,5 +1,6 @@
 // The table and everything that's drawn on it.
 import ./dragging
+import ./effects { Effects }
 import ./game
 import ./guide { Guide, Halos }
 import ./pucks
@@ -29,6 +30,7 @@ pub view Stage() {
           <pucks.Pucks board={game.board}/>
           <Band/>
           if game.stage == :aiming { <Guide/> }
+          <Effects/>
         </g>
       </svg>
       if game.stage == :over { <Results/> }

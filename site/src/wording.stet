@@ -1,7 +1,7 @@
 // The sentences that the page puts together. They're in the past tense, which reads well whether a
 // player is called Ada or You.
 
-fn listed(items: [Text]) -> Text {
+pub fn listed(items: [Text]) -> Text {
   last = items.last() else return ""
   if items.size == 1 { last } else { "{items[..items.size - 1].join(", ")} and {last}" }
 }

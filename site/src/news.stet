@@ -1,0 +1,30 @@
+// The line above the table, which says what the last shot did and what happens next.
+import ./game
+
+pub view News() {
+  <p class="news" role="status">
+    <span class="last-shot">{game.last_shot}</span>
+    " "
+    if game.stage == :aiming { <b class="seat-{game.shooter}">{prompt()}</b> }
+  </p>
+}
+
+fn prompt() -> Text {
+  name = game.player.name
+  if not game.can_aim { return "{name} is lining up…" }
+  turn = if game.lineup.count(player => player.control == :person) == 1 {
+    "Your turn"
+  } else {
+    "Over to {name}"
+  }
+
+  if game.last_shot.is_empty() {
+    return "{turn}. Pick a word, pull back on the table and let go."
+  }
+
+  if game.round.hands.sum(hand => hand.size) == 1 {
+    "{turn}, for the last puck."
+  } else {
+    "{turn}."
+  }
+}

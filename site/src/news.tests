@@ -1,0 +1,47 @@
+import test_tabs { BrowserTab, becomes_true, css, wait }
+import ./helpers { line_up, make_seahorse, open_game, play, waste_shots }
+
+with test_tabs
+
+fn news(tab: BrowserTab) -> Text { tab.texts(css(".news")).join("") }
+
+test "the news tells of a compound, and of a steal" {
+  tab = open_game()
+  expect news(tab) == "Over to Red. Pick a word, pull back on the table and let go."
+  make_seahorse(tab)
+  expect news(tab) == "Red made seahorse for 2. Over to Blue."
+  play(tab, "port", 35, 80)
+  expect news(tab) == "Blue split seahorse and made seaport for 2. Off the end: horse. Over to Red."
+}
+
+test "it tells of a compound that's pushed into another zone" {
+  tab = open_game()
+  make_seahorse(tab)
+  play(tab, "shoe", 35, 57)
+  expect news(tab) == "Blue moved seahorse from 2 to 3. Over to Red."
+}
+
+test "it tells of pucks that are lost, and of the last puck" {
+  tab = open_game()
+  line_up(tab, "sea", 68, 100, angle: -85)
+  tab.click("Slide")
+  wait(3s)
+  expect news(tab) == "Red slid sea. Off the end: sea. Over to Blue."
+  waste_shots(tab, 10)
+  expect news(tab) == "Red slid wood. Short of the red line: wood. Over to Blue, for the last puck."
+}
+
+test "a compound that goes over the end has no points" {
+  tab = open_game()
+  play(tab, "black", 65, 100)
+  expect news(tab) == "Red made blackbird. Off the end: bird and black. Over to Blue."
+}
+
+test "a new compound's name appears on the table for a moment" {
+  tab = open_game()
+  line_up(tab, "sea", 35, 80)
+  tab.click("Slide")
+  expect becomes_true(1s, () => tab.count(css(".new-word", text: "seahorse")) == 1)
+  wait(2s)
+  expect tab.count(css(".new-word")) == 0
+}
