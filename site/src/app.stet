@@ -8,8 +8,9 @@ import ./preferences
 import ./scores { Scores }
 import ./setup { Setup }
 import ./stage { Stage }
+import ./word_book { WordBook }
 
-type Popup = setup
+type Popup = setup | word_book
 
 var popup: Popup? = none
 
@@ -21,7 +22,12 @@ view Page() {
     <Stage/>
     <Hand/>
     <Controls/>
-    if @popup is some(:setup) { <Setup on.close={@popup = none}/> }
+    if @popup is some(shown) {
+      match shown {
+        :setup => <Setup on.close={@popup = none}/>
+        :word_book => <WordBook on.close={@popup = none}/>
+      }
+    }
   </main>
 }
 
@@ -36,6 +42,7 @@ view Header() {
     >
       <Icon name={if preferences.shows_hints { icons.lightbulb } else { icons.lightbulb_off }}/>
     </Tool>
+    <Tool label="Word book" on.click={@popup = :word_book}><Icon name={icons.book_open}/></Tool>
     <Tool label="New game" on.click={@popup = :setup}><Icon name={icons.users}/></Tool>
   </header>
 }

@@ -9,6 +9,7 @@ import ./players { Lineup }
 import ./preferences
 import ./report { report }
 import ./shot { Angle, Lane, Power, Shot }
+import ./word_book
 
 const seed_count = 1_000_000_000
 const step_ms = 1000.0 / F64(motion.steps_per_second)
@@ -95,13 +96,20 @@ task play_shot {
 
 // Time moves in fixed steps, so a shot ends the same way at any frame rate.
 fn advance(edit unplayed_ms: F64) -> List<Event> {
+  is_by_person = @player.control == :person
   var events = List<Event>()
   while unplayed_ms >= step_ms {
     @contest.round.step(edit events)
     unplayed_ms -= step_ms
   }
 
-  for event in events { effects.show(event, @board) }
+  for event in events {
+    effects.show(event, @board)
+    if is_by_person and event is :coupled(bond, _) {
+      word_book.record(@board.couplings.spelling(bond))
+    }
+  }
+
   events
 }
 

@@ -1,0 +1,38 @@
+import test_tabs { BrowserTab, css, wait }
+import ./helpers { make_seahorse, open_game, play }
+
+with test_tabs
+
+fn first_cells(tab: BrowserTab, count: Int) -> List<Text> { tab.texts(css("dialog td"))[..count] }
+
+test "the book counts what people have made, on any visit, and lists that first" {
+  tab = open_game()
+  make_seahorse(tab)
+  play(tab, "port", 35, 80)
+  tab.reload()
+  play(tab, "sea", 35, 80)
+  tab.click("Word book")
+  expect tab.is_visible("Only these words couple. You've made 2 of the 394.")
+  expect first_cells(tab, 9)
+    == ["seahorse", "sea + horse", "2", "seaport", "sea + port", "1", "airdrop", "air + drop", "0"]
+}
+
+test "a search finds a word in either half" {
+  tab = open_game()
+  tab.click("Word book")
+  tab.type("Find a word", "pot")
+  wait(1s)
+  expect tab.texts(css("dialog td:first-child"))
+    == ["flowerpot", "pothole", "potpie", "spotlight", "sunspot", "teapot"]
+}
+
+test "the computer's compounds aren't counted" {
+  tab = open_game()
+  tab.click("New game")
+  tab.type("Who plays Red", "Sharp computer")
+  tab.click("Start")
+  wait(10s)
+  expect tab.count(css(".pair.seat-0")) > 0
+  tab.click("Word book")
+  expect tab.is_visible("Only these words couple. You've made 0 of the 394.")
+}
