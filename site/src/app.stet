@@ -42,6 +42,13 @@ view Header() {
     >
       <Icon name={if preferences.shows_hints { icons.lightbulb } else { icons.lightbulb_off }}/>
     </Tool>
+    <Tool
+      label="Sound"
+      aria-pressed={preferences.plays_sound}
+      on.click={preferences.toggle_sound()}
+    >
+      <Icon name={if preferences.plays_sound { icons.volume_2 } else { icons.volume_x }}/>
+    </Tool>
     <Tool label="Word book" on.click={@popup = :word_book}><Icon name={icons.book_open}/></Tool>
     <Tool label="New game" on.click={@popup = :setup}><Icon name={icons.users}/></Tool>
   </header>

@@ -74,3 +74,11 @@ test "a shot ends in the same place at any frame rate, even if the tab is hidden
   wait(3s)
   expect place_of(fast, ".clasp") == place_of(slow, ".clasp")
 }
+
+test "sound can be turned off, and stays off" {
+  tab = open_game()
+  expect tab.attribute("Sound", "aria-pressed") == "true"
+  tab.click("Sound")
+  tab.reload()
+  expect tab.attribute("Sound", "aria-pressed") == "false"
+}

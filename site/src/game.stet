@@ -9,6 +9,7 @@ import ./players { Lineup }
 import ./preferences
 import ./report { report }
 import ./shot { Angle, Lane, Power, Shot }
+import ./sound
 import ./word_book
 
 const seed_count = 1_000_000_000
@@ -33,6 +34,7 @@ fn first_seed() -> Int { router.query("seed")?.to_int() else Random.below(seed_c
 fn first_try() -> Shot { Shot { puck: @contest.round.hand().first() else 0 } }
 
 pub fn start(new_lineup: Lineup) {
+  sound.wake()
   @games_started += 1
   @lineup = new_lineup
   @contest = Contest(Random.below(seed_count), new_lineup.size)
@@ -72,6 +74,7 @@ pub fn aim_like(other: Shot) {
 }
 
 pub fn slide() {
+  sound.wake()
   if @can_aim { _ = @contest.round.slide(@shot) }
 }
 
@@ -105,6 +108,7 @@ fn advance(edit unplayed_ms: F64) -> List<Event> {
 
   for event in events {
     effects.show(event, @board)
+    sound.play(event)
     if is_by_person and event is :coupled(bond, _) {
       word_book.record(@board.couplings.spelling(bond))
     }

@@ -3,10 +3,13 @@ import storage
 import ./players { Lineup }
 
 live hints = storage.slot("hints", true)
+live sound = storage.slot("sound", true)
 live saved_lineup = storage.slot<Lineup>("lineup", players.usual_lineup)
 
 pub live shows_hints = @hints.value
+pub live plays_sound = @sound.value
 pub live lineup = @saved_lineup.value
 
 pub fn toggle_hints() { @hints.set(not @shows_hints) }
+pub fn toggle_sound() { @sound.set(not @plays_sound) }
 pub fn save_lineup(chosen: Lineup) { @saved_lineup.set(chosen) }
