@@ -3,6 +3,8 @@ import icons { Icon }
 import ./controls { Controls, Hand }
 import ./dragging
 import ./game
+import ./help { Help }
+import ./keys
 import ./news { News }
 import ./preferences
 import ./scores { Scores }
@@ -10,12 +12,12 @@ import ./setup { Setup }
 import ./stage { Stage }
 import ./word_book { WordBook }
 
-type Popup = setup | word_book
+type Popup = help | setup | word_book
 
 var popup: Popup? = none
 
 view Page() {
-  <main class="parlor dark" on.keydown.escape={dragging.cancel()}>
+  <main class="parlor dark" on.keydown={keys.press(event)} on.keydown.escape={dragging.cancel()}>
     <Header/>
     <Scores/>
     <News/>
@@ -24,6 +26,7 @@ view Page() {
     <Controls/>
     if @popup is some(shown) {
       match shown {
+        :help => <Help on.close={@popup = none}/>
         :setup => <Setup on.close={@popup = none}/>
         :word_book => <WordBook on.close={@popup = none}/>
       }
@@ -50,6 +53,9 @@ view Header() {
       <Icon name={if preferences.plays_sound { icons.volume_2 } else { icons.volume_x }}/>
     </Tool>
     <Tool label="Word book" on.click={@popup = :word_book}><Icon name={icons.book_open}/></Tool>
+    <Tool label="How to play" on.click={@popup = :help}>
+      <Icon name={icons.circle_question_mark}/>
+    </Tool>
     <Tool label="New game" on.click={@popup = :setup}><Icon name={icons.users}/></Tool>
   </header>
 }

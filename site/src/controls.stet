@@ -73,6 +73,7 @@ view Slider(
       step={step}
       value={setting}
       on.input={on.move(value)}
+      on.keydown={keep_arrows(event)}
     />
   </label>
 }
@@ -80,4 +81,9 @@ view Slider(
 fn describe(angle: Angle) -> Text {
   if angle == 0 { return "straight" }
   "{(F64(angle.abs()) / 10.0).to_fixed(1)}° {if angle < 0 { "left" } else { "right" }}"
+}
+
+// A slider that has the focus keeps the arrow keys, which are otherwise the page's shortcuts.
+fn keep_arrows(event: KeyEvent) {
+  if event.key.starts_with("Arrow") { event.stop_propagation() }
 }

@@ -67,7 +67,7 @@ view LostPuck(word: Str, disc: Disc) {
 
   <g transform="translate({disc.position.x} {disc.position.y})">
     <g class="lost" style.translate="{@drift.x}px {@drift.y}px">
-      <pucks.Puck word={word} disc={Disc { position: Vector {}, radius: disc.radius }}/>
+      <pucks.Puck piece={pucks.piece_at(word, Vector {})}/>
     </g>
   </g>
 }

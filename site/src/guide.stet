@@ -2,7 +2,6 @@
 import ./forecast { Outcome, forecast }
 import ./game
 import ./layout
-import ./motion { Disc }
 import ./preferences
 import ./pucks
 import ./screen
@@ -32,7 +31,7 @@ pub view Guide() {
     <polyline points={@expected.path.map(point => "{point.x},{point.y}").join(" ")}/>
     <g class="ghost" transform={screen.upright_at(@end)}><circle r={@radius}/></g>
     <g class="ready">
-      <pucks.Puck word={@word} disc={Disc { position: game.shot.start(), radius: @radius }}/>
+      <pucks.Puck piece={pucks.piece_at(@word, game.shot.start())}/>
     </g>
     if preferences.shows_hints and caption(@expected.outcome) is some(words) {
       <g class="caption" transform={screen.upright_at(screen.room_for_label(@end))}>

@@ -1,45 +1,62 @@
 // The pucks on the table, loose or coupled.
 import ./board { Board }
-import ./couplings { Bond }
+import ./layout
 import ./motion { Disc }
 import ./screen
+import ./vector { Vector }
+
+pub data Piece { word: Text, disc: Disc }
+
+pub fn piece_at(word: Str, position: Vector) -> Piece {
+  Piece { word, disc: Disc { position, radius: layout.radius_for(word) } }
+}
+
+pub fn piece_on(board: Board, puck: Int) -> Piece {
+  Piece { word: board.word(puck), disc: board.disc(puck) }
+}
 
 pub view Pucks(board: Board) {
   for puck, slot in board.discs key puck {
-    disc = slot else continue
-    if board.couplings.is_loose(puck) { <Puck word={board.word(puck)} disc={disc}/> }
+    if slot is not none and board.couplings.is_loose(puck) { <Puck piece={piece_on(board, puck)}/> }
   }
 
-  for bond in board.couplings.bonds key bond.head { <Pair board={board} bond={bond}/> }
+  for bond in board.couplings.bonds key bond.head {
+    <Pair
+      head={piece_on(board, bond.head)}
+      tail={piece_on(board, bond.tail)}
+      owner={bond.owner}
+      points={board.points(bond)}
+    />
+  }
 }
 
-pub view Puck(word: Str, disc: Disc) {
-  <g class="puck letters-{word.size}" data-word={word} transform={screen.upright_at(disc.position)}>
-    <circle class="shadow" cy="4" r={disc.radius + 1.0}/>
-    <circle class="rim" r={disc.radius - 0.5}/>
-    <circle class="cap" r={disc.radius - 5.0}/>
-    <circle class="gloss" r={disc.radius - 5.0}/>
-    <text>{word}</text>
+pub view Puck(piece: Piece) {
+  live radius = piece.disc.radius
+
+  <g
+    class="puck letters-{piece.word.size}"
+    data-word={piece.word}
+    transform={screen.upright_at(piece.disc.position)}
+  >
+    <circle class="shadow" cy="4" r={@radius + 1.0}/>
+    <circle class="rim" r={@radius - 0.5}/>
+    <circle class="cap" r={@radius - 5.0}/>
+    <circle class="gloss" r={@radius - 5.0}/>
+    <text>{piece.word}</text>
   </g>
 }
 
-view Pair(board: Board, bond: Bond) {
-  live head = board.disc(bond.head)
-  live tail = board.disc(bond.tail)
+pub view Pair(head: Piece, tail: Piece, owner: Int, points: Int) {
+  live from = head.disc.position
+  live to = tail.disc.position
 
-  <g class="pair seat-{bond.owner}" data-compound={board.couplings.spelling(bond)}>
-    <line
-      class="neck"
-      x1={@head.position.x}
-      y1={@head.position.y}
-      x2={@tail.position.x}
-      y2={@tail.position.y}
-    />
-    <Puck word={board.word(bond.head)} disc={@head}/>
-    <Puck word={board.word(bond.tail)} disc={@tail}/>
-    <g class="clasp" transform={screen.upright_at(board.clasp(bond))}>
-      <circle r="12"/>
-      <text>"{board.points(bond)}"</text>
+  <g class="pair seat-{owner}">
+    <line class="neck" x1={@from.x} y1={@from.y} x2={@to.x} y2={@to.y}/>
+    <Puck piece={head}/>
+    <Puck piece={tail}/>
+    <g class="clasp" transform={screen.upright_at(head.disc.edge_toward(tail.disc))}>
+      <circle r="11"/>
+      <text>"{points}"</text>
     </g>
   </g>
 }

@@ -1,0 +1,42 @@
+import test_tabs { css, wait }
+import ./helpers { compounds_of, open_game, shooter }
+
+with test_tabs
+
+test "a shot can be played from the keyboard" {
+  tab = open_game()
+  for key in ["n", "n", "n", "down", "down", "up", "left"] { tab.press(key) }
+  for _ in 0..4 { tab.press("shift+up") }
+  for _ in 0..16 { tab.press("right") }
+  expect tab.texts(css(".ready")) == ["sea"]
+  expect tab.texts(css(".controls b")) == ["34", "0.5° right", "80%"]
+  tab.press("s")
+  wait(4s)
+  expect compounds_of(tab, 0) == ["seahorse 2"]
+}
+
+test "holding the key down doesn't play the next turn too" {
+  tab = open_game()
+  tab.key_down("s")
+  wait(4s)
+  tab.key_repeat("s")
+  wait(4s)
+  expect shooter(tab) == ["Blue"]
+}
+
+test "a slider that has the focus keeps the arrows" {
+  tab = open_game()
+  tab.press_in("Position", "right")
+  expect tab.texts(css(".controls b")) == ["51", "straight", "50%"]
+}
+
+test "keys do nothing behind the help, which lists them" {
+  tab = open_game()
+  tab.click("How to play")
+  tab.press("s")
+  tab.click("Keys")
+  expect tab.is_visible("Next word")
+  tab.click("Got it")
+  wait(4s)
+  expect shooter(tab) == ["Red"]
+}
