@@ -9,6 +9,7 @@ import ./news { News }
 import ./preferences
 import ./scores { Scores }
 import ./setup { Setup }
+import ./sound
 import ./stage { Stage }
 import ./word_book { WordBook }
 
@@ -45,11 +46,7 @@ view Header() {
     >
       <Icon name={if preferences.shows_hints { icons.lightbulb } else { icons.lightbulb_off }}/>
     </Tool>
-    <Tool
-      label="Sound"
-      aria-pressed={preferences.plays_sound}
-      on.click={preferences.toggle_sound()}
-    >
+    <Tool label="Sound" aria-pressed={preferences.plays_sound} on.click={sound.toggle()}>
       <Icon name={if preferences.plays_sound { icons.volume_2 } else { icons.volume_x }}/>
     </Tool>
     <Tool label="Word book" on.click={@popup = :word_book}><Icon name={icons.book_open}/></Tool>

@@ -75,10 +75,13 @@ test "a shot ends in the same place at any frame rate, even if the tab is hidden
   expect place_of(fast, ".clasp") == place_of(slow, ".clasp")
 }
 
-test "sound can be turned off, and stays off" {
+test "sound can be turned on, stays on, and doesn't get in the way of a steal" {
   tab = open_game()
-  expect tab.attribute("Sound", "aria-pressed") == "true"
+  expect tab.attribute("Sound", "aria-pressed") == "false"
   tab.click("Sound")
   tab.reload()
-  expect tab.attribute("Sound", "aria-pressed") == "false"
+  expect tab.attribute("Sound", "aria-pressed") == "true"
+  make_seahorse(tab)
+  play(tab, "port", 35, 80)
+  expect compounds_of(tab, 1) == ["seaport 2"] and tab.browser_messages().is_empty()
 }

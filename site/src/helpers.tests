@@ -4,12 +4,11 @@ import test_tabs { BrowserTab, css, open_tab, wait }
 // house at (603, 420). Red holds black, box, ground, sea, snow and wood. Blue holds back, out,
 // port, shoe, work and worm.
 pub fn open_game() -> BrowserTab {
-  open_with(`[{"name": "Red", "control": "person"}, {"name": "Blue", "control": "person"}]`)
-}
-
-fn open_with(lineup: Str) -> BrowserTab {
   tab = open_tab("/")
-  tab.store(:local, "lineup", lineup)
+  tab.store(:local, "lineup", `[{"name": "Red"}, {"name": "Blue"}]`)
+
+  // Sound would move a test to Chromium, which is much slower.
+  tab.store(:local, "sound", "false")
   tab.visit("/?seed=7")
   tab.set_frame_rate(10)
   tab

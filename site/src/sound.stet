@@ -7,7 +7,13 @@ var audio: AudioContext? = none
 
 // A browser allows sound only after a click or a key press, so the handlers for those call this.
 pub fn wake() {
+  if not preferences.plays_sound { return }
   if @audio is none and window.supports("AudioContext") { @audio = AudioContext() }
+}
+
+pub fn toggle() {
+  preferences.toggle_sound()
+  wake()
 }
 
 pub fn play(event: Event) {
