@@ -28,9 +28,9 @@ body { background: radial-gradient(ellipse at 50% 45%, #1d4a44, #0b1f1f 85%) fix
     "news   news" auto
     "stage  stage" minmax(15rem, 1fr)
     "hand   controls" auto / auto minmax(0, 1fr);
-  gap: 0.5rem 1.5rem;
+  gap: 0.45rem 1.5rem;
   height: 100dvh;
-  max-width: min(96rem, max(60rem, 142dvh));
+  max-width: min(96rem, max(60rem, 156dvh));
   margin: auto;
   padding: 0.6rem 1rem 0.9rem;
   background: none;
@@ -41,3 +41,11 @@ h1 { margin: 0; font-size: 1.6rem; color: var(--ivory); white-space: nowrap }
 h1 span { font-weight: 400 }
 h1 em { color: var(--gold); font-style: normal }
 .round { margin: 0 auto 0 1rem; color: var(--quiet); white-space: nowrap }
+h2 { font-family: var(--font-heading) }
+.tool { background: none }
+.tool:hover { background: #ffffff1a }
+.tool[aria-pressed="true"] svg { color: var(--gold) }
+.tool[aria-pressed="false"] { color: var(--quiet) }
+
+dialog { --background: #10292a; --card: #10292a; --popover: #10292a; --muted: #1b3a3a; --secondary: #1f4241; --accent: #1f4241; background: #10292a }
+dialog h2 { font-size: 1.5rem }

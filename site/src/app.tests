@@ -29,6 +29,7 @@ test "a compound is drawn and counted as its maker's, and then the turn passes" 
   tab = open_game()
   make_seahorse(tab)
   expect tab.texts(css(".pair.seat-0 text")) == ["sea", "horse", "2"]
+  expect tab.texts(css(".name-tag.seat-0")) == ["seahorse"]
   expect place_of(tab, ".clasp").0.is_near(682.0, 4.0)
   expect compounds_of(tab, 0) == ["seahorse 2"] and compounds_of(tab, 1).is_empty()
   expect tab.texts(css(".seat-0 .pending")) == ["+2"] and tab.texts(css(".total")) == ["0", "0"]

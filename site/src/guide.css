@@ -12,3 +12,13 @@ polyline { fill: none; stroke: var(--seat); stroke-width: 6; stroke-dasharray: 0
   paint-order: stroke;
   font: italic 700 24px var(--font-heading);
 }
+
+.pull-hint path { fill: none; stroke: var(--seat); stroke-width: 7; stroke-linecap: round; stroke-linejoin: round; opacity: 0.35 }
+
+@media (prefers-reduced-motion: no-preference) {
+  .pull-hint path { animation: beckon 1.5s infinite }
+  .pull-hint path:nth-child(2) { animation-delay: 0.2s }
+  .pull-hint path:nth-child(3) { animation-delay: 0.4s }
+}
+
+@keyframes beckon { 25% { opacity: 1 } }

@@ -1,4 +1,5 @@
 // What's drawn while a shot is lined up: the puck, its path, and hints about its partners.
+import ./dragging
 import ./forecast { Outcome, forecast }
 import ./game
 import ./layout
@@ -30,6 +31,7 @@ pub view Guide() {
   <g class="guide seat-{game.shooter}">
     <polyline points={@expected.path.map(point => "{point.x},{point.y}").join(" ")}/>
     <g class="ghost" transform={screen.upright_at(@end)}><circle r={@radius}/></g>
+    if is_first_shot() { <PullHint/> }
     <g class="ready">
       <pucks.Puck piece={pucks.piece_at(@word, game.shot.start())}/>
     </g>
@@ -38,6 +40,22 @@ pub view Guide() {
         <text>{words}</text>
       </g>
     }
+  </g>
+}
+
+fn is_first_shot() -> Bool {
+  game.can_aim
+    and game.contest.round_number() == 1
+    and game.last_shot.is_empty()
+    and dragging.sling is none
+}
+
+// Arrows that run backward from the puck, to show the gesture.
+view PullHint() {
+  live start = game.shot.start()
+
+  <g class="pull-hint" transform="translate({@start.x} {@start.y})">
+    for x in [-62, -90, -118] { <path d="M {x} -17 l -15 17 l 15 17"/> }
   </g>
 }
 

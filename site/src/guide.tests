@@ -1,5 +1,5 @@
 import test_tabs { BrowserTab, css }
-import ./helpers { line_up, make_seahorse, open_game, place_of, play }
+import ./helpers { line_up, make_seahorse, open_game, place_of }
 
 with test_tabs
 
@@ -53,4 +53,11 @@ test "a puck that's banked off a rail stops where the guide said" {
   tab.click("Slide")
   test_tabs.wait(3s)
   expect place_of(tab, "[data-word=wood]") == expected
+}
+
+test "arrows show the gesture until the first shot has been played" {
+  tab = open_game()
+  expect tab.count(css(".pull-hint")) == 1
+  make_seahorse(tab)
+  expect tab.count(css(".pull-hint")) == 0
 }

@@ -4,6 +4,7 @@ import ./layout
 import ./motion { Disc }
 import ./screen
 import ./vector { Vector }
+import ./couplings
 
 pub data Piece { word: Text, disc: Disc }
 
@@ -16,6 +17,8 @@ pub fn piece_on(board: Board, puck: Int) -> Piece {
 }
 
 pub view Pucks(board: Board) {
+  for bond in board.couplings.bonds key bond.head { <NameTag board={board} bond={bond}/> }
+
   for puck, slot in board.discs key puck {
     if slot is not none and board.couplings.is_loose(puck) { <Puck piece={piece_on(board, puck)}/> }
   }
@@ -59,6 +62,16 @@ pub view Pair(head: Piece, tail: Piece, owner: Int, points: Int) {
       <text>"{points}"</text>
     </g>
   </g>
+}
+
+// A pair can stop either way round, so its word is written beside it. That goes under the pucks,
+// where it can't hide one.
+view NameTag(board: Board, bond: couplings.Bond) {
+  live place = screen.room_beside(board.disc(bond.head), board.disc(bond.tail))
+
+  <text class="name-tag seat-{bond.owner}" transform={screen.upright_at(@place)}>
+    {board.couplings.spelling(bond)}
+  </text>
 }
 
 // The gradients that pucks.css refers to.

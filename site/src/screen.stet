@@ -1,6 +1,7 @@
 // Where the table lies on the screen. It runs from left to right in a wide window, and from bottom
 // to top in a tall one.
 import ./layout
+import ./motion { Disc }
 import ./vector { Vector }
 
 pub const rail = 22.0
@@ -46,5 +47,24 @@ pub fn room_for_label(point: Vector) -> Vector {
     Vector { x: min(point.x + 62.0, layout.length), y: point.y.clamp(70.0, layout.width - 70.0) }
   } else {
     Vector { x: min(point.x, layout.length), y: max(point.y - 58.0, 0.0) }
+  }
+}
+
+// Where a label for a pair can go: just below it on the screen, or above it if a rail is there.
+pub fn room_beside(one: Disc, other: Disc) -> Vector {
+  middle = (one.position + other.position) / 2.0
+  reach = max(one.radius, other.radius) + 15.0
+  half_span = (other.position - one.position) / 2.0
+  if @is_tall {
+    return Vector {
+      x: middle.x - half_span.x.abs() - reach,
+      y: middle.y.clamp(60.0, layout.width - 60.0),
+    }
+  }
+
+  offset = half_span.y.abs() + reach
+  Vector {
+    ..middle,
+    y: if middle.y + offset < layout.width - 12.0 { middle.y + offset } else { middle.y - offset },
   }
 }
