@@ -47,5 +47,65 @@ h2 { font-family: var(--font-heading) }
 .tool[aria-pressed="true"] svg { color: var(--gold) }
 .tool[aria-pressed="false"] { color: var(--quiet) }
 
-dialog { --background: #10292a; --card: #10292a; --popover: #10292a; --muted: #1b3a3a; --secondary: #1f4241; --accent: #1f4241; background: #10292a }
+dialog {
+  --background: #10292a;
+  --card: #10292a;
+  --popover: #10292a;
+  --muted: #1b3a3a;
+  --secondary: #1f4241;
+  --accent: #1f4241;
+  --border: #2b504f;
+  --muted-foreground: var(--quiet);
+  background: var(--background);
+}
+
 dialog h2 { font-size: 1.5rem }
+
+@media (width < 68rem) {
+  .tool { padding-inline: 0.5rem }
+  .tool span { display: none }
+}
+
+@media (width < 44rem) {
+  h1 { font-size: 1.15rem }
+  h1 span { display: block; font-size: 0.7rem; line-height: 1 }
+  .round { margin-left: 0.4rem; font-size: 0.75rem }
+  .parlor > header { gap: 0 }
+  .parlor > header .tool { min-width: 0; padding-inline: 0.45rem }
+}
+
+/* The table stands upright with the hand beside it, and takes all of the height that it can. The
+   sliders are a scroll away, since a finger has little use for them. */
+@media (orientation: portrait) {
+  .parlor {
+    grid-template:
+      "header   header" 2.5rem
+      "scores   scores" 3.4rem
+      "news     news" 2.1rem
+      "stage    hand" max(26rem, 100svh - 9.7rem)
+      "controls controls" auto / minmax(0, 1fr) auto;
+    gap: 0.3rem 0.5rem;
+    height: auto;
+    max-width: max(26rem, 62svh);
+    padding: 0.3rem 0.6rem 1rem;
+  }
+
+  .tool span { display: none }
+}
+
+/* On a phone that's on its side, the hand goes beside the table too. */
+@media (orientation: landscape) and (height < 32rem) {
+  .parlor {
+    grid-template:
+      "header   header" 2rem
+      "scores   scores" 3.4rem
+      "hand     stage" max(12rem, 100svh - 8.3rem)
+      "news     news" auto
+      "controls controls" auto / auto minmax(0, 1fr);
+    gap: 0.2rem 0.6rem;
+    height: auto;
+    padding-top: 0.2rem;
+  }
+
+  h1 { font-size: 1.15rem }
+}

@@ -86,3 +86,25 @@ test "sound can be turned on, stays on, and doesn't get in the way of a steal" {
   play(tab, "port", 35, 80)
   expect compounds_of(tab, 1) == ["seaport 2"] and tab.browser_messages().is_empty()
 }
+
+test "the table and the hand fit the window, from a phone to a desktop" {
+  tab = open_game()
+  for (width, height) in [
+    (360, 640), (390, 800), (820, 380), (768, 1024), (1280, 720), (1920, 1080),
+  ] {
+    tab.resize(width, height)
+    expect not tab.overflows_horizontally(css("html"))
+    (picture, hand) = (tab.bounding_box(css("#table")), tab.bounding_box(css(".hand")))
+    expect not picture.overlaps(hand)
+    expect max(picture.y + picture.height, hand.y + hand.height) <= F64(height)
+    expect (max(picture.width, picture.height) / min(picture.width, picture.height)).is_near(
+      1190.0 / 524.0,
+      0.005,
+    )
+  }
+}
+
+test "clicking, typing and reloading at random breaks nothing" {
+  set_time_limit(120s)
+  open_game().run_random_steps(80)
+}

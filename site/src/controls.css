@@ -51,3 +51,18 @@ label span { display: flex; justify-content: space-between; color: var(--quiet);
 label b { color: var(--ivory); font-variant-numeric: tabular-nums }
 input { width: 100%; min-width: 0 }
 .primary { height: 3rem; padding-inline: 1.6rem; font-size: 1.1rem; font-weight: 700 }
+
+@media (orientation: portrait), (height < 32rem) {
+  .hand { width: 3.7rem; height: auto; flex-flow: column; justify-content: end; padding-bottom: 0.5rem }
+  .hand button { flex: none; width: 3.7rem; height: 3.7rem; border-width: 3px; font-size: 1.05rem }
+  .hand .letters-5 { font-size: 0.95rem }
+  .hand .letters-6 { font-size: 0.85rem }
+}
+
+@media (orientation: portrait) {
+  .controls { grid-template-columns: 1fr 1fr; gap: 0.6rem 1.1rem; margin-top: 0.8rem }
+}
+
+@media (orientation: landscape) and (height < 32rem) {
+  .hand { width: 7.9rem; flex-flow: row wrap; place-content: center start }
+}

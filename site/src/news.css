@@ -9,3 +9,7 @@
 }
 
 b { color: var(--seat-light) }
+
+@media (width < 60rem) {
+  .news { font-size: 0.92rem }
+}

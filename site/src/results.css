@@ -22,11 +22,11 @@ ul { display: grid; gap: 0.4rem; margin: 0; padding: 0; list-style: none }
 li { display: grid; grid-template-columns: minmax(0, 1fr) auto; align-items: baseline; margin: 0; line-height: 1.2 }
 li span { overflow: hidden; color: var(--seat-light); font-weight: 700; text-overflow: ellipsis }
 li b { color: var(--ivory); font-size: 1.3rem }
-li small { color: var(--quiet) }
+li small { grid-column: 1 / -1; color: var(--quiet) }
 .primary { font-weight: 700 }
 
 @media (orientation: portrait) {
   .results { top: auto; right: 4%; bottom: 1.5%; translate: none; width: 92%; gap: 0.4rem; padding: 0.6rem 0.9rem }
   ul { grid-template-columns: 1fr 1fr; column-gap: 1.2rem }
-  h2, .verdict { font-size: 1.15rem }
+  h2, .verdict, li b { font-size: 1.1rem }
 }

@@ -1,4 +1,4 @@
-// The card that appears when a round ends. It lies behind the foul line, where there are no pucks.
+// The card that appears when a round ends. It lies at the players' end, away from the pucks.
 import ./game
 import ./wording
 

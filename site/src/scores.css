@@ -23,3 +23,15 @@ h2 { grid-area: name; overflow: hidden; color: var(--seat-light); font-size: 1.1
 .pending { color: var(--gold); font-size: 1.2rem; font-weight: 700 }
 ul { grid-area: compounds; display: flex; gap: 0.3rem; overflow-x: auto; list-style: none; scrollbar-width: none }
 li { margin: 0; padding: 0.05rem 0.55rem; border-radius: 1rem; background: var(--seat); color: white; font: 0.95rem/1.4 var(--font-heading) }
+
+@media (orientation: portrait), (height < 32rem) {
+  .scores { gap: 0.35rem }
+  .player { grid-template: "name score" 1.5rem "held held" 1.2rem / minmax(0, 1fr) auto; gap: 0 0.2rem; padding: 0.2rem 0.45rem }
+  h2 { font-size: 0.95rem }
+  .total { font-size: 1.25rem }
+  .pending { font-size: 0.8rem }
+  .held { font-size: 0.7rem; line-height: 0.95; white-space: normal }
+
+  /* There's no room for the list, and each compound is named on the table. */
+  ul { display: none }
+}
