@@ -108,3 +108,11 @@ test "clicking, typing and reloading at random breaks nothing" {
   set_time_limit(120s)
   open_game().run_random_steps(80)
 }
+
+test "a compound's name is written below it, unless the rail is in the way" {
+  tab = open_game()
+  make_seahorse(tab)
+  play(tab, "work", 96, 70)
+  expect place_of(tab, ".name-tag.seat-0").1 > place_of(tab, ".seat-0 .clasp").1 + 50.0
+  expect place_of(tab, ".name-tag.seat-1").1 < place_of(tab, ".seat-1 .clasp").1 - 50.0
+}

@@ -4,7 +4,7 @@ import ./layout
 import ./motion { Disc }
 import ./screen
 import ./vector { Vector }
-import ./couplings
+import ./couplings { Bond }
 
 pub data Piece { word: Text, disc: Disc }
 
@@ -66,8 +66,11 @@ pub view Pair(head: Piece, tail: Piece, owner: Int, points: Int) {
 
 // A pair can stop either way round, so its word is written beside it. That goes under the pucks,
 // where it can't hide one.
-view NameTag(board: Board, bond: couplings.Bond) {
-  live place = screen.room_beside(board.disc(bond.head), board.disc(bond.tail))
+view NameTag(board: Board, bond: Bond) {
+  live head = board.disc(bond.head)
+  live tail = board.disc(bond.tail)
+  live others = board.discs.filter_map(disc => disc).filter(disc => disc != @head and disc != @tail)
+  live place = screen.room_beside(@head, @tail, @others)
 
   <text class="name-tag seat-{bond.owner}" transform={screen.upright_at(@place)}>
     {board.couplings.spelling(bond)}

@@ -50,21 +50,25 @@ pub fn room_for_label(point: Vector) -> Vector {
   }
 }
 
-// Where a label for a pair can go: just below it on the screen, or above it if a rail is there.
-pub fn room_beside(one: Disc, other: Disc) -> Vector {
+// Where a label for a pair can go: just below it on the screen or just above, whichever is clearer.
+pub fn room_beside(one: Disc, other: Disc, obstacles: [Disc]) -> Vector {
+  down = if @is_tall { Vector { x: -1.0 } } else { Vector { y: 1.0 } }
   middle = (one.position + other.position) / 2.0
-  reach = max(one.radius, other.radius) + 15.0
-  half_span = (other.position - one.position) / 2.0
-  if @is_tall {
-    return Vector {
-      x: middle.x - half_span.x.abs() - reach,
-      y: middle.y.clamp(60.0, layout.width - 60.0),
-    }
+  reach = (one.position - middle).along(down).abs() + max(one.radius, other.radius) + 15.0
+  (below, above) = (middle + down * reach, middle - down * reach)
+  if clearance(above, obstacles) > clearance(below, obstacles) { above } else { below }
+}
+
+// How much room there is round a point, up to as much as a label needs.
+fn clearance(point: Vector, obstacles: [Disc]) -> F64 {
+  if not (10.0 < point.y < layout.width - 10.0 and point.x < layout.length) {
+    return F64.min_value()
   }
 
-  offset = half_span.y.abs() + reach
-  Vector {
-    ..middle,
-    y: if middle.y + offset < layout.width - 12.0 { middle.y + offset } else { middle.y - offset },
+  var room = 45.0
+  for disc in obstacles {
+    room = min(room, (disc.position - point).length() - disc.radius)
   }
+
+  room
 }
