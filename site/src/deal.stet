@@ -7,31 +7,71 @@ pub const opening_count = 4  // These pucks start on the table, so that the firs
 pub const held_count = 12    // These are shared among the players, evenly for two, three or four.
 pub const puck_count = opening_count + held_count
 
+const pair_count = puck_count / 2
+
 pub data Deal { couplings: Couplings, opening: List<Int>, hands: List<List<Int>> }
 
 pub fn deal(edit rng: Rng, player_count: Int, first_seat: Int) -> Deal {
-  pair_count = puck_count / 2
-  couplings = Couplings(choose_compounds(edit rng, pair_count))
+  require 0 <= first_seat < player_count
 
-  // One half of each of the first few compounds starts on the table. Their other halves are handed
-  // out first, so that everyone holds a partner for one.
+  // No puck is left in the box, so each one's partner is really in the round.
+  claim result.couplings.words.size == puck_count
+  claim every puck in 0..puck_count {
+    result.opening.has(puck) or result.hands.any(hand => hand.has(puck))
+  }
+
+  couplings = Couplings(choose_compounds(edit rng, pair_count))
+  (opening, held) = set_aside_opening(edit rng)
+  hands = share_out(held, player_count, first_seat)
+  Deal {
+    opening,
+    hands: hands.map(hand => hand.sorted_by(puck => couplings.words[puck][..])),
+    couplings,
+  }
+}
+
+// One half of each of the first few compounds starts on the table. Their other halves come first
+// among the held pucks, so that everyone gets a partner for one.
+fn set_aside_opening(edit rng: Rng) -> (List<Int>, List<Int>) {
+  claim every puck in 0..puck_count { result.0.has(puck) or result.1.has(puck) }
+
   var opening = List<Int>(), held = List<Int>()
   for pair in 0..pair_count {
+    invariant every puck in 0..puck_count {
+      if puck % pair_count < pair { opening.has(puck) or held.has(puck) }
+    }
+
     var halves = [pair, pair + pair_count]
     rng.shuffle(edit halves)
     held.push(halves[0])
     if pair < opening_count { opening.push(halves[1]) } else { held.push(halves[1]) }
   }
 
+  (opening, held)
+}
+
+fn share_out(pucks: [Int], player_count: Int, first_seat: Int) -> List<List<Int>> {
+  require 0 <= first_seat < player_count
+  claim every puck in pucks { result.any(hand => hand.has(puck)) }
+
   var hands = List.filled(player_count, List<Int>())
-  for turn, puck in held { hands[(first_seat + turn) % player_count].push(puck) }
-  for edit hand in hands { hand.sort_by(puck => couplings.words[puck][..]) }
-  Deal { couplings, opening, hands }
+  for turn, puck in pucks {
+    invariant hands.size == player_count
+    invariant every earlier in 0..turn {
+      hands[(first_seat + earlier) % player_count].has(pucks[earlier])
+    }
+
+    hands[(first_seat + turn) % player_count].push(puck)
+  }
+
+  hands
 }
 
 // Whole compounds are dealt, so every puck has a partner. They're drawn to share no word, and to
 // make many other compounds between them, since those are what a player can steal with.
 fn choose_compounds(edit rng: Rng, count: Int) -> List<Compound> {
+  require count >= 0
+  claim result.size == count
   claim every entry in result { is_listed(entry.head, entry.tail) }
 
   var chosen = List<Compound>()
