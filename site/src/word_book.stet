@@ -1,5 +1,6 @@
 // The whole list of compounds, with a count of those that people have made on this device.
 import fields
+import json { Json }
 import storage
 import extra/data_table
 import widgets/dialog
@@ -8,17 +9,20 @@ import ./lexicon { compounds }
 data Entry { compound: Text, halves: Text, made: Int }
 Entry is fields.Fields
 
-live tally = storage.slot("made", Map<Text, Int>())
+data Tally { times_made: Map<Text, Int> = Map() }
+Tally is Json
+
+live tally = storage.slot("word_book", Tally {})
 
 pub fn record(spelling: Text) {
-  @tally.change(counts => counts.get_or_insert(spelling, 0) += 1)
+  @tally.change(it => it.times_made.get_or_insert(spelling, 0) += 1)
 }
 
 pub view WordBook(on.close) {
   live entries = compounds.map(entry => Entry {
     compound: entry.spelling(),
     halves: "{entry.head} + {entry.tail}",
-    made: @tally.value.get(entry.spelling()) else 0,
+    made: @tally.value.times_made.get(entry.spelling()) else 0,
   })
 
   live found = @entries.count(entry => entry.made > 0)
