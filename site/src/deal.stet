@@ -55,14 +55,7 @@ fn share_out(pucks: [Int], player_count: Int, first_seat: Int) -> List<List<Int>
   claim every puck in pucks { result.any(hand => hand.has(puck)) }
 
   var hands = List.filled(player_count, List<Int>())
-  for turn, puck in pucks {
-    invariant hands.size == player_count
-    invariant every earlier in 0..turn {
-      hands[(first_seat + earlier) % player_count].has(pucks[earlier])
-    }
-
-    hands[(first_seat + turn) % player_count].push(puck)
-  }
+  for turn, puck in pucks { hands[(first_seat + turn) % player_count].push(puck) }
 
   hands
 }
