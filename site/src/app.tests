@@ -116,3 +116,16 @@ test "a compound's name is written below it, unless the rail is in the way" {
   expect place_of(tab, ".name-tag.seat-0").1 > place_of(tab, ".seat-0 .clasp").1 + 50.0
   expect place_of(tab, ".name-tag.seat-1").1 < place_of(tab, ".seat-1 .clasp").1 - 50.0
 }
+
+test "each zone is painted where it scores" {
+  tab = open_game()
+  for (zone, start, width, points) in [
+    ("near", 270, 300, "1"), ("middle", 570, 220, "2"), ("far", 790, 170, "3"),
+    ("brink", 960, 120, "5"),
+  ] {
+    expect tab.attribute(css(".{zone} rect"), "x") == "{start}"
+    expect tab.attribute(css(".{zone} rect"), "width") == "{width}"
+    expect tab.attribute(css(".{zone} path"), "d") == "M {start} 0 V 480"
+    expect tab.texts(css(".{zone} text")) == [points, points]
+  }
+}

@@ -40,3 +40,15 @@ test "keys do nothing behind the help, which lists them" {
   wait(4s)
   expect shooter(tab) == ["Red"]
 }
+
+test "the arrows turn with the table in a tall window" {
+  tab = open_game()
+  tab.resize(600, 1000)
+  for key in [
+    "left", "left", "right", "up", "up", "down", "shift+right", "shift+right", "shift+left",
+  ] {
+    tab.press(key)
+  }
+
+  expect tab.texts(css(".controls b")) == ["54", "0.5° left", "52%"]
+}

@@ -17,6 +17,10 @@ test "a round's compounds are added to the totals when it ends, and the next sta
   expect tab.is_visible("Round 2 of 4") and shooter(tab) == ["Blue"]
   expect tab.texts(css(".total")) == ["2", "0"] and compounds_of(tab, 0).is_empty()
   expect tab.count(css("#table .puck")) == 5 and tab.count(css(".hand button")) == 6
+
+  waste_shots(tab, 12)
+  expect tab.is_visible("End of round 2") and tab.texts(css(".results b")) == ["+0", "+0"]
+  expect tab.texts(css(".total")) == ["2", "0"]
 }
 
 test "after four rounds the higher total wins, and playing again starts from nothing" {
