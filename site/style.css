@@ -30,7 +30,7 @@ body { background: radial-gradient(ellipse at 50% 45%, #1d4a44, #0b1f1f 85%) fix
     "hand   controls" auto / auto minmax(0, 1fr);
   gap: 0.45rem 1.5rem;
   height: 100dvh;
-  max-width: min(96rem, max(60rem, 156dvh));
+  max-width: min(96rem, max(66rem, 156dvh));
   margin: auto;
   padding: 0.6rem 1rem 0.9rem;
   background: none;
