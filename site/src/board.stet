@@ -19,6 +19,7 @@ pub type Event =
 
 // A puck that's in a hand, or has left the table, has no disc.
 pub type Board { pub readonly couplings: Couplings, pub readonly discs: List<Disc?> }
+  claim @discs.size == @couplings.words.size
 
 pub fn Board.new(take couplings: Couplings) -> Board {
   Board { discs: List.filled(couplings.words.size, none), couplings }

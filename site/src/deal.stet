@@ -11,34 +11,53 @@ const pair_count = puck_count / 2
 
 pub data Deal { couplings: Couplings, opening: List<Int>, hands: List<List<Int>> }
 
+pub spec fn times_held(hands: [List<Int>], puck: Int) -> Int {
+  hands.sum(hand => hand.count_of(puck))
+}
+
+spec fn times_dealt(puck: Int) -> Int {
+  if 0 <= puck < puck_count { 1 } else { 0 }
+}
+
 pub fn deal(edit rng: Rng, player_count: Int, first_seat: Int) -> Deal {
   require 0 <= first_seat < player_count
 
-  // No puck is left in the box, so each one's partner is really in the round.
-  claim result.couplings.words.size == puck_count
-  claim every puck in 0..puck_count {
-    result.opening.has(puck) or result.hands.any(hand => hand.has(puck))
+  claim result.couplings.words.size == puck_count and result.couplings.bonds.is_empty()
+  claim result.opening.size == opening_count and result.hands.size == player_count
+
+  // Each puck is dealt once. None is left in the box, so each one's partner is really in the round.
+  claim every puck: Int {
+    result.opening.count_of(puck) + times_held(result.hands, puck) == times_dealt(puck)
   }
 
   couplings = Couplings(choose_compounds(edit rng, pair_count))
   (opening, held) = set_aside_opening(edit rng)
-  hands = share_out(held, player_count, first_seat)
-  Deal {
-    opening,
-    hands: hands.map(hand => hand.sorted_by(puck => couplings.words[puck][..])),
-    couplings,
-  }
+  hands = alphabetized(share_out(held, player_count, first_seat), couplings.words)
+  Deal { opening, hands, couplings }
+}
+
+fn alphabetized(take hands: List<List<Int>>, words: [Text]) -> List<List<Int>> {
+  claim result.size == (old hands).size
+  claim every puck: Int { times_held(result, puck) == times_held(old hands, puck) }
+
+  for edit hand in hands { hand.sort_by(puck => words[puck][..]) }
+  hands
 }
 
 // One half of each of the first few compounds starts on the table. Their other halves come first
 // among the held pucks, so that everyone gets a partner for one.
 fn set_aside_opening(edit rng: Rng) -> (List<Int>, List<Int>) {
-  claim every puck in 0..puck_count { result.0.has(puck) or result.1.has(puck) }
+  claim result.0.size == opening_count and result.1.size == held_count
+  claim every puck: Int {
+    result.0.count_of(puck) + result.1.count_of(puck) == times_dealt(puck)
+  }
 
   var opening = List<Int>(), held = List<Int>()
   for pair in 0..pair_count {
-    invariant every puck in 0..puck_count {
-      if puck % pair_count < pair { opening.has(puck) or held.has(puck) }
+    invariant opening.size == min(pair, opening_count) and opening.size + held.size == 2 * pair
+    invariant every puck: Int {
+      opening.count_of(puck) + held.count_of(puck)
+        == if 0 <= puck < pair or pair_count <= puck < pair_count + pair { 1 } else { 0 }
     }
 
     var halves = [pair, pair + pair_count]
@@ -52,7 +71,8 @@ fn set_aside_opening(edit rng: Rng) -> (List<Int>, List<Int>) {
 
 fn share_out(pucks: [Int], player_count: Int, first_seat: Int) -> List<List<Int>> {
   require 0 <= first_seat < player_count
-  claim every puck in pucks { result.any(hand => hand.has(puck)) }
+  claim result.size == player_count
+  claim every puck: Int { times_held(result, puck) == pucks.count_of(puck) }
 
   var hands = List.filled(player_count, List<Int>())
   for turn, puck in pucks { hands[(first_seat + turn) % player_count].push(puck) }

@@ -2,8 +2,9 @@
 import random { Rng }
 import ./board { Board, Event }
 import ./couplings { Bond }
-import ./deal
+import ./deal { Deal }
 import ./layout
+import ./lexicon
 import ./shot { Shot }
 import ./vector { Vector }
 
@@ -17,18 +18,41 @@ pub type Round {
 }
 
 pub fn Round.new(edit rng: Rng, player_count: Int, first_seat: Int) -> Round {
-  dealt = deal.deal(edit rng, player_count, first_seat)
-  var board = Board(dealt.couplings)
+  claim result.stage == :aiming and result.shooter == first_seat
+  claim result.hands.size == player_count and result.board.couplings.bonds.is_empty()
+
+  // Each of the 16 pucks starts in just one place, which is the table for four of them.
+  claim result.board.discs.size == 16 and result.board.discs.count(disc => disc is not none) == 4
+  claim every puck in 0..16 {
+    deal.times_held(result.hands, puck) == if result.board.discs[puck] is none { 1 } else { 0 }
+  }
+
+  // Nobody is dealt a puck whose only partners are out of the round.
+  claim every puck in 0..16 {
+    any other in 0..16 {
+      other != puck
+        and lexicon.are_partners(result.board.word(puck), result.board.word(other))
+        and (result.board.discs[other] is not none or result.hands.any(hand => hand.has(other)))
+    }
+  }
+
+  Deal { couplings, opening, hands } = take deal.deal(edit rng, player_count, first_seat)
+  var board = Board(couplings)
 
   // Each opening puck has a strip of the table to itself, so none is hidden or touches another.
   var distances = [470.0, 570.0, 670.0, 770.0]
   rng.shuffle(edit distances)
   strip = layout.width / F64(deal.opening_count)
-  for i, puck in dealt.opening {
+  for i, puck in opening {
+    invariant board.discs.count(disc => disc is not none) == i
+    invariant every other in 0..16 { (board.discs[other] is not none) == opening[..i].has(other) }
+
+    prove opening.count_of(puck) <= 1
+    prove not opening[..i].has(puck)
     board.place(puck, Vector { x: distances[i] + 50.0 * rng.float(), y: strip * (F64(i) + 0.5) })
   }
 
-  Round { board, hands: dealt.hands, shooter: first_seat }
+  Round { board, hands, shooter: first_seat }
 }
 
 pub fn Round.hand(self) -> [Int] { @hands[@shooter] }

@@ -10,6 +10,26 @@ fn new_round(seed: Int, players: Int, first_seat: Int) -> Round {
   Round(edit rng, players, first_seat)
 }
 
+test "a round opens with four pucks lying apart, and every puck has a partner in play" {
+  players = each(2, 3, 4)
+  for seed in 0..8 {
+    round = new_round(seed, players, seed % players)
+    board = round.board
+    opening = List.filled_by(16, puck => puck).filter(puck => board.discs[puck] is not none)
+    in_play = opening + round.hands.flat_map(hand => hand)
+    expect opening.size == 4 and in_play.sorted() == List.filled_by(16, puck => puck)
+    for puck in in_play {
+      expect in_play.any(other => lexicon.are_partners(board.word(puck), board.word(other)))
+    }
+
+    expect board.is_still()
+    for puck in opening {
+      expect layout.foul_line < board.disc(puck).position.x < layout.length
+      expect opening.all(other => other == puck or not board.disc(puck).touches(board.disc(other)))
+    }
+  }
+}
+
 test "turns go round the table until the hands are empty" {
   var round = new_round(1, 3, 2), shooters = List<Int>()
   while round.stage == :aiming {
