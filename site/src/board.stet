@@ -20,8 +20,14 @@ pub type Event =
 // A puck that's in a hand, or has left the table, has no disc.
 pub type Board { pub readonly couplings: Couplings, pub readonly discs: List<Disc?> }
   claim @discs.size == @couplings.words.size
+  // Both halves of a compound are on the table.
+  claim every bond in @couplings.bonds {
+    @discs[bond.head] is not none and @discs[bond.tail] is not none
+  }
 
 pub fn Board.new(take couplings: Couplings) -> Board {
+  proved require couplings.bonds.is_empty()
+
   Board { discs: List.filled(couplings.words.size, none), couplings }
 }
 
@@ -170,8 +176,12 @@ fn Board.is_over_the_edge(self, puck: Int) -> Bool {
 // Takes a puck and its partner off the table, and returns them as they last were.
 fn Board.remove(edit self, puck: Int) -> List<(Int, Disc)> {
   var removed: List<(Int, Disc)> = [(puck, @disc(puck))]
-  if @couplings.partner_of(puck) is some(partner) { removed.push((partner, @disc(partner))) }
-  for (lost, _) in removed { @discs[lost] = none }
+  if @couplings.partner_of(puck) is some(partner) {
+    removed.push((partner, @disc(partner)))
+    @discs[partner] = none
+  }
+
+  @discs[puck] = none
   @couplings.release(puck)
   removed
 }
@@ -181,6 +191,8 @@ fn Board.body(self, puck: Int) -> Body {
 }
 
 fn Board.put(edit self, puck: Int, body: Body) {
+  proved require body.partner is not none or @couplings.is_loose(puck)
+
   @discs[puck] = body.disc
   if @couplings.partner_of(puck) is some(partner) { @discs[partner] = body.partner }
 }

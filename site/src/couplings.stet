@@ -19,6 +19,11 @@ pub type Couplings { pub readonly words: List<Text>, pub readonly bonds: List<Bo
   }
   // A puck has at most one partner.
   claim every puck: Int { @bonds.count(bond => bond.holds(puck)) <= 1 }
+  claim every one in @bonds {
+    every other in @bonds {
+      one == other or not (one.holds(other.head) or one.holds(other.tail))
+    }
+  }
   // Every dealt puck has a possible partner.
   claim every puck in 0..@words.size {
     any other in 0..@words.size { other != puck and are_partners(@words[puck], @words[other]) }
@@ -40,9 +45,21 @@ pub fn Couplings.is_loose(self, puck: Int) -> Bool {
   not @bonds.any(bond => bond.holds(puck))
 }
 
-pub fn Couplings.bond_of(self, puck: Int) -> Bond? { @bonds.first_where(bond => bond.holds(puck)) }
+pub fn Couplings.bond_of(self, puck: Int) -> Bond? {
+  claim if result is some(bond) { @bonds.has(bond) and bond.holds(puck) } else { @is_loose(puck) }
+  claim every bond in @bonds {
+    if bond.holds(puck) { result == bond }
+  }
+
+  @bonds.first_where(bond => bond.holds(puck))
+}
 
 pub fn Couplings.partner_of(self, puck: Int) -> Int? {
+  claim (result is none) == @is_loose(puck)
+  claim every bond in @bonds {
+    if bond.head == puck { result == bond.tail } else if bond.tail == puck { result == bond.head }
+  }
+
   bond = try @bond_of(puck)
   if bond.head == puck { bond.tail } else { bond.head }
 }

@@ -5,6 +5,7 @@ import ./couplings { Bond }
 import ./deal { Deal }
 import ./layout
 import ./lexicon
+import ./motion { Disc }
 import ./shot { Shot }
 import ./vector { Vector }
 
@@ -16,6 +17,7 @@ pub type Round {
   pub readonly shooter: Int,
   pub readonly stage: Stage = :aiming,
 }
+  claim 0 <= @shooter < @hands.size
 
 pub fn Round.new(edit rng: Rng, player_count: Int, first_seat: Int) -> Round {
   claim result.stage == :aiming and result.shooter == first_seat
@@ -60,13 +62,24 @@ pub fn Round.hand(self) -> [Int] { @hands[@shooter] }
 // Returns false, and changes nothing, unless the table is ready and the puck is the shooter's.
 pub fn Round.slide(edit self, shot: Shot) -> Bool {
   claim result == (old @stage == :aiming and (old @hands)[old @shooter].has(shot.puck))
+  claim if result { @stage == :sliding } else { identical(self, old self) }
+  claim @shooter == old @shooter and @board.couplings == old @board.couplings
+
+  // The played puck leaves the shooter's hand, and every other puck stays in the hand that it's in.
   claim if result {
-    @stage == :sliding and not @hand().has(shot.puck)
-  } else {
-    identical(self, old self)
+    @hands == (old @hands).with_item_at(@shooter, (old @hand()).filter(puck => puck != shot.puck))
   }
 
-  claim @shooter == old @shooter and @board.couplings == old @board.couplings
+  // It sets off from the shot's start, at the shot's speed, and nothing else on the table changes.
+  spec launched = Disc {
+    position: shot.start(),
+    velocity: shot.velocity(),
+    radius: layout.radius_for(old @board.word(shot.puck)),
+  }
+
+  claim if result {
+    identical(@board.discs, (old @board.discs).with_item_at(shot.puck, some(launched)))
+  }
 
   if @stage != :aiming or not @hand().has(shot.puck) { return false }
   @hands[@shooter].retain(puck => puck != shot.puck)

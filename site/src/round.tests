@@ -50,6 +50,19 @@ test "a rival's puck can't be played, and nor can a second one while the first i
   expect round.hand().size == 5
 }
 
+test "a shot moves the played puck from its hand to the launch line, and nothing else" {
+  before = new_round(1, 3, 1)
+  var round = copy before
+  [first, played, ..] = before.hand() else panic("the hand is too small")
+  expect round.slide(Shot { puck: played, lane: 10, angle: 0, power: 20 })
+  expect round.hands == [before.hands[0], [first] + before.hands[1][2..], before.hands[2]]
+  expect round.board.disc(played).position == Vector { x: 170.0, y: 84.0 }
+  expect round.board.disc(played).velocity == Vector { x: 470.0 }
+  for puck in 0..16 {
+    if puck != played { expect round.board.discs[puck] == before.board.discs[puck] }
+  }
+}
+
 // Looks at a table that has come to rest, as a player would.
 fn expect_sound(board: Board) {
   for puck, slot in board.discs {
