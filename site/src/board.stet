@@ -84,11 +84,31 @@ pub fn Board.sweep(edit self, edit events: List<Event>) {
   }
 }
 
+// The halves of a compound always touch, and that doesn't count.
+spec fn Board.are_meeting(self, one: Int, other: Int) -> Bool {
+  0 <= one < other < @discs.size
+    and @discs[one] is some(disc)
+    and @discs[other] is some(other_disc)
+    and disc.touches(other_disc)
+    and @couplings.partner_of(one) != other
+}
+
 fn Board.touching_pairs(self) -> List<(Int, Int)> {
+  claim every pair: (Int, Int) { result.has(pair) == @are_meeting(pair.0, pair.1) }
+
   var pairs = List<(Int, Int)>()
   for one in 0..@discs.size {
+    invariant every pair: (Int, Int) {
+      pairs.has(pair) == (@are_meeting(pair.0, pair.1) and pair.0 < one)
+    }
+
     disc = @discs[one] else continue
     for other in one + 1..@discs.size {
+      invariant every pair: (Int, Int) {
+        pairs.has(pair)
+          == (@are_meeting(pair.0, pair.1) and (pair.0 < one or (pair.0 == one and pair.1 < other)))
+      }
+
       other_disc = @discs[other] else continue
       if disc.touches(other_disc) and @couplings.partner_of(one) != other {
         pairs.push((one, other))
@@ -99,7 +119,40 @@ fn Board.touching_pairs(self) -> List<(Int, Int)> {
   pairs
 }
 
+// A hard hit frees both pucks. Two free pucks couple if they can, with the faster one's word first
+// if that's an entry.
+spec fn bonds_after_hit(
+  before: Couplings,
+  faster: Int,
+  slower: Int,
+  speed: F64,
+  shooter: Int,
+) -> [Bond] {
+  kept =
+    before.bonds.filter(bond => not (speed >= 700.0 and (bond.holds(faster) or bond.holds(slower))))
+  if kept.any(bond => bond.holds(faster) or bond.holds(slower)) { return kept }
+  if lexicon.is_listed(before.words[faster], before.words[slower]) {
+    kept + [Bond { head: faster, tail: slower, owner: shooter }]
+  } else if lexicon.is_listed(before.words[slower], before.words[faster]) {
+    kept + [Bond { head: slower, tail: faster, owner: shooter }]
+  } else {
+    kept
+  }
+}
+
 fn Board.collide(edit self, one: Int, other: Int, shooter: Int, edit events: List<Event>) {
+  spec are_touching = old @disc(one).touches(@disc(other))
+  spec is_one_faster = old (@disc(one).velocity.length() >= @disc(other).velocity.length())
+  spec faster = if is_one_faster { one } else { other }
+  spec slower = if is_one_faster { other } else { one }
+  spec closing = motion.closing_speed(old @disc(faster), old @disc(slower))
+
+  claim if not are_touching { identical(self, old self) and identical(events, old events) }
+  claim if are_touching {
+    @couplings.bonds == bonds_after_hit(old @couplings, faster, slower, closing, shooter)
+      and identical(events.get((old events).size), some(Event.knock(faster, slower, closing)))
+  }
+
   // An earlier collision in the same step may have moved these two apart.
   if not @disc(one).touches(@disc(other)) { return }
 

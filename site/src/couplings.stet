@@ -88,6 +88,11 @@ pub fn Couplings.meet(edit self, striker: Int, struck: Int, force: Force, shoote
     bond.holds(striker) and bond.holds(struck) and bond.owner == shooter
   }
 
+  // Where both orders are listed, as with houseboat and boathouse, the striker leads.
+  claim if result is some(bond) {
+    (bond.head == striker) == is_listed(@words[striker], @words[struck])
+  }
+
   // Nobody loses a compound to a gentle touch, or to a hit on other pucks.
   claim every bond in old @bonds {
     @bonds.has(bond) or (force == :hard and (bond.holds(striker) or bond.holds(struck)))
@@ -99,7 +104,6 @@ pub fn Couplings.meet(edit self, striker: Int, struck: Int, force: Force, shoote
 
   if not @is_loose(striker) or not @is_loose(struck) { return none }
 
-  // Where both orders are listed, as with houseboat and boathouse, the striker leads.
   bond = if is_listed(@words[striker], @words[struck]) {
     Bond { head: striker, tail: struck, owner: shooter }
   } else if is_listed(@words[struck], @words[striker]) {

@@ -20,4 +20,10 @@ pub fn is_listed(head: Str, tail: Str) -> Bool {
 }
 
 // Whether two words are an entry, in either order.
-pub fn are_partners(one: Str, other: Str) -> Bool { is_listed(one, other) or is_listed(other, one) }
+pub fn are_partners(one: Str, other: Str) -> Bool {
+  claim result
+    == (compounds.has(Compound { head: one, tail: other })
+      or compounds.has(Compound { head: other, tail: one }))
+
+  is_listed(one, other) or is_listed(other, one)
+}

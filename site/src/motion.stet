@@ -81,8 +81,15 @@ fn Body.give(self, direction: Vector) -> F64 {
   alone - lineup * lineup * (alone - 1.0 / (@disc.mass() + partner.mass()))
 }
 
+// How fast two discs are closing along the line between their centers, or 0 if they're parting.
+pub spec fn closing_speed(one: Disc, other: Disc) -> F64 {
+  max((one.velocity - other.velocity).along(one.position.toward(other.position)), 0.0)
+}
+
 // Bounces two touching bodies off each other, and returns the speed at which they met.
 pub fn collide(edit one: Body, edit other: Body) -> F64 {
+  claim identical(result, closing_speed(old one.disc, old other.disc))
+
   normal = one.disc.position.toward(other.disc.position)
   distance = (other.disc.position - one.disc.position).length()
   overlap = one.disc.radius + other.disc.radius + clearance - distance

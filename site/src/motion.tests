@@ -65,3 +65,11 @@ test "a puck leaves a rail a little slower than it came" {
   expect body.disc.position.y == 3.0
   expect body.disc.velocity.x == 50.0 and body.disc.velocity.y.is_near(80.0, 1e-9)
 }
+
+test "discs touch from the moment that their edges meet, in any direction" {
+  middle = disc_at(100.0, 200.0, 36.0)
+  for (x, y) in [(81.0, 0.0), (-81.0, 0.0), (0.0, 81.0), (0.0, -81.0), (48.6, 64.7)] {
+    expect middle.touches(disc_at(100.0 + x, 200.0 + y, 45.0))
+    expect not middle.touches(disc_at(100.0 + x * 1.002, 200.0 + y * 1.002, 45.0))
+  }
+}
