@@ -1,5 +1,8 @@
 // The pucks on the table, where the physics meets the rules for coupling.
 import ./couplings { Bond, Couplings, Force }
+import ./fair_play {
+  clears, explains_losses, extends, has_only_moved, is_fair, is_past_the_end, is_short,
+}
 import ./layout
 import ./lexicon
 import ./motion { Body, Disc }
@@ -57,30 +60,80 @@ pub fn Board.partners_for(self, puck: Int) -> List<Int> {
 
 // Moves everything on by one step of time, during the shooter's turn.
 pub fn Board.step(edit self, shooter: Int, edit events: List<Event>) {
-  // Whatever forms during a turn is the shooter's, and no other compound changes hands.
-  claim every bond in @couplings.bonds { (old @couplings.bonds).has(bond) or bond.owner == shooter }
+  claim extends(events, old events)
+  claim is_fair(old self, self, shooter, events, (old events).size)
+  claim every puck in 0..@discs.size { not is_past_the_end(self, puck) }
+
+  @glide()
+  @collide_all(shooter, edit events)
+  @keep_all_within_rails(edit events)
+  @drop_fallen(edit events)
+}
+
+fn Board.glide(edit self) {
+  claim has_only_moved(old self, self)
 
   for edit slot in @discs {
     if edit slot is some(disc) { disc.glide() }
   }
 
   for bond in copy @couplings.bonds { @hold(bond) }
-  for (one, other) in @touching_pairs() { @collide(one, other, shooter, edit events) }
-  for puck in 0..@discs.size { @keep_within_rails(puck, edit events) }
+}
+
+fn Board.collide_all(edit self, shooter: Int, edit events: List<Event>) {
+  claim extends(events, old events)
+  claim is_fair(old self, self, shooter, events, (old events).size)
+
+  for (one, other) in @touching_pairs() {
+    invariant extends(events, old events)
+    invariant is_fair(old self, self, shooter, events, (old events).size)
+
+    @collide(one, other, shooter, edit events)
+  }
+}
+
+fn Board.keep_all_within_rails(edit self, edit events: List<Event>) {
+  // A rail never breaks a coupling.
+  claim has_only_moved(old self, self)
+  claim extends(events, old events)
+
   for puck in 0..@discs.size {
+    invariant has_only_moved(old self, self) and extends(events, old events)
+
+    @keep_within_rails(puck, edit events)
+  }
+}
+
+fn Board.drop_fallen(edit self, edit events: List<Event>) {
+  claim clears(old self, self, puck => is_past_the_end(old self, puck))
+  claim every puck in 0..@discs.size { not is_past_the_end(self, puck) }
+  claim extends(events, old events)
+  claim explains_losses(old self, self, events, (old events).size)
+
+  for puck in 0..@discs.size {
+    invariant clears(old self, self, other => other < puck and is_past_the_end(old self, other))
+    invariant extends(events, old events)
+    invariant explains_losses(old self, self, events, (old events).size)
+
     if not @is_over_the_edge(puck) { continue }
-    for (lost, disc) in @remove(puck) { events.push(:fell(lost, disc)) }
+    events.append(@remove(puck).map(((lost, disc)) => Event.fell(lost, disc)))
   }
 }
 
 // Clears away any puck that stopped short of the foul line, along with its partner.
 pub fn Board.sweep(edit self, edit events: List<Event>) {
-  claim every bond in @couplings.bonds { (old @couplings.bonds).has(bond) }
+  claim clears(old self, self, puck => is_short(old self, puck))
+  claim extends(events, old events)
+  claim explains_losses(old self, self, events, (old events).size)
 
   for puck in 0..@discs.size {
+    invariant clears(old self, self, other => other < puck and is_short(old self, other))
+    invariant extends(events, old events)
+    invariant explains_losses(old self, self, events, (old events).size)
+
     disc = @discs[puck] else continue
     if disc.position.x >= layout.foul_line { continue }
-    for (lost, lost_disc) in @remove(puck) { events.push(:swept(lost, lost_disc)) }
+    events.append(@remove(puck).map(((lost, lost_disc)) => Event.swept(lost, lost_disc)))
   }
 }
 
@@ -153,6 +206,9 @@ fn Board.collide(edit self, one: Int, other: Int, shooter: Int, edit events: Lis
       and identical(events.get((old events).size), some(Event.knock(faster, slower, closing)))
   }
 
+  claim extends(events, old events)
+  claim is_fair(old self, self, shooter, events, (old events).size)
+
   // An earlier collision in the same step may have moved these two apart.
   if not @disc(one).touches(@disc(other)) { return }
 
@@ -164,7 +220,10 @@ fn Board.collide(edit self, one: Int, other: Int, shooter: Int, edit events: Lis
   force: Force = if speed >= breaking_speed { :hard } else { :soft }
   before = copy @couplings.bonds
   formed = @couplings.meet(striker, struck, force, shooter)
+  spec (met, knocked) = (self, events)
   for bond in before {
+    invariant has_only_moved(met, self) and extends(events, knocked)
+
     if @couplings.bonds.has(bond) { continue }
     events.push(:split(bond, @clasp(bond)))
     @spring(bond, if bond.holds(striker) { striker } else { struck })
@@ -174,10 +233,15 @@ fn Board.collide(edit self, one: Int, other: Int, shooter: Int, edit events: Lis
     @hold(bond)
     events.push(:coupled(bond, @clasp(bond)))
   }
+
+  prove identical(events[(old events).size], Event.knock(striker, struck, speed))
 }
 
 // Returns the speed at which the two pucks met.
 fn Board.bounce(edit self, striker: Int, struck: Int) -> F64 {
+  claim has_only_moved(old self, self)
+  claim identical(result, motion.closing_speed(old @disc(striker), old @disc(struck)))
+
   var one = @body(striker), other = @body(struck)
   speed = motion.collide(edit one, edit other)
   @put(striker, one)
@@ -186,6 +250,8 @@ fn Board.bounce(edit self, striker: Int, struck: Int) -> F64 {
 }
 
 fn Board.hold(edit self, bond: Bond) {
+  claim has_only_moved(old self, self)
+
   var head = @disc(bond.head), tail = @disc(bond.tail)
   motion.hold_together(edit head, edit tail)
   @discs[bond.head] = head
@@ -193,6 +259,8 @@ fn Board.hold(edit self, bond: Bond) {
 }
 
 fn Board.spring(edit self, broken: Bond, hit: Int) {
+  claim has_only_moved(old self, self)
+
   freed = if broken.head == hit { broken.tail } else { broken.head }
   var hit_disc = @disc(hit), freed_disc = @disc(freed)
   motion.spring_apart(edit hit_disc, edit freed_disc)
@@ -220,6 +288,8 @@ fn Board.rebound(edit self, puck: Int, inward: Vector, depth: F64, edit events: 
 
 // A loose puck falls when its center passes the end, and a compound when its clasp does.
 fn Board.is_over_the_edge(self, puck: Int) -> Bool {
+  claim result == is_past_the_end(self, puck)
+
   disc = @discs[puck] else return false
   if disc.position.x < layout.length { return false }
   bond = @couplings.bond_of(puck) else return true
@@ -228,6 +298,14 @@ fn Board.is_over_the_edge(self, puck: Int) -> Bool {
 
 // Takes a puck and its partner off the table, and returns them as they last were.
 fn Board.remove(edit self, puck: Int) -> List<(Int, Disc)> {
+  claim clears(old self, self, other => other == puck)
+  claim result.size >= 1
+    and result[0].0 == puck
+    and identical(some(result[0].1), (old @discs)[puck])
+  claim if old @couplings.partner_of(puck) is some(partner) {
+    result.size == 2 and result[1].0 == partner
+  }
+
   var removed: List<(Int, Disc)> = [(puck, @disc(puck))]
   if @couplings.partner_of(puck) is some(partner) {
     removed.push((partner, @disc(partner)))

@@ -3,6 +3,7 @@ import random { Rng }
 import ./board { Board, Event }
 import ./couplings { Bond }
 import ./deal { Deal }
+import ./fair_play { extends, is_fair, is_robbed, is_short }
 import ./layout
 import ./lexicon
 import ./motion { Disc }
@@ -90,11 +91,18 @@ pub fn Round.slide(edit self, shot: Shot) -> Bool {
 
 // Moves a shot on by one step of time. Once everything has stopped, the turn passes.
 pub fn Round.step(edit self, edit events: List<Event>) {
-  claim every bond in @board.couplings.bonds {
-    (old @board.couplings.bonds).has(bond) or bond.owner == old @shooter
-  }
+  claim if old @stage != :sliding { identical(self, old self) and identical(events, old events) }
+  claim @hands == old @hands and extends(events, old events)
+  claim is_fair(old @board, @board, old @shooter, events, (old events).size)
+  claim not is_robbed(old @board, @board, events, (old events).size)
 
-  claim if @stage == :sliding { @shooter == old @shooter }
+  // The turn goes to the next seat, but only once the table is still and has been swept.
+  claim if @stage == :sliding { @shooter == old @shooter and not @board.is_still() }
+  claim if old @stage == :sliding and @stage != :sliding {
+    @shooter == (old @shooter + 1) % @hands.size
+      and @board.is_still()
+      and every puck in 0..@board.discs.size { not is_short(@board, puck) }
+  }
 
   if @stage != :sliding { return }
   @board.step(@shooter, edit events)
@@ -106,8 +114,16 @@ pub fn Round.step(edit self, edit events: List<Event>) {
 
 // Plays out the shot that's under way, all at once.
 pub fn Round.settle(edit self) -> List<Event> {
+  claim is_fair(old @board, @board, old @shooter, result, 0)
+
   var events = List<Event>()
-  while @stage == :sliding { @step(edit events) }
+  while @stage == :sliding {
+    invariant is_fair(old @board, @board, old @shooter, events, 0)
+    invariant if @stage == :sliding { @shooter == old @shooter }
+
+    @step(edit events)
+  }
+
   events
 }
 
