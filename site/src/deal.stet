@@ -20,8 +20,9 @@ spec fn times_dealt(puck: Int) -> Int {
 }
 
 pub fn deal(edit rng: Rng, player_count: Int, first_seat: Int) -> Deal {
-  require 0 <= first_seat < player_count
+  require 2 <= player_count <= 4, 0 <= first_seat < player_count
 
+  claim every hand in result.hands { hand.size * player_count == held_count }
   claim result.couplings.words.size == puck_count and result.couplings.bonds.is_empty()
   claim result.opening.size == opening_count and result.hands.size == player_count
 
@@ -38,6 +39,7 @@ pub fn deal(edit rng: Rng, player_count: Int, first_seat: Int) -> Deal {
 
 fn alphabetized(take hands: List<List<Int>>, words: [Text]) -> List<List<Int>> {
   claim result.size == (old hands).size
+  claim every seat, hand in result { hand.size == (old hands)[seat].size }
   claim every puck: Int { times_held(result, puck) == times_held(old hands, puck) }
 
   for edit hand in hands { hand.sort_by(puck => words[puck][..]) }
@@ -70,12 +72,22 @@ fn set_aside_opening(edit rng: Rng) -> (List<Int>, List<Int>) {
 }
 
 fn share_out(pucks: [Int], player_count: Int, first_seat: Int) -> List<List<Int>> {
-  require 0 <= first_seat < player_count
+  require 2 <= player_count <= 4, 0 <= first_seat < player_count, pucks.size == held_count
   claim result.size == player_count
+  claim every hand in result { hand.size * player_count == held_count }
   claim every puck: Int { times_held(result, puck) == pucks.count_of(puck) }
 
   var hands = List.filled(player_count, List<Int>())
-  for turn, puck in pucks { hands[(first_seat + turn) % player_count].push(puck) }
+  for turn, puck in pucks {
+    invariant every seat, hand in hands {
+      hand.size
+        == (first_seat + turn) / player_count
+          + Int(seat < (first_seat + turn) % player_count)
+          - Int(seat < first_seat)
+    }
+
+    hands[(first_seat + turn) % player_count].push(puck)
+  }
 
   hands
 }

@@ -19,6 +19,31 @@ pub type Round {
   pub readonly stage: Stage = :aiming,
 }
   claim 0 <= @shooter < @hands.size
+  // Every compound is some player's.
+  claim every bond in @board.couplings.bonds { 0 <= bond.owner < @hands.size }
+  // No puck is in two hands, or in a hand and on the table.
+  claim every puck: Int {
+    deal.times_held(@hands, puck) <= if @board.discs.get(puck) is some(none) { 1 } else { 0 }
+  }
+  // Everyone gets as many shots, and the round ends only when every puck has been played.
+  claim are_in_turn(@hands, if @stage == :sliding { @shooter + 1 } else { @shooter })
+  claim if @stage == :aiming { not @hands[@shooter].is_empty() }
+  claim if @stage == :over {
+    every hand in @hands { hand.is_empty() }
+  }
+
+// Going round from the next to shoot, the hands never get larger, and differ by one puck at most.
+spec fn are_in_turn(hands: [List<Int>], next: Int) -> Bool {
+  every one in 0..hands.size {
+    every other in one + 1..hands.size {
+      if one < next <= other {
+        hands[one].size <= hands[other].size <= hands[one].size + 1
+      } else {
+        hands[other].size <= hands[one].size <= hands[other].size + 1
+      }
+    }
+  }
+}
 
 pub fn Round.new(edit rng: Rng, player_count: Int, first_seat: Int) -> Round {
   claim result.stage == :aiming and result.shooter == first_seat
@@ -83,10 +108,26 @@ pub fn Round.slide(edit self, shot: Shot) -> Bool {
   }
 
   if @stage != :aiming or not @hand().has(shot.puck) { return false }
+  proof shrinks_by_one(@hands, @shooter, shot.puck)
   @hands[@shooter].retain(puck => puck != shot.puck)
   @board.place(shot.puck, shot.start(), velocity: shot.velocity())
   @stage = :sliding
   true
+}
+
+proof fn shrinks_by_one(hands: [List<Int>], seat: Int, puck: Int) {
+  require 0 <= seat < hands.size, hands[seat].has(puck), deal.times_held(hands, puck) <= 1
+  claim hands[seat].filter(other => other != puck).size == hands[seat].size - 1
+
+  sum_without(hands, seat, hand => hand.count_of(puck))
+  prove hands[seat].count_of(puck) == 1
+  drops_each_copy(hands[seat], puck)
+}
+
+proof fn drops_each_copy(hand: [Int], puck: Int) {
+  claim hand.filter(other => other != puck).size == hand.size - hand.count_of(puck)
+
+  if hand.size > 0 { drops_each_copy(hand[..hand.size - 1], puck) }
 }
 
 // Moves a shot on by one step of time. Once everything has stopped, the turn passes.
@@ -109,7 +150,7 @@ pub fn Round.step(edit self, edit events: List<Event>) {
   if not @board.is_still() { return }
   @board.sweep(edit events)
   @shooter = (@shooter + 1) % @hands.size
-  @stage = if @hand().is_empty() { :over } else { :aiming }
+  @stage = if @hands[@shooter].is_empty() { :over } else { :aiming }
 }
 
 // Plays out the shot that's under way, all at once.
