@@ -1,7 +1,8 @@
 // The pucks on the table, where the physics meets the rules for coupling.
 import ./couplings { Bond, Couplings, Force }
 import ./fair_play {
-  clears, explains_losses, extends, has_only_moved, is_fair, is_past_the_end, is_short,
+  clasp_distance, clears, explains_losses, extends, has_only_moved, is_fair, is_past_the_end,
+  is_short,
 }
 import ./layout
 import ./lexicon
@@ -49,7 +50,11 @@ pub fn Board.is_still(self) -> Bool { not @discs.any(disc => disc?.is_moving() e
 // The point where a compound's halves join, which is what counts as its place.
 pub fn Board.clasp(self, bond: Bond) -> Vector { @disc(bond.head).edge_toward(@disc(bond.tail)) }
 
-pub fn Board.points(self, bond: Bond) -> Int { layout.points_at(@clasp(bond).x) }
+pub fn Board.points(self, bond: Bond) -> Int {
+  claim result == layout.points_at(clasp_distance(@disc(bond.head), @disc(bond.tail)))
+
+  layout.points_at(@clasp(bond).x)
+}
 
 // The pucks on the table, loose or not, whose words make a compound with this one's.
 pub fn Board.partners_for(self, puck: Int) -> List<Int> {

@@ -10,16 +10,26 @@ pub type Contest {
   earlier_scores: List<List<Int>> = [],  // There's a list for each round, with each seat's points.
   rng: Rng,
 }
+  claim @earlier_scores.size < rounds_for(@player_count)
+  claim every points in @earlier_scores { points.size == @player_count }
 
 pub fn Contest.new(seed: Int, player_count: PlayerCount) -> Contest {
+  claim result.round_number() == 1 and result.round.shooter == 0
+  claim result.player_count == player_count and result.round.hands.size == player_count
+
   var rng = random.new(seed)
   round = Round(edit rng, player_count, 0)
   Contest { player_count, round, rng }
 }
 
+spec fn rounds_for(player_count: PlayerCount) -> Int {
+  if player_count == 3 { 3 } else { 4 }
+}
+
 // The last shot of a round can't be answered, so everyone gets it equally often.
 pub fn Contest.round_count(self) -> Int {
   claim result > 0 and result % @player_count == 0
+  claim result == rounds_for(@player_count)
 
   if @player_count == 3 { 3 } else { 4 }
 }
@@ -30,15 +40,41 @@ pub fn Contest.is_over(self) -> Bool { @round.stage == :over and @round_number()
 
 // A player's points in each round that has ended.
 pub fn Contest.scores(self, seat: Int) -> List<Int> {
+  claim result
+    == @earlier_scores.map(points => points[seat])
+      + if @round.stage == :over { [@round.points(seat)] } else { [] }
+
   var scores = @earlier_scores.map(points => points[seat])
   if @round.stage == :over { scores.push(@round.points(seat)) }
   scores
 }
 
-pub fn Contest.total(self, seat: Int) -> Int { @scores(seat).sum() }
+pub fn Contest.total(self, seat: Int) -> Int {
+  claim result
+    == @earlier_scores.sum(points => points[seat])
+      + if @round.stage == :over { @round.points(seat) } else { 0 }
+
+  @scores(seat).sum()
+}
 
 // Does nothing unless a round has ended and there's another to play.
 pub fn Contest.start_next_round(edit self) {
+  // Nobody gains or loses a point between rounds.
+  claim every seat in 0..@player_count {
+    if @total(seat) returns now {
+      if (old self).total(seat) returns was { now == was }
+    }
+  }
+
+  claim if old @round.stage != :over or old @is_over() {
+    identical(self, old self)
+  } else {
+    @round_number() == old @round_number() + 1
+      and @round.stage == :aiming
+      and @round.hands.size == @player_count
+      and @round.shooter == old @round_number() % @player_count
+  }
+
   if @round.stage != :over or @is_over() { return }
   @earlier_scores.push(List.filled_by(@player_count, seat => @round.points(seat)))
   @round = Round(edit @rng, @player_count, @earlier_scores.size % @player_count)
@@ -46,6 +82,10 @@ pub fn Contest.start_next_round(edit self) {
 
 // The seats with the highest total. Players who tie share the lead.
 pub fn Contest.leaders(self) -> List<Int> {
+  claim every seat in 0..@player_count {
+    result.has(seat) == every rival in 0..@player_count { @total(rival) <= @total(seat) }
+  }
+
   highest_of(List.filled_by(@player_count, seat => @total(seat)))
 }
 

@@ -51,3 +51,24 @@ test "asking twice for the next round doesn't skip one" {
   contest.start_next_round()
   expect contest.round_number() == 2 and contest.scores(0).size == 1
 }
+
+test "a seed fixes every round's deal, however the earlier rounds were played" {
+  var played = Contest(7, 2), wasted = Contest(7, 2), deals = Set<List<Text>>()
+  for _ in 0..4 {
+    expect played.round.board.couplings.words == wasted.round.board.couplings.words
+    expect played.round.board.discs == wasted.round.board.discs
+    expect played.round.hands == wasted.round.hands
+    deals.add(played.round.board.couplings.words)
+
+    _ = play_round(edit played)
+    while wasted.round.stage == :aiming {
+      expect wasted.round.slide(Shot { puck: wasted.round.hand()[0], power: 1 })
+      _ = wasted.round.settle()
+    }
+
+    played.start_next_round()
+    wasted.start_next_round()
+  }
+
+  expect deals.size == 4
+}

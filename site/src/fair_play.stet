@@ -3,6 +3,7 @@
 // in the constants that the code uses.
 import ./board { Board, Event }
 import ./couplings { Bond }
+import ./motion { Disc }
 
 // Every change from one table to the other has its cause among the events, from that position on.
 pub spec fn is_fair(before: Board, after: Board, shooter: Int, events: [Event], from: Int) -> Bool {
@@ -107,10 +108,19 @@ pub spec fn clears(before: Board, after: Board, is_out: fn(Int) -> Bool) -> Bool
     }
 }
 
+// How far down the table a compound's clasp is. It's on the head's edge, facing the tail.
+pub spec fn clasp_distance(head: Disc, tail: Disc) -> F64 {
+  (ahead, aside) = (tail.position.x - head.position.x, tail.position.y - head.position.y)
+  apart = (ahead * ahead + aside * aside).sqrt()
+  head.position.x + (if apart == 0.0 { 1.0 } else { ahead / apart }) * head.radius
+}
+
 pub spec fn is_past_the_end(board: Board, puck: Int) -> Bool {
   board.discs.get(puck) is some(some(disc))
     and not (disc.position.x < 1080.0)
-    and if board.couplings.bond_of(puck) is some(bond) { board.clasp(bond).x >= 1080.0 }
+    and if board.couplings.bond_of(puck) is some(bond) {
+      clasp_distance(board.disc(bond.head), board.disc(bond.tail)) >= 1080.0
+    }
 }
 
 pub spec fn is_short(board: Board, puck: Int) -> Bool {

@@ -26,6 +26,12 @@ pub fn points_at(distance: F64) -> Int {
 
   claim (result > 0) == (foul_line <= distance < length)
 
+  // These are spelled out, so that they don't follow a slip in the table.
+  claim (result == 1) == (270.0 <= distance < 570.0)
+    and (result == 2) == (570.0 <= distance < 790.0)
+  claim (result == 3) == (790.0 <= distance < 960.0)
+    and (result == 5) == (960.0 <= distance < 1080.0)
+
   zone = Zone.all.first_where(zone => zone.start <= distance < zone.end) else return 0
   zone.points
 }

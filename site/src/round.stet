@@ -173,4 +173,9 @@ pub fn Round.bonds_of(self, seat: Int) -> List<Bond> {
 }
 
 // What the player would score if the round ended now.
-pub fn Round.points(self, seat: Int) -> Int { @bonds_of(seat).sum(bond => @board.points(bond)) }
+pub fn Round.points(self, seat: Int) -> Int {
+  claim result
+    == @board.couplings.bonds.sum(bond => if bond.owner == seat { @board.points(bond) } else { 0 })
+
+  @bonds_of(seat).sum(bond => @board.points(bond))
+}
