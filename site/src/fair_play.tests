@@ -1,0 +1,121 @@
+// A referee watches whole rounds, and keeps its own book of compounds by README.md's rules. It
+// knows pucks only by their words, and shares no code with the game but the list itself.
+import random { Rng }
+import ./lexicon
+import ./round { Round }
+import ./shot { Shot, angle_nearest }
+import ./vector { Vector }
+
+data Entry { head: Text, tail: Text, owner: Int }
+
+fn Entry.has(self, word: Str) -> Bool { @head == word or @tail == word }
+
+fn entry_for(board: Board, bond: Bond) -> Entry {
+  Entry { head: board.word(bond.head), tail: board.word(bond.tail), owner: bond.owner }
+}
+
+// The calls are those that the referee expects the game to announce next.
+type Referee { book: List<Entry> = [], calls: List<Text> = [], seen: Set<Text> = Set() }
+
+fn Referee.judge_hit(edit self, striker: Str, struck: Str, speed: F64, shooter: Int) {
+  hit = @book.filter(entry => entry.has(striker) or entry.has(struck))
+  if speed < 700.0 and not hit.is_empty() {
+    @seen.add("nudge")
+    return
+  }
+
+  @book.retain(entry => not hit.has(entry))
+  for entry in hit { @calls.push("split {entry.head}{entry.tail} {entry.owner}") }
+  for (head, tail) in [(striker, struck), (struck, striker)] {
+    if not lexicon.compounds.any(listed => listed.head == head and listed.tail == tail) { continue }
+    @book.push(Entry { head, tail, owner: shooter })
+    @calls.push("made {head}{tail} {shooter}")
+    @seen.add(if hit.is_empty() { "coupling" } else { "steal" })
+    return
+  }
+
+  if not hit.is_empty() { @seen.add("split") }
+}
+
+fn Referee.hear(edit self, call: Str) {
+  expect @calls.first() == call
+  @calls.remove(0)
+}
+
+fn Referee.watch(edit self, event: Event, board: Board, shooter: Int) {
+  match event {
+    :knock(striker, struck, speed) =>
+      @judge_hit(board.word(striker), board.word(struck), speed, shooter)
+    :split(bond, _) => @hear("split {board.couplings.spelling(bond)} {bond.owner}")
+    :coupled(bond, _) => @hear("made {board.couplings.spelling(bond)} {bond.owner}")
+    :rail(puck, _) => if @book.any(entry => entry.has(board.word(puck))) { @seen.add("rail") }
+    :fell(puck, _) | :swept(puck, _) => {
+      expect board.discs[puck] is none
+      if @book.any(entry => entry.has(board.word(puck))) { @seen.add("loss") }
+      @book.retain(entry => not entry.has(board.word(puck)))
+    }
+  }
+}
+
+// The clasp divides the line between two centers in the ratio of their radii.
+fn points_for(board: Board, entry: Entry) -> Int {
+  [head, tail] = [entry.head, entry.tail].map(
+    word => board.disc(board.couplings.words.find(word) else -1)
+  ) else panic("a compound has two halves")
+  clasp =
+    (head.position.x * tail.radius + tail.position.x * head.radius) / (head.radius + tail.radius)
+  if clasp < 570.0 { 1 } else if clasp < 790.0 { 2 } else if clasp < 960.0 { 3 } else { 5 }
+}
+
+// Aims at a puck on the table, and with a partner for it if the hand has one.
+fn eager_shot(round: Round, edit rng: Rng) -> Shot {
+  pairings =
+    round.hand().flat_map(puck => round.board.partners_for(puck).map(target => (puck, target)))
+  (puck, place) = if rng.choice(pairings) is some((held, target)) {
+    (held, round.board.disc(target).position)
+  } else {
+    (
+      round.hand()[0],
+      rng.choice(round.board.discs.filter_map(disc => disc?.position)) else Vector { x: 600.0 },
+    )
+  }
+
+  shot = Shot { puck, lane: rng.between(0, 100), power: rng.between(25, 90) }
+  Shot { ..shot, angle: angle_nearest(place + Vector { y: 20.0 * rng.normal() } - shot.start()) }
+}
+
+// Returns the kinds of thing that happened to compounds.
+fn referee_round(seed: Int, players: Int) -> Set<Text> {
+  var rng = random.new(seed), referee = Referee {}
+  var round = Round(edit rng, players, seed % players)
+  for turn in 0..12 {
+    expect round.slide(eager_shot(round, edit rng))
+    for event in round.settle() { referee.watch(event, round.board, (seed + turn) % players) }
+
+    board = round.board
+    expect referee.calls.is_empty()
+    expect board.couplings.bonds.map(bond => entry_for(board, bond)) == referee.book
+    for seat in 0..players {
+      owned = referee.book.filter(entry => entry.owner == seat)
+      expect round.points(seat) == owned.sum(entry => points_for(board, entry))
+    }
+  }
+
+  expect round.stage == :over
+  referee.seen
+}
+
+test "a referee agrees with every compound, owner, announcement and score" (seed: u16) {
+  set_time_limit(120s)
+  _ = referee_round(seed, 2 + Int(seed) % 3)
+}
+
+test "the referee's rounds have every kind of thing that can happen to a compound" {
+  set_time_limit(120s)
+  var seen = Set<Text>()
+  for seed in 0..6 {
+    for kind in referee_round(seed, 2 + seed % 3) { seen.add(kind) }
+  }
+
+  for kind in ["coupling", "nudge", "split", "steal", "rail", "loss"] { expect seen.has(kind) }
+}
