@@ -45,7 +45,13 @@ pub fn Board.disc(self, puck: Int) -> Disc {
   @discs[puck] else panic("the puck isn't on the table")
 }
 
-pub fn Board.is_still(self) -> Bool { not @discs.any(disc => disc?.is_moving() else false) }
+pub fn Board.is_still(self) -> Bool {
+  claim result == every slot in @discs {
+    if slot is some(disc) { disc.velocity.x == 0.0 and disc.velocity.y == 0.0 }
+  }
+
+  not @discs.any(disc => disc?.is_moving() else false)
+}
 
 // The point where a compound's halves join, which is what counts as its place.
 pub fn Board.clasp(self, bond: Bond) -> Vector { @disc(bond.head).edge_toward(@disc(bond.tail)) }

@@ -255,3 +255,36 @@ test "a compound is swept whole if either center is short of the foul line" {
   expect settle(edit short, 1).size == 2
   expect compounds_on(short).is_empty() and words_on(short).is_empty()
 }
+
+test "a puck's partners are those on the table, coupled or not" {
+  var board = sunflower_at(Vector { x: 600.0, y: 240.0 }, 0)
+  expect board.partners_for(pot) == [flower] and board.partners_for(tea).is_empty()
+  board.place(tea, Vector { x: 400.0, y: 100.0 })
+  expect board.partners_for(pot) == [tea, flower]
+}
+
+test "two touches in the same step both count, and each pair is joined at once" {
+  var board = empty_board()
+  board.place(sun, Vector { x: 500.0, y: 100.0 }, velocity: Vector { x: 300.0 })
+  board.place(flower, Vector { x: 582.0, y: 100.0 })
+  board.place(tea, Vector { x: 500.0, y: 300.0 }, velocity: Vector { x: 300.0 })
+  board.place(pot, Vector { x: 573.0, y: 300.0 })
+  _ = step_once(edit board, 1)
+  expect compounds_on(board) == ["sunflower 1", "teapot 1"]
+  for (head, tail, apart) in [(sun, flower, 81.0), (tea, pot, 72.0)] {
+    expect (board.disc(tail).position.x - board.disc(head).position.x).is_near(apart, 1e-6)
+    expect (board.disc(tail).velocity - board.disc(head).velocity).length() < 1e-6
+  }
+}
+
+// If they stayed touching, they'd couple again, and be the shooter's.
+test "a compound that runs hard into a puck splits, and its halves spring apart" {
+  degrees = each(0, 180)
+  var board = sunflower_at(Vector { x: 400.0, y: 240.0 }, degrees, velocity: Vector { x: 900.0 })
+  board.place(tea, Vector { x: 600.0, y: 240.0 })
+  while step_once(edit board, 1).is_empty() and not board.is_still() { continue }
+
+  expect compounds_on(board).is_empty() and not board.disc(sun).touches(board.disc(flower))
+  parting = (board.disc(flower).velocity - board.disc(sun).velocity).along(heading(degrees))
+  expect parting.is_near(110.0, 1e-6)
+}

@@ -66,6 +66,15 @@ test "a puck leaves a rail a little slower than it came" {
   expect body.disc.velocity.x == 50.0 and body.disc.velocity.y.is_near(80.0, 1e-9)
 }
 
+test "a puck that's already leaving a rail gains no speed from it" {
+  var body = Body {
+    disc: Disc { position: Vector {}, velocity: Vector { y: 100.0 }, radius: 40.0 },
+  }
+
+  expect body.rebound(Vector { y: 1.0 }, 3.0) == 0.0
+  expect body.disc.position.y == 3.0 and body.disc.velocity == Vector { y: 100.0 }
+}
+
 test "discs touch from the moment that their edges meet, in any direction" {
   middle = disc_at(100.0, 200.0, 36.0)
   for (x, y) in [(81.0, 0.0), (-81.0, 0.0), (0.0, 81.0), (0.0, -81.0), (48.6, 64.7)] {
