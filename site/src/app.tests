@@ -1,5 +1,8 @@
 import test_tabs { css, wait }
-import ./helpers { compounds_of, line_up, make_seahorse, open_game, place_of, play, shooter }
+import ./helpers {
+  compounds_of, line_up, make_seahorse, open_game, open_game_of_four, place_of, play, shooter,
+  waste_shots,
+}
 
 with test_tabs
 
@@ -50,6 +53,24 @@ test "a soft hit doesn't" {
   make_seahorse(tab)
   play(tab, "port", 35, 40)
   expect compounds_of(tab, 0) == ["seahorse 2"] and compounds_of(tab, 1).is_empty()
+}
+
+test "at a table of four, each card has its own player's words and compounds" {
+  tab = open_game_of_four()
+  expect tab.texts(css(".held"))
+    == ["box · ground · wood", "back · shoe · worm", "black · sea · snow", "out · port · work"]
+  waste_shots(tab, 2)
+  make_seahorse(tab)
+  expect compounds_of(tab, 2) == ["seahorse 2"] and tab.texts(css(".player li")).size == 1
+  expect tab.texts(css(".pair.seat-2 .puck")) == ["sea", "horse"]
+  expect tab.texts(css(".name-tag.seat-2")) == ["seahorse"] and shooter(tab) == ["Purple"]
+}
+
+test "a clasp is drawn where its halves join, which isn't midway between them" {
+  tab = open_game()
+  make_seahorse(tab)
+  (sea, horse) = (place_of(tab, "[data-word=sea]").0, place_of(tab, "[data-word=horse]").0)
+  expect place_of(tab, ".clasp").0.is_near(sea + (horse - sea) * 36.0 / 78.0, 0.2)
 }
 
 test "a double click slides one puck, and the controls wait for it to stop" {

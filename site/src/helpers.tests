@@ -14,6 +14,19 @@ pub fn open_game() -> BrowserTab {
   tab
 }
 
+// The table is the same. Red holds box, ground and wood, Blue back, shoe and worm, Green black, sea
+// and snow, and Purple out, port and work.
+pub fn open_game_of_four() -> BrowserTab {
+  tab = open_game()
+  tab.store(
+    :local,
+    "lineup",
+    `[{"name": "Red"}, {"name": "Blue"}, {"name": "Green"}, {"name": "Purple"}]`,
+  )
+  tab.reload()
+  tab
+}
+
 pub fn line_up(tab: BrowserTab, word: Str, lane: Int, power: Int, angle: Int = 0) {
   tab.click(css(".hand button", text: word))
   tab.type("Position", "{lane}")

@@ -24,6 +24,15 @@ test "holding the key down doesn't play the next turn too" {
   expect shooter(tab) == ["Blue"]
 }
 
+test "a person can't aim or play for the computer" {
+  tab = open_game()
+  tab.store(:local, "lineup", `[{"name": "Red", "control": "easy"}, {"name": "Blue"}]`)
+  tab.reload()
+  for key in ["n", "down", "right", "shift+down", "s"] { tab.press(key) }
+  expect tab.texts(css(".ready")) == ["black"] and tab.count(css(".hand button")) == 6
+  expect tab.texts(css(".controls b")) == ["50", "straight", "50%"]
+}
+
 test "a slider that has the focus keeps the arrows" {
   tab = open_game()
   tab.press_in("Position", "right")

@@ -1,5 +1,7 @@
 import test_tabs { css }
-import ./helpers { compounds_of, make_seahorse, open_game, shooter, waste_shots }
+import ./helpers {
+  compounds_of, make_seahorse, open_game, open_game_of_four, play, shooter, waste_shots,
+}
 
 with test_tabs
 
@@ -38,4 +40,28 @@ test "after four rounds the higher total wins, and playing again starts from not
   expect tab.texts(css(".results small")) == ["2 + 0 + 0 + 0", "0 + 0 + 0 + 0"]
   tab.click("Play again")
   expect tab.is_visible("Round 1 of 4") and tab.texts(css(".total")) == ["0", "0"]
+}
+
+// The work reaches the house at 871 or 998, and 0.46 of that carries the clasp from 561 to 764 or
+// 828. So Purple either ties with Green's seahorse, or beats it.
+test "the third and fourth players' points count, and players who tie share the win" {
+  set_time_limit(120s)
+  (power, points, verdict) = each((70, 2, "Green and Purple tied!"), (80, 3, "Purple won!"))
+  tab = open_game_of_four()
+  waste_shots(tab, 2)
+  make_seahorse(tab)
+  play(tab, "work", 96, power)
+  waste_shots(tab, 8)
+  expect tab.texts(css(".results b")) == ["+0", "+0", "+2", "+{points}"]
+  expect tab.texts(css(".total")) == ["0", "0", "2", "{points}"]
+
+  for first in ["Blue", "Green", "Purple"] {
+    tab.click("Next round")
+    expect shooter(tab) == [first]
+    waste_shots(tab, 12)
+  }
+
+  expect tab.texts(css(".results h2")) == [verdict]
+  expect tab.texts(css(".results b")) == ["0", "0", "2", "{points}"]
+  expect tab.texts(css(".results small"))[2..] == ["2 + 0 + 0 + 0", "{points} + 0 + 0 + 0"]
 }

@@ -32,6 +32,27 @@ test "players can be added, named and removed, and are remembered" {
   expect tab.texts(css(".player h2")) == ["Red", "Ada", "Green"]
 }
 
+test "a seat that's given to the computer is remembered, and a game in progress isn't" {
+  tab = open_game()
+  tab.click("New game")
+  tab.type("Who plays Blue", "Fair computer")
+  tab.click("Start")
+  tab.click("Slide")
+  wait(200ms)
+  tab.reload()
+  expect tab.texts(css(".seat-0 .held")) == ["black · box · ground · sea · snow · wood"]
+  tab.click("New game")
+  expect tab.value("Who plays Blue") == "fair"
+}
+
+test "the address's seed deals only the first game" {
+  tab = open_game()
+  first = tab.texts(css(".held"))
+  tab.click("New game")
+  tab.click("Start")
+  expect tab.texts(css(".held")) != first
+}
+
 test "a canceled form leaves the game alone, and is forgotten" {
   tab = open_game()
   make_seahorse(tab)

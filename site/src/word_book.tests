@@ -17,6 +17,14 @@ test "the book counts what people have made, on any visit, and lists that first"
     == ["seahorse", "sea + horse", "2", "seaport", "sea + port", "1", "airdrop", "air + drop", "0"]
 }
 
+test "a compound is counted even if it goes straight off the end" {
+  tab = open_game()
+  play(tab, "black", 65, 100)
+  expect tab.count(css(".pair")) == 0
+  tab.click("Word book")
+  expect first_cells(tab, 3) == ["blackbird", "black + bird", "1"]
+}
+
 test "a search finds a word in either half" {
   tab = open_game()
   tab.click("Word book")
