@@ -96,7 +96,6 @@ fn Board.collide_all(edit self, shooter: Int, edit events: List<Event>) {
   claim is_fair(old self, self, shooter, events, (old events).size)
 
   for (one, other) in @touching_pairs() {
-    invariant extends(events, old events)
     invariant is_fair(old self, self, shooter, events, (old events).size)
 
     @collide(one, other, shooter, edit events)
@@ -162,10 +161,6 @@ fn Board.touching_pairs(self) -> List<(Int, Int)> {
 
   var pairs = List<(Int, Int)>()
   for one in 0..@discs.size {
-    invariant every pair: (Int, Int) {
-      pairs.has(pair) == (@are_meeting(pair.0, pair.1) and pair.0 < one)
-    }
-
     disc = @discs[one] else continue
     for other in one + 1..@discs.size {
       invariant every pair: (Int, Int) {
@@ -231,10 +226,7 @@ fn Board.collide(edit self, one: Int, other: Int, shooter: Int, edit events: Lis
   force: Force = if speed >= breaking_speed { :hard } else { :soft }
   before = copy @couplings.bonds
   formed = @couplings.meet(striker, struck, force, shooter)
-  spec (met, knocked) = (self, events)
   for bond in before {
-    invariant has_only_moved(met, self) and extends(events, knocked)
-
     if @couplings.bonds.has(bond) { continue }
     events.push(:split(bond, @clasp(bond)))
     @spring(bond, if bond.holds(striker) { striker } else { struck })

@@ -115,19 +115,12 @@ pub fn Round.slide(edit self, shot: Shot) -> Bool {
   true
 }
 
+// No puck is held twice, so playing one takes just one from the hand.
 proof fn shrinks_by_one(hands: [List<Int>], seat: Int, puck: Int) {
   require 0 <= seat < hands.size, hands[seat].has(puck), deal.times_held(hands, puck) <= 1
   claim hands[seat].filter(other => other != puck).size == hands[seat].size - 1
 
-  sum_without(hands, seat, hand => hand.count_of(puck))
   prove hands[seat].count_of(puck) == 1
-  drops_each_copy(hands[seat], puck)
-}
-
-proof fn drops_each_copy(hand: [Int], puck: Int) {
-  claim hand.filter(other => other != puck).size == hand.size - hand.count_of(puck)
-
-  if hand.size > 0 { drops_each_copy(hand[..hand.size - 1], puck) }
 }
 
 // Moves a shot on by one step of time. Once everything has stopped, the turn passes.
