@@ -27,7 +27,7 @@ Where the brief is silent, these were decided:
 - A round has 16 pucks. Four start on the table, and the players share the rest. Everyone can see every hand.
 - Whatever forms during a shot is the shooter's, even if their own puck isn't in it.
 - If both orders are entries, as with *houseboat* and *boathouse*, the faster puck's word leads.
-- A hard hit between two pucks breaks the couplings of both, and then those two couple if they can. A rail never breaks one.
+- A hard hit between two pucks breaks the couplings of both, and then those two couple if they can. A hit is hard if they close at 700 or more along the line between their centers, on a table that's 1080 long, where a shot sets off at 261 to 1350 a second. A rail never breaks a coupling.
 - When a round ends, a compound scores 1, 2, 3 or 5, by the zone that its clasp is in. A loose puck scores nothing.
 - A loose puck falls off the end when its center does, and a compound when its clasp does. A puck that stops short of the red line is removed, with its partner. Its center is what counts there too.
 - A game has four rounds, or three for three players, so that everyone has the last shot equally often. Players who tie share the win.
@@ -37,17 +37,27 @@ Where the brief is silent, these were decided:
 
 ## What's proved, and what's only tested
 
-These are proved, for every input:
+These are proved, for every input. Each says where its proof stops.
 
-- No coupling ever joins two words that aren't an entry, and no puck is ever in two couplings.
-- Every puck in a deal has another whose word makes an entry with its own, and each is among the opening pucks or in a hand. That no puck is dealt twice, and that the opening pucks are then put on the table, is only tested.
-- When two pucks meet, they couple exactly if their words are partners and both are loose, or have just been freed by that hit. A hard hit breaks just the couplings of those two, and a soft one breaks none. Noticing that pucks have met, and how hard, is only tested.
-- A new compound is the shooter's, no other compound changes hands, and the shooter doesn't change while pucks are sliding.
-- A shot is accepted exactly when the round is waiting for one and the puck is in the shooter's hand.
-- A distance down the table is worth its zone's points, and nothing outside the zones. Finding a compound's clasp and adding up the scores are only tested.
-- Given the totals, the winners are exactly those whom nobody beats.
+- **Words.** No coupling ever joins two words that aren't an entry, and no puck is ever in two couplings. Reading the list from its text is only tested.
+- **The deal.** Each of a round's 16 pucks starts in just one place, four on the table and the rest in equal hands, and has a partner among the others. That no word comes twice, and that the opening pucks lie apart, is only tested.
+- **A shot** is accepted exactly when the round is waiting for one and the puck is in the shooter's hand. That puck leaves the hand for the table, at the shot's place and speed, and no other puck or hand changes. Working out that place and speed from the controls is only tested.
+- **A hit.** If two pucks close at 700 or more, just their couplings break, and otherwise none does. They then couple exactly if both are loose and their words are partners, with the faster one's word first if that's an entry. Every touching pair is found. That each is then given its hit is only tested, and so is the geometry of touching, speed and direction, which the claims share with the code.
+- **Owners.** A new compound is the shooter's, and forms only where its halves have just hit. An old one stays its owner's unless a puck hits it hard, or both halves go out of bounds. So a rail never breaks one. These claims take the hits from a step's list of events, where each real hit is proved to be recorded with its true speed. The splits and couplings in that list, which the news and the word book use, are only tested.
+- **Out of bounds.** A loose puck falls exactly when its center reaches the end, and a compound when its clasp and either center have. Sweeping removes exactly the pucks whose centers are short of the red line, and their partners. No puck leaves the table in any other way.
+- **Turns.** The shooter doesn't change while pucks are sliding. The turn passes to the next seat once the table is still and swept, and a round ends exactly when every hand is then empty. Each round starts one seat further on, and a game is over exactly when its last round is.
+- **Scores.** A compound is worth the points of the zone that its clasp is in. A player's points for a round are the sum over their compounds, and their total is the sum over the rounds that have ended. The winners are exactly those whose total nobody beats.
 
-The rest is only tested: the physics, the word list's shape, the order of turns, the computer, and all that the page shows and does. Generated games check that each shot stops within five seconds, and that pucks end up inside the rails, without overlapping, and with no loose partners touching. Page tests play with the pointer, a finger, the sliders and the keys, and read back the scores and the drawing. Tests run the sound's code, but nobody has listened to it. The list was written by hand, and hasn't been checked against a dictionary.
+A proof says nothing about a call that panics or never ends, and that the game does neither is only tested. The limits on a shot and on the number of players are in their types, and are checked at run time.
+
+The rest is only tested: how pucks move, the word list's shape, the computer, and all that the page shows, saves and does.
+
+- Pucks are set down just either side of each limit, for the zones, the end, the red line and a hard hit.
+- A referee with its own book of compounds watches generated rounds, and has to agree with every owner, announcement and score.
+- Generated games check that each shot stops within five seconds, and that pucks end up inside the rails, without overlapping, and with no loose partners touching.
+- Page tests play with the pointer, a finger, the sliders and the keys, and read back the scores and the drawing, for two players and for four.
+
+Tests run the sound's code, but nobody has listened to it. The list was written by hand, and hasn't been checked against a dictionary.
 
 ## The files
 
@@ -56,7 +66,7 @@ They're in site/src. Tests and styles sit beside the file that they're for.
 | Part | Files |
 |-|-|
 | Words and their rules | word_list, lexicon, couplings, deal |
-| Physics | vector, motion, layout, board |
+| Physics | vector, motion, layout, board, fair_play (what its claims allow, and the referee) |
 | Play | shot, round, contest, players, planner (the computer), sling (a drag), forecast (the dotted line), report, wording |
 | The page's state | game, dragging, keys, screen, preferences, sound |
 | The table's drawing | stage, surface, pucks, guide, effects |

@@ -36,7 +36,11 @@ pub fn Contest.round_count(self) -> Int {
 
 pub fn Contest.round_number(self) -> Int { @earlier_scores.size + 1 }
 
-pub fn Contest.is_over(self) -> Bool { @round.stage == :over and @round_number() == @round_count() }
+pub fn Contest.is_over(self) -> Bool {
+  claim result == (@round.stage == :over and @earlier_scores.size + 1 >= rounds_for(@player_count))
+
+  @round.stage == :over and @round_number() == @round_count()
+}
 
 // A player's points in each round that has ended.
 pub fn Contest.scores(self, seat: Int) -> List<Int> {

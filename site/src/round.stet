@@ -48,6 +48,7 @@ spec fn are_in_turn(hands: [List<Int>], next: Int) -> Bool {
 pub fn Round.new(edit rng: Rng, player_count: Int, first_seat: Int) -> Round {
   claim result.stage == :aiming and result.shooter == first_seat
   claim result.hands.size == player_count and result.board.couplings.bonds.is_empty()
+  claim every hand in result.hands { hand.size * player_count == 12 }
 
   // Each of the 16 pucks starts in just one place, which is the table for four of them.
   claim result.board.discs.size == 16 and result.board.discs.count(disc => disc is not none) == 4
