@@ -44,7 +44,7 @@ These are proved, for every input. Each says where its proof stops.
 - **A shot** is accepted exactly when the round is waiting for one and the puck is in the shooter's hand. That puck leaves the hand for the table, at the shot's place and speed, and no other puck or hand changes. Working out that place and speed from the controls is only tested.
 - **A hit.** If two pucks close at 700 or more, just their couplings break, and otherwise none does. They then couple exactly if both are loose and their words are partners, with the faster one's word first if that's an entry. Every touching pair is found. That each is then given its hit is only tested, and so is the geometry of touching, speed and direction, which the claims share with the code.
 - **Owners.** A new compound is the shooter's, and forms only where its halves have just hit. An old one stays its owner's unless a puck hits it hard, or both halves go out of bounds. So a rail never breaks one. These claims take the hits from a step's list of events, where each real hit is proved to be recorded with its true speed. The splits and couplings in that list, which the news and the word book use, are only tested.
-- **Out of bounds.** A loose puck falls exactly when its center reaches the end, and a compound when its clasp and either center have. Sweeping removes exactly the pucks whose centers are short of the red line, and their partners. No puck leaves the table in any other way.
+- **Out of bounds.** A loose puck falls exactly when its center reaches the end, and a compound when its clasp and either center have. Sweeping removes exactly the pucks whose centers are short of the red line, and their partners. No puck leaves the table unless the events say that it fell or was swept. That sweeping waits for the table to be still is only tested.
 - **Turns.** The shooter doesn't change while pucks are sliding. The turn passes to the next seat once the table is still and swept, and a round ends exactly when every hand is then empty. Each round starts one seat further on, and a game is over exactly when its last round is.
 - **Scores.** A compound is worth the points of the zone that its clasp is in. A player's points for a round are the sum over their compounds, and their total is the sum over the rounds that have ended. The winners are exactly those whose total nobody beats.
 
