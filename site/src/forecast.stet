@@ -49,8 +49,13 @@ fn outcome_of(board: Board, puck: Int, events: [Event]) -> Outcome? {
 fn outcome_of_knock(board: Board, events: [Event]) -> Outcome {
   var broken: Text? = none, formed: Text? = none
   for event in events {
-    if event is :split(bond, _) { broken = board.couplings.spelling(bond) }
     if event is :coupled(bond, _) { formed = board.couplings.spelling(bond) }
+    if event is :split(bond, _) {
+      spelling = board.couplings.spelling(bond)
+
+      // A puck that meets two at once can couple with one, and be split from it by the other.
+      if formed == spelling { formed = none } else { broken = spelling }
+    }
   }
 
   match (broken, formed) {
