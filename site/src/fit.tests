@@ -70,3 +70,79 @@ test "the word book's counts show on a phone" {
   tab.click("Word book")
   expect not tab.overflows_horizontally(css(".entries"))
 }
+
+// These lie either side of each size at which the layout changes, from a phone to a desktop.
+const window_sizes = [
+  (360, 640), (390, 800), (768, 1024), (568, 320), (667, 375), (820, 380), (1100, 510), (600, 512),
+  (640, 520), (800, 600), (895, 600), (896, 600), (1024, 768), (1280, 720), (1920, 1080),
+]
+
+// A name can have twelve letters.
+const long_names = ["Mohammed Ali", "Mary Woodham", "William Owen", "Gwendolyn Ma"]
+
+fn expect_apart(boxes: [BoundingBox]) {
+  for later, box in boxes {
+    expect boxes[..later].all(earlier => not earlier.overlaps(box))
+  }
+}
+
+// No words are cut off, spill out of their part of the page, or lie on others.
+fn expect_readable(tab: BrowserTab) {
+  expect not tab.overflows_horizontally(css("html, .held, .controls label, .controls span"))
+  for number, card in tab.bounding_boxes(css(".player")) {
+    parts = tab.bounding_boxes(css(".player.seat-{number} > :is(h2, .score, .held)"))
+    expect parts.all(part => is_inside(part, card))
+    expect_apart(parts)
+  }
+
+  expect is_inside(tab.bounding_box(css(".news b")), tab.bounding_box(css(".news")))
+  expect_apart(tab.bounding_boxes(css(".scores, .news, #table, .hand, .controls")))
+  expect tab.bounding_boxes(css(".controls input")).all(slider => slider.width >= 100.0)
+}
+
+// Of the first 3000 seeds, these deal the hands with the most letters.
+test "the longest hands and names can be read in any window" {
+  set_time_limit(120s)
+  (players, seed) = each((2, 759), (3, 1098), (4, 1715))
+  tab = open_game()
+  tab.visit("/?seed={seed}")
+  seat(tab, long_names[..players])
+  for (width, height) in window_sizes {
+    tab.resize(width, height)
+    expect_readable(tab)
+  }
+}
+
+test "long news, and a score that's pending, can be read in any window" {
+  set_time_limit(120s)
+  tab = open_game()
+  seat(tab, long_names[..2])
+  make_long_news(tab)
+  for (width, height) in window_sizes {
+    tab.resize(width, height)
+    expect_readable(tab)
+  }
+}
+
+test "the tallest final scores show whole in any window" {
+  set_time_limit(120s)
+  tab = open_game()
+  seat(tab, long_names)
+  finish_game(tab, 4)
+  for (width, height) in window_sizes {
+    tab.resize(width, height)
+    card = tab.bounding_box(css(".results"))
+    expect is_inside(card, BoundingBox { x: 0.0, y: 0.0, width: F64(width), height: F64(height) })
+    expect tab.bounding_boxes(css(".results > *")).all(part => is_inside(part, card))
+  }
+}
+
+test "no dialog has to be scrolled sideways in any window" {
+  set_time_limit(120s)
+  tab = open_game()
+  tab.click(each("Word book", "How to play", "New game"))
+  for (width, height) in window_sizes {
+    tab.resize(width, height)
+    expect not tab.overflows_horizontally(css("dialog, dialog .entries"))
+  }
+}
