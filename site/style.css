@@ -74,14 +74,29 @@ dialog h2 { font-size: 1.5rem }
   .parlor > header .tool { min-width: 0; padding-inline: 0.45rem }
 }
 
+/* A narrow window has no room for the sliders beside the hand. */
+@media (width < 60rem) {
+  .parlor {
+    grid-template:
+      "header" auto
+      "scores" auto
+      "news" auto
+      "stage" minmax(15rem, 1fr)
+      "hand" auto
+      "controls" auto / minmax(0, 1fr);
+    height: auto;
+    min-height: 100dvh;
+  }
+}
+
 /* The table stands upright with the hand beside it, and takes all of the height that it can. The
    sliders are a scroll away, since a finger has little use for them. */
 @media (orientation: portrait) {
   .parlor {
     grid-template:
       "header   header" 2.5rem
-      "scores   scores" 3.4rem
-      "news     news" 2.1rem
+      "scores   scores" auto
+      "news     news" auto
       "stage    hand" max(26rem, 100svh - 9.7rem)
       "controls controls" auto / minmax(0, 1fr) auto;
     gap: 0.3rem 0.5rem;
@@ -98,7 +113,7 @@ dialog h2 { font-size: 1.5rem }
   .parlor {
     grid-template:
       "header   header" 2rem
-      "scores   scores" 3.4rem
+      "scores   scores" auto
       "hand     stage" max(12rem, 100svh - 8.3rem)
       "news     news" auto
       "controls controls" auto / auto minmax(0, 1fr);

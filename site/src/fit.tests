@@ -74,7 +74,8 @@ test "the word book's counts show on a phone" {
 // These lie either side of each size at which the layout changes, from a phone to a desktop.
 const window_sizes = [
   (360, 640), (390, 800), (768, 1024), (568, 320), (667, 375), (820, 380), (1100, 510), (600, 512),
-  (640, 520), (800, 600), (895, 600), (896, 600), (1024, 768), (1280, 720), (1920, 1080),
+  (640, 520), (800, 600), (896, 600), (959, 600), (960, 600), (960, 704), (1024, 768), (1280, 720),
+  (1920, 1080),
 ]
 
 // A name can have twelve letters.
@@ -143,6 +144,6 @@ test "no dialog has to be scrolled sideways in any window" {
   tab.click(each("Word book", "How to play", "New game"))
   for (width, height) in window_sizes {
     tab.resize(width, height)
-    expect not tab.overflows_horizontally(css("dialog, dialog .entries"))
+    expect not tab.overflows_horizontally(css("dialog, dialog .entries, dialog td"))
   }
 }

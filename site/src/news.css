@@ -1,7 +1,7 @@
 .news {
   grid-area: news;
   align-content: center;
-  height: 2.1rem;
+  min-height: 2.1rem;
   margin: 0;
   color: var(--ivory);
   font: 1.1rem/1.05 var(--font-heading);

@@ -1,7 +1,7 @@
 .results {
   position: absolute;
   top: 50%;
-  right: 77%;
+  right: min(77%, 50% + 50vw - 11.5rem);  /* The second keeps it inside a narrow window. */
   translate: 0 -50%;
   display: grid;
   gap: 0.7rem;
@@ -25,8 +25,20 @@ li b { color: var(--ivory); font-size: 1.3rem }
 li small { grid-column: 1 / -1; color: var(--quiet) }
 .primary { font-weight: 700 }
 
-@media (orientation: portrait) {
-  .results { top: auto; right: 4%; bottom: 1.5%; translate: none; width: 92%; gap: 0.4rem; padding: 0.6rem 0.9rem }
-  ul { grid-template-columns: 1fr 1fr; column-gap: 1.2rem }
+@media (orientation: portrait), (height < 44rem) {
+  .results { gap: 0.4rem; padding: 0.6rem 0.9rem }
   h2, .verdict, li b { font-size: 1.1rem }
+}
+
+@media (orientation: portrait), (height < 32rem) {
+  ul { grid-template-columns: 1fr 1fr; column-gap: 1.2rem }
+}
+
+@media (orientation: portrait) {
+  .results { top: auto; right: 4%; bottom: 1.5%; translate: none; width: 92% }
+}
+
+/* On a phone that's on its side, it spreads into the place of the hand, which is empty by then. */
+@media (orientation: landscape) and (height < 32rem) {
+  .results { right: 77%; width: calc(23% + 8.5rem) }
 }

@@ -1,12 +1,14 @@
 .scores { grid-area: scores; display: grid; grid-auto-flow: column; grid-auto-columns: minmax(0, 1fr); gap: 0.6rem }
 
-/* The rows have fixed heights, so that the table doesn't move when a compound forms. */
+/* The rows keep their heights, so that the table doesn't move when a compound forms. Only a hand
+   that wouldn't otherwise fit makes its row taller. */
 .player {
   display: grid;
-  grid-template: "name held score" 1.5rem "compounds compounds score" 1.6rem / auto minmax(0, 1fr) auto;
+  grid-template: "name score" 1.4rem "compounds score" 1.5rem "held held" minmax(1rem, auto) / minmax(0, 1fr) auto;
   align-items: center;
-  gap: 0.15rem 0.75rem;
-  padding: 0.45rem 0.9rem;
+  align-content: start;
+  gap: 0 0.75rem;
+  padding: 0.3rem 0.9rem;
   border: 2px solid transparent;
   border-radius: var(--radius);
   background: var(--panel);
@@ -16,21 +18,21 @@
 .player[aria-current="true"] { border-color: var(--seat-light); background: color-mix(in srgb, var(--seat) 22%, transparent) }
 
 h2, p, ul { margin: 0; padding: 0; white-space: nowrap }
-h2 { grid-area: name; overflow: hidden; color: var(--seat-light); font-size: 1.15rem; text-overflow: ellipsis }
-.held { grid-area: held; overflow: hidden; color: var(--quiet); font-size: 0.85rem; text-overflow: ellipsis }
+h2 { grid-area: name; overflow: hidden; color: var(--seat-light); font-size: 1.15rem; line-height: 1.2; text-overflow: ellipsis }
+.held { grid-area: held; color: var(--quiet); font-size: 0.85rem; line-height: 1rem; white-space: normal }
 .score { grid-area: score; display: flex; align-items: baseline; gap: 0.3rem; line-height: 1 }
 .total { color: var(--ivory); font-size: 2.2rem }
 .pending { color: var(--gold); font-size: 1.2rem; font-weight: 700 }
 ul { grid-area: compounds; display: flex; gap: 0.3rem; overflow-x: auto; list-style: none; scrollbar-width: none }
 li { margin: 0; padding: 0.05rem 0.55rem; border-radius: 1rem; background: var(--seat); color: white; font: 0.95rem/1.4 var(--font-heading) }
 
-@media (orientation: portrait), (height < 32rem) {
+@media (orientation: portrait), (height < 32rem), (width < 60rem) {
   .scores { gap: 0.35rem }
-  .player { grid-template: "name score" 1.5rem "held held" 1.2rem / minmax(0, 1fr) auto; gap: 0 0.2rem; padding: 0.2rem 0.45rem }
+  .player { grid-template: "name score" 1.5rem "held held" minmax(1.35rem, auto) / minmax(0, 1fr) auto; gap: 0 0.2rem; padding: 0.1rem 0.45rem 0.2rem }
   h2 { font-size: 0.95rem }
   .total { font-size: 1.25rem }
   .pending { font-size: 0.8rem }
-  .held { font-size: 0.7rem; line-height: 0.95; white-space: normal }
+  .held { font-size: 0.7rem; line-height: 0.95 }
 
   /* There's no room for the list, and each compound is named on the table. */
   ul { display: none }

@@ -27,9 +27,9 @@ pub view WordBook(on.close) {
 
   live found = @entries.count(entry => entry.made > 0)
   live columns = [
-    data_table.column("compound", "Compound"),
-    data_table.column("halves", "Halves"),
-    data_table.column("made", "Made", numeric: true, searchable: false),
+    data_table.column("compound", "Compound", width: 110),
+    data_table.column("halves", "Halves", width: 104),
+    data_table.column("made", "Made", width: 64, numeric: true, searchable: false),
   ]
   live table = data_table.table(
     @entries,
