@@ -1,4 +1,4 @@
-import test_tabs { css, wait }
+import test_tabs { css, role, wait }
 import ./helpers { compounds_of, open_game, shooter }
 
 with test_tabs
@@ -60,4 +60,20 @@ test "the arrows turn with the table in a tall window" {
   }
 
   expect tab.texts(css(".controls b")) == ["54", "0.5° left", "52%"]
+}
+
+test "the keyboard can aim to a tenth of a degree, as a pull can" {
+  tab = open_game()
+  tab.press_in("Aim", "right")
+  expect tab.texts(css(".controls b")) == ["50", "0.1° right", "50%"]
+}
+
+test "a header button that's only an icon shows its name when it's tabbed to" {
+  tab = open_game()
+  tab.resize(1024, 768)
+  for name in ["Hints", "Sound", "Word book", "How to play", "New game"] {
+    tab.press("tab")
+    wait(1s)
+    expect tab.is_focused(name) and tab.texts(role(:tooltip)) == [name]
+  }
 }
