@@ -75,3 +75,18 @@ test "in a tall window the table points up, so a pull goes down" {
   point(tab, 100.0, -700.0)
   expect tab.texts(css(".controls b")) == ["50", "45.0° right", "74%"]
 }
+
+// A slider rounds its value to its step, so one that's too coarse can't hold what a pull has set.
+test "the sliders can play any shot that a pull can" {
+  (pulled, typed) = (open_game(), open_game())
+  for i in 0..8 {
+    (x, y) = (250.0 - 3.0 * F64(i), 50.0 + 53.0 * F64(i))
+    point(pulled, x, y)
+    pulled.pointer_down()
+    point(pulled, x - 60.0 - 17.0 * F64(i), y + 31.0 - 9.0 * F64(i))
+    for slider in ["Position", "Aim", "Power"] { typed.type(slider, pulled.value(slider)) }
+    expect typed.texts(css(".controls b")) == pulled.texts(css(".controls b"))
+    pulled.press("escape")
+    pulled.pointer_up()
+  }
+}
