@@ -74,9 +74,8 @@ They're in site/src. Tests and styles sit beside the file that they're for.
 
 The first three rows have no vars or views.
 
-The page uses Stet's look, icons, dialogs, shortcuts and data table. It leaves out these parts:
+The page uses Stet's look, icons, dialogs, tooltips, shortcuts and data table. It leaves out these parts:
 
 - extra/gestures makes motions for panning and zooming, and a shot needs the point where a pull began.
 - widgets/toasts would stack up a notice for every shot, where one line above the table does.
-- widgets/tooltips isn't needed, since the header's buttons show their names wherever there's room, and have a `title`.
 - extra/data_table draws the word book, but not the results, which are a short list with nothing to sort.

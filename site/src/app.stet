@@ -1,5 +1,6 @@
 // Compound Word Shuffleboard. README.md has a map of the files.
 import icons { Icon }
+import widgets/tooltips { Tooltips }
 import ./controls { Controls, Hand }
 import ./dragging
 import ./game
@@ -25,6 +26,7 @@ view Page() {
     <Stage/>
     <Hand/>
     <Controls/>
+    <Tooltips/>
     if @popup is some(shown) {
       match shown {
         :help => <Help on.close={@popup = none}/>
@@ -58,7 +60,7 @@ view Header() {
 }
 
 view Tool(label: Str, children: view(), ...button) {
-  <button class="ghost tool" aria-label={label} title={label} ...>
+  <button class="ghost tool" aria-label={label} data-tip={label} ...>
     children()<span>{label}</span>
   </button>
 }

@@ -37,7 +37,6 @@ pub view Controls() {
       reading={describe(game.shot.angle)}
       low={-widest_angle}
       high={widest_angle}
-      step={5}
       setting={game.shot.angle}
       on.move={game.set_angle(value)}
     />
@@ -53,15 +52,7 @@ pub view Controls() {
   </fieldset>
 }
 
-view Slider(
-  label: Str,
-  reading: Str,
-  low: Int,
-  high: Int,
-  step: Int = 1,
-  setting: Int,
-  on.move: Int,
-) {
+view Slider(label: Str, reading: Str, low: Int, high: Int, setting: Int, on.move: Int) {
   <label>
     <span>{label} <b>{reading}</b></span>
     <input
@@ -70,7 +61,6 @@ view Slider(
       aria-valuetext={reading}
       min={low}
       max={high}
-      step={step}
       value={setting}
       on.input={on.move(value)}
       on.keydown={keep_arrows(event)}

@@ -74,6 +74,6 @@ test "a header button that's only an icon shows its name when it's tabbed to" {
   for name in ["Hints", "Sound", "Word book", "How to play", "New game"] {
     tab.press("tab")
     wait(1s)
-    expect tab.is_focused(name) and tab.texts(role(:tooltip)) == [name]
+    expect tab.is_focused(role(:button, name)) and tab.texts(role(:tooltip)) == [name]
   }
 }
