@@ -1,4 +1,4 @@
-import test_tabs { BrowserTab, becomes_true, css, wait }
+import test_tabs { BrowserTab, becomes_true, css, open_tab, wait }
 import ./helpers { line_up, make_seahorse, open_game, play, waste_shots }
 
 with test_tabs
@@ -44,4 +44,19 @@ test "a new compound's name appears on the table for a moment" {
   expect becomes_true(1s, () => tab.count(css(".new-word", text: "seahorse")) == 1)
   wait(2s)
   expect tab.count(css(".new-word")) == 0
+}
+
+// The first seat is called You until it's renamed.
+fn give_first_seat_to_computer() -> BrowserTab {
+  tab = open_tab("/")
+  tab.set_frame_rate(10)
+  tab.click("Sound")
+  tab.click("New game")
+  tab.type("Who plays Red", "Easy computer")
+  tab.click("Start")
+  tab
+}
+
+test "the computer's turn reads well when its seat is called You" {
+  expect news(give_first_seat_to_computer()) == "Over to You, lining up a shot…"
 }
