@@ -60,3 +60,19 @@ fn give_first_seat_to_computer() -> BrowserTab {
 test "the computer's turn reads well when its seat is called You" {
   expect news(give_first_seat_to_computer()) == "Over to You, lining up a shot…"
 }
+
+test "all through a round, a name is followed only by a verb that suits You as well as Ada" {
+  tab = give_first_seat_to_computer()
+  var verbs = Set<Text>()
+  for _ in 0..200 {
+    words = news(tab).words().list().map(word => Text(word))
+    for i in 1..words.size {
+      if words[i - 1] == "You" { verbs.add(words[i]) }
+    }
+
+    wait(400ms)
+  }
+
+  expect tab.is_visible("End of round 1") and verbs.size > 0
+  for verb in verbs { expect verb is "slid" | "made" | "split" | "moved" }
+}
