@@ -11,7 +11,7 @@ pub view News() {
 
 fn prompt() -> Text {
   name = game.player.name
-  if not game.can_aim { return "{name} is lining up…" }
+  if not game.can_aim { return "Over to {name}, lining up a shot…" }
   turn = if game.lineup.count(player => player.control == :person) == 1 {
     "Your turn"
   } else {
