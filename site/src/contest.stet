@@ -90,6 +90,9 @@ pub fn Contest.leaders(self) -> List<Int> {
     result.has(seat) == every rival in 0..@player_count { @total(rival) <= @total(seat) }
   }
 
+  // Nobody else is named, and nobody twice.
+  claim every seat in result { 0 <= seat < @player_count and result.count_of(seat) == 1 }
+
   highest_of(List.filled_by(@player_count, seat => @total(seat)))
 }
 

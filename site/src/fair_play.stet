@@ -3,6 +3,7 @@
 // in the constants that the code uses.
 import ./board { Board, Event }
 import ./couplings { Bond }
+import ./lexicon
 import ./motion { Disc }
 
 // Every change from one table to the other has its cause among the events, from that position on.
@@ -41,14 +42,15 @@ spec fn forms_fairly(
   }
 }
 
-// No puck appears, and none leaves unless it falls or is swept.
+// No puck appears, and none leaves unless it falls or is swept, because it or a partner is out.
 spec fn loses_fairly(before: Board, after: Board, events: [Event], from: Int) -> Bool {
   every puck in 0..before.discs.size {
     if before.discs[puck] is none {
       after.discs.get(puck) is some(none)
     } else {
       after.discs.get(puck) is some(some(_))
-        or any at in from..events.size { is_loss(events[at], puck) }
+        or ((any at in from..events.size { is_loss(events[at], puck) })
+          and any at in from..events.size { takes_out(events[at], before.couplings.words, puck) })
     }
   }
 }
@@ -63,12 +65,23 @@ spec fn is_meeting(event: Event, bond: Bond) -> Bool {
   event is :knock(striker, struck, _) and bond.holds(striker) and bond.holds(struck)
 }
 
-spec fn is_exit(event: Event, bond: Bond) -> Bool {
+// The puck that the event shows to be out of bounds, if any.
+spec fn out_of_bounds(event: Event) -> Int? {
   match event {
-    :fell(puck, disc) => bond.holds(puck) and not (disc.position.x < 1080.0)
-    :swept(puck, disc) => bond.holds(puck) and not (disc.position.x >= 270.0)
-    else => false
+    :fell(puck, disc) if not (disc.position.x < 1080.0) => puck
+    :swept(puck, disc) if not (disc.position.x >= 270.0) => puck
+    else => none
   }
+}
+
+spec fn is_exit(event: Event, bond: Bond) -> Bool {
+  out_of_bounds(event) is some(out) and bond.holds(out)
+}
+
+spec fn takes_out(event: Event, words: [Text], puck: Int) -> Bool {
+  out_of_bounds(event) is some(out)
+    and 0 <= out < words.size
+    and (out == puck or lexicon.are_partners(words[out], words[puck]))
 }
 
 spec fn is_loss(event: Event, puck: Int) -> Bool {

@@ -149,6 +149,7 @@ pub fn Round.step(edit self, edit events: List<Event>) {
 
 // Plays out the shot that's under way, all at once.
 pub fn Round.settle(edit self) -> List<Event> {
+  claim @stage != :sliding
   claim is_fair(old @board, @board, old @shooter, result, 0)
 
   var events = List<Event>()
