@@ -1,26 +1,34 @@
 // A whole game, which is several rounds with fresh words in each.
 import random { Rng }
+import ./board { Event }
 import ./round { Round }
+import ./shot { Shot }
 
 pub type PlayerCount = Int where 2 <= it <= 4
 
 pub type Contest {
   pub readonly player_count: PlayerCount,
-  pub round: Round,
+  pub readonly round: Round,
   earlier_scores: List<List<Int>> = [],  // There's a list for each round, with each seat's points.
   rng: Rng,
 }
+  // The round has the game's own players, so every compound counts for one of them.
+  claim @round.hands.size == @player_count
   claim @earlier_scores.size < rounds_for(@player_count)
   claim every points in @earlier_scores { points.size == @player_count }
 
 pub fn Contest.new(seed: Int, player_count: PlayerCount) -> Contest {
   claim result.round_number() == 1 and result.round.shooter == 0
-  claim result.player_count == player_count and result.round.hands.size == player_count
+  claim result.player_count == player_count
 
   var rng = random.new(seed)
   round = Round(edit rng, player_count, 0)
   Contest { player_count, round, rng }
 }
+
+// Other files can change the round only by playing it, and so can't deal it again.
+pub fn Contest.slide(edit self, shot: Shot) -> Bool { @round.slide(shot) }
+pub fn Contest.step(edit self, edit events: List<Event>) { @round.step(edit events) }
 
 spec fn rounds_for(player_count: PlayerCount) -> Int {
   if player_count == 3 { 3 } else { 4 }
@@ -75,7 +83,6 @@ pub fn Contest.start_next_round(edit self) {
   } else {
     @round_number() == old @round_number() + 1
       and @round.stage == :aiming
-      and @round.hands.size == @player_count
       and @round.shooter == old @round_number() % @player_count
   }
 

@@ -75,7 +75,7 @@ pub fn aim_like(other: Shot) {
 
 pub fn slide() {
   sound.wake()
-  if @can_aim { _ = @contest.round.slide(@shot) }
+  if @can_aim { _ = @contest.slide(@shot) }
 }
 
 task play_shot {
@@ -102,7 +102,7 @@ fn advance(edit unplayed_ms: F64) -> List<Event> {
   is_by_person = @player.control == :person
   var events = List<Event>()
   while unplayed_ms >= step_ms {
-    @contest.round.step(edit events)
+    @contest.step(edit events)
     unplayed_ms -= step_ms
   }
 
@@ -133,7 +133,7 @@ task play_for_computer {
   }
 
   await sleep(700ms)
-  _ = @contest.round.slide(chosen)
+  _ = @contest.slide(chosen)
 }
 
 fn plan(skill: Skill) -> Shot {
