@@ -75,7 +75,11 @@ pub fn aim_like(other: Shot) {
 
 pub fn slide() {
   sound.wake()
-  if @can_aim { _ = @contest.slide(@shot) }
+  if @can_aim { launch(@shot) }
+}
+
+fn launch(chosen: Shot) {
+  if not @contest.slide(chosen) { panic("a shot was lined up that can't be played") }
 }
 
 task play_shot {
@@ -133,7 +137,7 @@ task play_for_computer {
   }
 
   await sleep(700ms)
-  _ = @contest.slide(chosen)
+  launch(chosen)
 }
 
 fn plan(skill: Skill) -> Shot {

@@ -26,7 +26,7 @@ pub view Guide() {
   live word = game.board.word(game.shot.puck)
   live radius = layout.radius_for(@word)
   live expected = forecast(game.board, game.shot)
-  live end = @expected.path.last() else game.shot.start()
+  live end = @expected.path.last() else panic("a path has at least its start")
 
   <g class="guide seat-{game.shooter}">
     <polyline points={@expected.path.map(point => "{point.x},{point.y}").join(" ")}/>

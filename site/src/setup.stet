@@ -9,7 +9,7 @@ pub view Setup(on.close) {
   var entered: List<Player> = game.lineup
 
   fn start() {
-    lineup = players.lineup_from(@entered) else return
+    lineup = players.lineup_from(@entered) else panic("the form has two to four seats")
     preferences.save_lineup(lineup)
     game.start(lineup)
     on.close()
