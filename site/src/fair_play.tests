@@ -14,8 +14,12 @@ fn entry_for(board: Board, bond: Bond) -> Entry {
   Entry { head: board.word(bond.head), tail: board.word(bond.tail), owner: bond.owner }
 }
 
-// The calls are those that the referee expects the game to announce next.
-type Referee { book: List<Entry> = [], calls: List<Text> = [], seen: Set<Text> = Set() }
+type Referee {
+  book: List<Entry> = [],
+  calls: List<Text> = [],    // It expects the game to announce these next.
+  orphans: List<Text> = [],  // These have to follow their partners off the table.
+  seen: Set<Text> = Set(),
+}
 
 fn Referee.judge_hit(edit self, striker: Str, struck: Str, speed: F64, shooter: Int) {
   hit = @book.filter(entry => entry.has(striker) or entry.has(struck))
@@ -51,9 +55,43 @@ fn Referee.watch(edit self, event: Event, board: Board, shooter: Int) {
     :rail(puck, _) => if @book.any(entry => entry.has(board.word(puck))) { @seen.add("rail") }
     :fell(puck, _) | :swept(puck, _) => {
       expect board.discs[puck] is none
-      if @book.any(entry => entry.has(board.word(puck))) { @seen.add("loss") }
-      @book.retain(entry => not entry.has(board.word(puck)))
+      word = board.word(puck)
+      if @book.first_where(entry => entry.has(word)) is some(entry) {
+        @seen.add("loss")
+        @orphans.extend([entry.head, entry.tail])
+      }
+
+      @orphans.retain(orphan => orphan != word)
+      @book.retain(entry => not entry.has(word))
     }
+  }
+}
+
+// Where a puck was about to be, going by the table before a step of 1/240 s.
+fn heading_for(before: [Disc?], puck: Int) -> Disc {
+  disc = before[puck] else panic("the puck wasn't on the table")
+  Disc { ..disc, position: disc.position + disc.velocity / 240.0 }
+}
+
+// The claims take the events on trust, so this checks a step's against where the pucks were. The
+// first hit is judged closely. It shifts pucks by a few units, so what follows gets more room.
+fn Referee.check_sighting(self, event: Event, is_first: Bool, before: [Disc?], after: Board) {
+  match event {
+    :knock(striker, struck, speed) => {
+      (one, other) = (heading_for(before, striker), heading_for(before, struck))
+      gap = other.position - one.position
+      expect striker != struck
+      expect gap.length() - one.radius - other.radius < if is_first { 0.5 } else { 8.0 }
+      closing = (one.velocity - other.velocity).along(gap / gap.length())
+      if is_first { expect speed.is_near(max(closing, 0.0), 60.0) }
+    }
+    :fell(puck, _) =>
+      expect @orphans.has(after.word(puck)) or heading_for(before, puck).position.x > 1072.0
+    :swept(puck, disc) => {
+      expect @orphans.has(after.word(puck)) or heading_for(before, puck).position.x < 270.5
+      expect not disc.is_moving() and after.is_still()
+    }
+    :rail(_, _) | :coupled(_, _) | :split(_, _) => return
   }
 }
 
@@ -90,10 +128,18 @@ fn referee_round(seed: Int, players: Int) -> Set<Text> {
   var round = Round(edit rng, players, seed % players)
   for turn in 0..12 {
     expect round.slide(eager_shot(round, edit rng))
-    for event in round.settle() { referee.watch(event, round.board, (seed + turn) % players) }
+    while round.stage == :sliding {
+      before = copy round.board.discs
+      var events = List<Event>()
+      round.step(edit events)
+      for i, event in events {
+        referee.check_sighting(event, i == 0, before, round.board)
+        referee.watch(event, round.board, (seed + turn) % players)
+      }
+    }
 
     board = round.board
-    expect referee.calls.is_empty()
+    expect referee.calls.is_empty() and referee.orphans.is_empty()
     expect board.couplings.bonds.map(bond => entry_for(board, bond)) == referee.book
     for seat in 0..players {
       owned = referee.book.filter(entry => entry.owner == seat)
