@@ -156,6 +156,13 @@ test "a referee agrees with every compound, owner, announcement and score" (seed
   _ = referee_round(seed, 2 + Int(seed) % 3)
 }
 
+// A slip that needs a rare arrangement of pucks shows in about one round of a hundred.
+test "the referee agrees in each of the first thousand rounds" {
+  set_time_limit(120s)
+  hundreds = each(0..10)
+  for seed in 100 * hundreds..100 * (hundreds + 1) { _ = referee_round(seed, 2 + seed % 3) }
+}
+
 test "the referee's rounds have every kind of thing that can happen to a compound" {
   set_time_limit(120s)
   var seen = Set<Text>()
