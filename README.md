@@ -9,6 +9,13 @@ It's a web page of HTML and SVG, written in Stet. Stet's pages are experimental,
     stet prove          # proves the claims
     stet release        # writes the site to site/dist
 
+## Open questions for the owner
+
+1. **Should a reload keep the game?** Today it loses the scores and starts a new one, without asking. The game could be saved as its seed and its shots, but then two tabs, and an address with a seed, would each need a rule.
+2. **May a split compound rejoin as the shooter's?** Today it does, since the shooter last formed it. So a hard hit with any word at all can win a rival's whole compound, if a rail or a puck knocks its halves back together. About one split in ten ends that way, and one in fifty does so too fast to see, after a hint that said "split!". The halves could instead go back to their owner, or stay apart until the table is still.
+3. **Should the list have more of the compounds that its words make?** *back* and *up*, or *look* and *out*, can be dealt together, and bounce apart. Changing the list changes what each seed deals.
+4. **May two players have the same name?** Today they may, and then only color tells them apart.
+
 ## How to play
 
 Pick a word from your hand, pull back anywhere on the table, and let go. Tap behind the red line to start from somewhere else. The sliders and the keyboard can do the same, and *How to play* lists the keys. A dotted line shows the puck's path as far as the first puck that it will meet. *Hints* marks partners and says what that hit will do, and the *Word book* has all 394 compounds.
@@ -43,25 +50,26 @@ These are proved, for every input. Each says where its proof stops.
 - **The deal.** Each of a round's 16 pucks starts in just one place, four on the table and the rest in equal hands, and has a partner among the others. That no word comes twice, and that the opening pucks lie apart, is only tested.
 - **A shot** is accepted exactly when the round is waiting for one and the puck is in the shooter's hand. That puck leaves the hand for the table, at the shot's place and speed, and no other puck or hand changes. Working out that place and speed from the controls is only tested.
 - **A hit.** If two pucks close at 700 or more, just their couplings break, and otherwise none does. They then couple exactly if both are loose and their words are partners, with the faster one's word first if that's an entry. Every touching pair is found. That each is then given its hit is only tested, and so is the geometry of touching, speed and direction, which the claims share with the code.
-- **Owners.** A new compound is the shooter's, and forms only where its halves have just hit. An old one stays its owner's unless a puck hits it hard, or both halves go out of bounds. So a rail never breaks one. These claims take the hits from a step's list of events, where each real hit is proved to be recorded with its true speed. The splits and couplings in that list, which the news and the word book use, are only tested.
-- **Out of bounds.** A loose puck falls exactly when its center reaches the end, and a compound when its clasp and either center have. Sweeping removes exactly the pucks whose centers are short of the red line, and their partners. No puck leaves the table unless the events say that it fell or was swept. That sweeping waits for the table to be still is only tested.
+- **Owners.** A new compound is the shooter's, and forms only where its halves have just hit. An old one stays its owner's unless a puck hits it hard, or both halves go out of bounds. So a rail never breaks one. These claims take the hits from a step's list of events, where each real hit is proved to be recorded with its true speed. That the list has no false hit is only tested, and so are its splits and couplings, which the news and the word book use.
+- **Out of bounds.** A loose puck falls once its center reaches the end, and a compound once its clasp and either center have. Sweeping removes exactly the pucks whose centers are short of the red line, and their partners. No puck leaves the table unless the events say that it fell or was swept, and show it out of bounds, or a puck whose word it couples with. That those events are true, that the two were really coupled, and that sweeping waits for the table to be still, are only tested.
 - **Turns.** The shooter doesn't change while pucks are sliding. The turn passes to the next seat once the table is still and swept, and a round ends exactly when every hand is then empty. Each round starts one seat further on, and a game is over exactly when its last round is.
-- **Scores.** A compound is worth the points of the zone that its clasp is in. A player's points for a round are the sum over their compounds, and their total is the sum over the rounds that have ended. The winners are exactly those whose total nobody beats.
+- **Scores.** A compound is worth the points of the zone that its clasp is in. A player's points for a round are the sum over their compounds, and their total is the sum over the rounds that have ended. The winners are exactly those whose total nobody beats, each named once.
 
 A proof says nothing about a call that panics or never ends, and that the game does neither is only tested. The limits on a shot and on the number of players are in their types, and are checked at run time.
 
 The rest is only tested: how pucks move, the word list's shape, the computer, and all that the page shows, saves and does.
 
 - Pucks are set down just either side of each limit, for the zones, the end, the red line and a hard hit.
-- A referee with its own book of compounds watches generated rounds, and has to agree with every owner, announcement and score.
+- A referee with its own book of compounds watches generated rounds, and has to agree with every owner, announcement and score. It checks each hit and each lost puck against where the pucks were a step earlier.
 - Generated games check that each shot stops within five seconds, and that pucks end up inside the rails, without overlapping, and with no loose partners touching.
 - Page tests play with the pointer, a finger, the sliders and the keys, and read back the scores and the drawing, for two players and for four.
+- The hands, the news, the sliders, the results and the dialogs are measured in windows from 360 by 640 and 568 by 320 up to 1920 by 1080.
 
 Tests run the sound's code, but nobody has listened to it. The list was written by hand, and hasn't been checked against a dictionary.
 
 ## The files
 
-They're in site/src. Tests and styles sit beside the file that they're for.
+They're in site/src. Tests and styles sit beside the file that they're for, and fit.tests measures the whole page.
 
 | Part | Files |
 |-|-|
