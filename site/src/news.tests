@@ -1,5 +1,5 @@
 import test_tabs { BrowserTab, becomes_true, css, open_tab, wait }
-import ./helpers { line_up, make_seahorse, open_game, play, waste_shots }
+import ./helpers { compounds_of, line_up, make_seahorse, open_game, play, waste_shots }
 
 with test_tabs
 
@@ -12,6 +12,25 @@ test "the news tells of a compound, and of a steal" {
   expect news(tab) == "Red made seahorse for 2. Over to Blue."
   play(tab, "port", 35, 80)
   expect news(tab) == "Blue split seahorse and made seaport for 2. Off the end: horse. Over to Red."
+}
+
+test "it doesn't say that a compound was made, if the same shot left it split" {
+  (word, lane, told) = each(
+    ("work", 78, "Blue made birdhouse for 5."),
+    ("port", 49, "Blue split seahorse and made seabird for 3."),
+  )
+  tab = open_game()
+  make_seahorse(tab)
+  play(tab, word, lane, 100)
+  expect news(tab) == "{told} Over to Red."
+}
+
+test "it says who lost a compound whose halves were split and rejoined" {
+  tab = open_game()
+  make_seahorse(tab)
+  play(tab, "out", 27, 100)
+  expect compounds_of(tab, 0).is_empty() and compounds_of(tab, 1) == ["seahorse 3"]
+  expect news(tab) == "Blue took seahorse from Red for 3. Over to Red."
 }
 
 test "it tells of a compound that's pushed into another zone" {
