@@ -2,6 +2,7 @@
 // knows pucks only by their words, and shares no code with the game but the list itself.
 import random { Rng }
 import ./lexicon
+import ./report { report }
 import ./round { Round }
 import ./shot { Shot, angle_nearest }
 import ./vector { Vector }
@@ -9,6 +10,9 @@ import ./vector { Vector }
 data Entry { head: Text, tail: Text, owner: Int }
 
 fn Entry.has(self, word: Str) -> Bool { @head == word or @tail == word }
+fn Entry.spelling(self) -> Text { "{@head}{@tail}" }
+
+const names: List<Text> = ["Ada", "Bo", "Cy", "Di"]
 
 fn entry_for(board: Board, bond: Bond) -> Entry {
   Entry { head: board.word(bond.head), tail: board.word(bond.tail), owner: bond.owner }
@@ -18,6 +22,9 @@ type Referee {
   book: List<Entry> = [],
   calls: List<Text> = [],    // It expects the game to announce these next.
   orphans: List<Text> = [],  // These have to follow their partners off the table.
+  broken: List<Entry> = [],  // The shot that's under way has split these.
+  // It has formed these and not split them since, though some may be lost.
+  formed: List<Entry> = [],
   seen: Set<Text> = Set(),
 }
 
@@ -29,10 +36,14 @@ fn Referee.judge_hit(edit self, striker: Str, struck: Str, speed: F64, shooter: 
   }
 
   @book.retain(entry => not hit.has(entry))
+  if hit.any(entry => @formed.has(entry)) { @seen.add("undoing") }
+  @formed.retain(entry => not hit.has(entry))
+  @broken.extend(hit)
   for entry in hit { @calls.push("split {entry.head}{entry.tail} {entry.owner}") }
   for (head, tail) in [(striker, struck), (struck, striker)] {
     if not lexicon.compounds.any(listed => listed.head == head and listed.tail == tail) { continue }
     @book.push(Entry { head, tail, owner: shooter })
+    @formed.push(Entry { head, tail, owner: shooter })
     @calls.push("made {head}{tail} {shooter}")
     @seen.add(if hit.is_empty() { "coupling" } else { "steal" })
     return
@@ -105,6 +116,34 @@ fn points_for(board: Board, entry: Entry) -> Int {
   if clasp < 570.0 { 1 } else if clasp < 790.0 { 2 } else if clasp < 960.0 { 3 } else { 5 }
 }
 
+// The news has to tell of just those compounds that the shot left split, or formed and left whole.
+fn Referee.check_news(edit self, news: Str, earlier_book: [Entry], board: Board) {
+  var splits = earlier_book.filter(entry => @broken.has(entry)), expected = List<Text>()
+  for entry in copy @formed {
+    worth = if @book.has(entry) { " for {points_for(board, entry)}" } else { "" }
+    robbed =
+      splits.find_where(was => was.spelling() == entry.spelling() and was.owner != entry.owner)
+    if robbed is some(at) {
+      expected.push("took {entry.spelling()} from {names[splits.remove(at).owner]}{worth}")
+      @seen.add("taking")
+    } else {
+      expected.push("made {entry.spelling()}{worth}")
+    }
+  }
+
+  expected.append(splits.map(entry => "split {entry.spelling()}"))
+
+  (sentence, _) = news.cut('.')
+  (_, deeds) = sentence.cut(' ')
+  told = (deeds else "").replace(" and ", ", ").split_text(", ").list().map(deed => Text(deed))
+  expect told
+      .filter(deed => not deed.starts_with("slid") and not deed.starts_with("moved"))
+      .sorted()
+    == expected.sorted()
+  @broken.clear()
+  @formed.clear()
+}
+
 // Aims at a puck on the table, and with a partner for it if the hand has one.
 fn eager_shot(round: Round, edit rng: Rng) -> Shot {
   pairings =
@@ -127,6 +166,9 @@ fn referee_round(seed: Int, players: Int) -> Set<Text> {
   var rng = random.new(seed), referee = Referee {}
   var round = Round(edit rng, players, seed % players)
   for turn in 0..12 {
+    shooter = (seed + turn) % players
+    (earlier_board, earlier_book) = (copy round.board, copy referee.book)
+    var all_events = List<Event>()
     expect round.slide(eager_shot(round, edit rng))
     while round.stage == :sliding {
       before = copy round.board.discs
@@ -134,13 +176,17 @@ fn referee_round(seed: Int, players: Int) -> Set<Text> {
       round.step(edit events)
       for i, event in events {
         referee.check_sighting(event, i == 0, before, round.board)
-        referee.watch(event, round.board, (seed + turn) % players)
+        referee.watch(event, round.board, shooter)
       }
+
+      all_events.append(events)
     }
 
     board = round.board
     expect referee.calls.is_empty() and referee.orphans.is_empty()
     expect board.couplings.bonds.map(bond => entry_for(board, bond)) == referee.book
+    news = report(names[shooter], "it", earlier_board, board, all_events)
+    referee.check_news(news, earlier_book, board)
     for seat in 0..players {
       owned = referee.book.filter(entry => entry.owner == seat)
       expect round.points(seat) == owned.sum(entry => points_for(board, entry))
@@ -151,7 +197,9 @@ fn referee_round(seed: Int, players: Int) -> Set<Text> {
   referee.seen
 }
 
-test "a referee agrees with every compound, owner, announcement and score" (seed: u16) {
+test "a referee agrees with every compound, owner, announcement and score, and with the news" (
+  seed: u16,
+) {
   set_time_limit(120s)
   _ = referee_round(seed, 2 + Int(seed) % 3)
 }
@@ -166,9 +214,11 @@ test "the referee agrees in each of the first thousand rounds" {
 test "the referee's rounds have every kind of thing that can happen to a compound" {
   set_time_limit(120s)
   var seen = Set<Text>()
-  for seed in 0..6 {
+  for seed in 0..100 {
     for kind in referee_round(seed, 2 + seed % 3) { seen.add(kind) }
   }
 
-  for kind in ["coupling", "nudge", "split", "steal", "rail", "loss"] { expect seen.has(kind) }
+  for kind in ["coupling", "nudge", "split", "steal", "rail", "loss", "undoing", "taking"] {
+    expect seen.has(kind)
+  }
 }
