@@ -35,6 +35,7 @@ Where the brief is silent, these were decided:
 - Whatever forms during a shot is the shooter's, even if their own puck isn't in it.
 - If both orders are entries, as with *houseboat* and *boathouse*, the faster puck's word leads.
 - A hard hit between two pucks breaks the couplings of both, and then those two couple if they can. A hit is hard if they close at 700 or more along the line between their centers, on a table that's 1080 long, where a shot sets off at 261 to 1350 a second. A rail never breaks a coupling.
+- The news says that a compound was made only if the shot left it whole, on the table or off it. A rival's compound whose halves are split and rejoin is the shooter's, and the news says that they took it, and from whom.
 - When a round ends, a compound scores 1, 2, 3 or 5, by the zone that its clasp is in. A loose puck scores nothing.
 - A loose puck falls off the end when its center does, and a compound when its clasp does. A puck that stops short of the red line is removed, with its partner. Its center is what counts there too.
 - A game has four rounds, or three for three players, so that everyone has the last shot equally often. Players who tie share the win.
@@ -60,7 +61,7 @@ A proof says nothing about a call that panics or never ends, and that the game d
 The rest is only tested: how pucks move, the word list's shape, the computer, and all that the page shows, saves and does.
 
 - Pucks are set down just either side of each limit, for the zones, the end, the red line and a hard hit.
-- A referee with its own book of compounds watches generated rounds, and has to agree with every owner, announcement and score. It checks each hit and each lost puck against where the pucks were a step earlier.
+- A referee with its own book of compounds watches generated rounds, and has to agree with every owner, announcement and score, and with what the news says was split, made and taken. It checks each hit and each lost puck against where the pucks were a step earlier.
 - Generated games check that each shot stops within five seconds, and that pucks end up inside the rails, without overlapping, and with no loose partners touching.
 - Page tests play with the pointer, a finger, the sliders and the keys, and read back the scores and the drawing, for two players and for four.
 - The hands, the news, the sliders, the results and the dialogs are measured in windows from 360 by 640 and 568 by 320 up to 1920 by 1080.

@@ -185,7 +185,7 @@ fn referee_round(seed: Int, players: Int) -> Set<Text> {
     board = round.board
     expect referee.calls.is_empty() and referee.orphans.is_empty()
     expect board.couplings.bonds.map(bond => entry_for(board, bond)) == referee.book
-    news = report(names[shooter], "it", earlier_board, board, all_events)
+    news = report(names, shooter, "it", earlier_board, board, all_events)
     referee.check_news(news, earlier_book, board)
     for seat in 0..players {
       owned = referee.book.filter(entry => entry.owner == seat)

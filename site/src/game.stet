@@ -85,7 +85,7 @@ fn launch(chosen: Shot) {
 task play_shot {
   run while @stage == :sliding
 
-  (name, word, before) = (copy @player.name, Text(@board.word(@shot.puck)), copy @board)
+  (seat, word, before) = (@shooter, Text(@board.word(@shot.puck)), copy @board)
   var events = List<Event>()
   var last_frame = await Window.next_frame(), unplayed_ms = 0.0
   while @stage == :sliding {
@@ -97,7 +97,7 @@ task play_shot {
     events.append(advance(edit unplayed_ms))
   }
 
-  @last_shot = report(name, word, before, @board, events)
+  @last_shot = report(@lineup.map(seated => seated.name), seat, word, before, @board, events)
   @shot = first_try()
 }
 

@@ -84,7 +84,7 @@ test "all through a round, a name is followed only by a verb that suits You as w
   tab = give_first_seat_to_computer()
   var verbs = Set<Text>()
   for _ in 0..200 {
-    words = news(tab).words().list().map(word => Text(word))
+    words = news(tab).replace("from You", "from them").words().list().map(word => Text(word))
     for i in 1..words.size {
       if words[i - 1] == "You" { verbs.add(words[i]) }
     }
@@ -93,5 +93,5 @@ test "all through a round, a name is followed only by a verb that suits You as w
   }
 
   expect tab.is_visible("End of round 1") and verbs.size > 0
-  for verb in verbs { expect verb is "slid" | "made" | "split" | "moved" }
+  for verb in verbs { expect verb is "slid" | "made" | "took" | "split" | "moved" }
 }

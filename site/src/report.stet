@@ -3,8 +3,19 @@ import ./board { Board, Event }
 import ./couplings { Bond }
 import ./wording { listed }
 
-pub fn report(name: Str, word: Str, before: Board, after: Board, events: [Event]) -> Text {
-  deeds = splits(before, events) + makes(after, events) + pushes(before, after, events)
+pub fn report(
+  names: [Text],
+  shooter: Int,
+  word: Str,
+  before: Board,
+  after: Board,
+  events: [Event],
+) -> Text {
+  name = names[shooter]
+  formed = left_whole(events)
+  deeds = splits(before, formed, events)
+    + formed.map(bond => gain(bond, names, before, after))
+    + pushes(before, after, events)
   fallen = events.filter_map(event => if event is :fell(puck, _) {
     some(Text(after.word(puck)))
   } else {
@@ -27,24 +38,37 @@ fn was_split(bond: Bond, events: [Event]) -> Bool {
   events.any(event => event is :split(broken, _) and broken == bond)
 }
 
-fn splits(before: Board, events: [Event]) -> List<Text> {
-  broken = before.couplings.bonds.filter(bond => was_split(bond, events))
-  broken.map(bond => "split {before.couplings.spelling(bond)}")
+// The compounds that the shot formed and didn't leave split. Some may have left the table since.
+fn left_whole(events: [Event]) -> List<Bond> {
+  var is_whole = Map<Bond, Bool>()
+  for event in events {
+    if event is :coupled(bond, _) { is_whole[bond] = true }
+    if event is :split(bond, _) and is_whole.has(bond) { is_whole[bond] = false }
+  }
+
+  is_whole.keys().filter(bond => is_whole.get(bond) == true)
 }
 
-// A compound that didn't last until the table was still is mentioned, but has no points.
-fn makes(after: Board, events: [Event]) -> List<Text> {
-  var formed = Set<Bond>(), deeds = List<Text>()
-  for event in events {
-    if event is :coupled(bond, _) { formed.add(bond) }
-  }
+// Whether these are one compound, which has changed hands.
+fn is_taken(was: Bond, now: Bond) -> Bool {
+  was.head == now.head and was.tail == now.tail and was.owner != now.owner
+}
 
-  for bond in formed {
-    worth = if after.couplings.bonds.has(bond) { " for {after.points(bond)}" } else { "" }
-    deeds.push("made {after.couplings.spelling(bond)}{worth}")
-  }
+fn splits(before: Board, formed: [Bond], events: [Event]) -> List<Text> {
+  before.couplings.bonds
+    .filter(bond => was_split(bond, events) and not formed.any(now => is_taken(bond, now)))
+    .map(bond => "split {before.couplings.spelling(bond)}")
+}
 
-  deeds
+// A compound that has left the table is mentioned, but has no points.
+fn gain(bond: Bond, names: [Text], before: Board, after: Board) -> Text {
+  spelling = after.couplings.spelling(bond)
+  worth = if after.couplings.bonds.has(bond) { " for {after.points(bond)}" } else { "" }
+  if before.couplings.bonds.first_where(was => is_taken(was, bond)) is some(lost) {
+    "took {spelling} from {names[lost.owner]}{worth}"
+  } else {
+    "made {spelling}{worth}"
+  }
 }
 
 fn pushes(before: Board, after: Board, events: [Event]) -> List<Text> {
