@@ -9,16 +9,9 @@ It's a web page of HTML and SVG, written in Stet. Stet's pages are experimental,
     stet prove          # proves the claims
     stet release        # writes the site to site/dist
 
-## Open questions for the owner
-
-1. **Should a reload keep the game?** Today it loses the scores and starts a new one, without asking. The game could be saved as its seed and its shots, but then two tabs, and an address with a seed, would each need a rule.
-2. **May a split compound rejoin as the shooter's?** Today it does, since the shooter last formed it. So a hard hit with any word at all can win a rival's whole compound, if a rail or a puck knocks its halves back together. About one split in ten ends that way, and one in fifty does so too fast to see, after a hint that said "split!". The halves could instead go back to their owner, or stay apart until the table is still.
-3. **Should the list have more of the compounds that its words make?** *back* and *up*, or *look* and *out*, can be dealt together, and bounce apart. Changing the list changes what each seed deals.
-4. **May two players have the same name?** Today they may, and then only color tells them apart.
-
 ## How to play
 
-Pick a word from your hand, pull back anywhere on the table, and let go. Tap behind the red line to start from somewhere else. The sliders and the keyboard can do the same, and *How to play* lists the keys. A dotted line shows the puck's path as far as the first puck that it will meet. *Hints* marks partners and says what that hit will do, and the *Word book* has all 394 compounds.
+Pick a word from your hand, pull back anywhere on the table, and let go. Tap behind the red line to start from somewhere else. The sliders and the keyboard can do the same, and *How to play* lists the keys. A dotted line shows the puck's path as far as the first puck that it will meet. *Hints* marks partners and says what that hit will do, and the *Word book* has all 495 compounds.
 
 ## The rules that it keeps
 
@@ -39,9 +32,18 @@ Where the brief is silent, these were decided:
 - When a round ends, a compound scores 1, 2, 3 or 5, by the zone that its clasp is in. A loose puck scores nothing.
 - A loose puck falls off the end when its center does, and a compound when its clasp does. A puck that stops short of the red line is removed, with its partner. Its center is what counts there too.
 - A game has four rounds, or three for three players, so that everyone has the last shot equally often. Players who tie share the win.
-- The players, the word book's counts and the two switches are saved in the browser. A game in progress isn't, so a reload starts a new one.
+- Start refuses two names that are the same, ignoring case and spaces at either end. A blank name counts as its seat's color. Players who were saved with the same name still load.
 - The word book counts each time that a person, and not the computer, forms a compound, even one that doesn't last.
-- An address such as `?seed=7` fixes the deals of the first game.
+
+The game, the players, the word book's counts and the two switches are saved in the browser:
+
+- A reload, or a later visit, goes on with the saved game, and later rounds deal what they would have dealt. The aim isn't kept, and a computer that was lining up chooses afresh.
+- A reload never undoes a shot, plays one twice, or changes how one ends. A shot counts once it's let go, in the word book too, so a reload while pucks are sliding shows the table as they end up.
+- Start and Play again replace the saved game at once, and take any seed out of the address.
+- An address such as `?seed=7` fixes a game's deals. It goes on with the saved game if that began from the same seed. Otherwise it starts that seed's game, which replaces the saved one only at its first shot.
+- Two tabs each play on undisturbed. The one that last played a shot or started a round has the save.
+- If there's no save, or it can't be read, a new game starts, and is saved at once unless the address has a seed.
+- If the browser won't save, the game still plays.
 
 ## What's proved, and what's only tested
 
