@@ -40,6 +40,22 @@ pub fn lineup_from(entered: [Player]) -> Lineup? {
   Lineup.of(lineup)
 }
 
+// Lineup's type doesn't ask for this, since players who were saved with the same name still load.
+pub fn have_different_names(lineup: [Player]) -> Bool {
+  claim result == every later in 0..lineup.size {
+    every earlier in 0..later {
+      unicode.name_key(lineup[earlier].name) != unicode.name_key(lineup[later].name)
+    }
+  }
+
+  keys = lineup.map(player => unicode.name_key(player.name))
+  for later, key in keys {
+    if keys[..later].has(key) { return false }
+  }
+
+  true
+}
+
 expect lineup_from([Player { name: " Ada " }, Player { name: " " }])
   == [Player { name: "Ada" }, Player { name: "Blue" }]
 

@@ -7,11 +7,15 @@ import ./preferences
 
 pub view Setup(on.close) {
   var entered: List<Player> = game.lineup
+  var was_refused = false
+  live lineup = players.lineup_from(@entered) else panic("the form has two to four seats")
+  live can_start = players.have_different_names(@lineup)
 
   fn start() {
-    lineup = players.lineup_from(@entered) else panic("the form has two to four seats")
-    preferences.save_lineup(lineup)
-    game.start(lineup)
+    @was_refused = not @can_start
+    if @was_refused { return }
+    preferences.save_lineup(@lineup)
+    game.start(@lineup)
     on.close()
   }
 
@@ -26,6 +30,9 @@ pub view Setup(on.close) {
           can_leave={@entered.size > 2}
           on.leave={_ = @entered.remove(seat)}
         />
+      }
+      if @was_refused and not @can_start {
+        <p class="alert danger" role="alert">"Each player needs a different name."</p>
       }
       <footer>
         <button

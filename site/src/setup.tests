@@ -1,4 +1,4 @@
-import test_tabs { becomes_true, css, open_tab, wait }
+import test_tabs { becomes_true, css, open_tab, role, wait }
 import ./helpers { compounds_of, line_up, make_seahorse, open_game, shooter }
 
 with test_tabs
@@ -92,4 +92,43 @@ test "a saved lineup that makes no sense is ignored" {
   tab.store(:local, "lineup", `[{"name": "Alone", "control": "person"}]`)
   tab.reload()
   expect tab.texts(css(".player h2")) == ["You", "Webster"]
+}
+
+test "Start refuses two names that are the same, and leaves everything as it was" {
+  (first, second) = each(("Ada", " ada "), ("Blue", ""), ("ÉMILE", "émile\u{a0}"))
+  tab = open_game()
+  make_seahorse(tab)
+  saved = tab.stored(:local, "lineup")
+  tab.click("New game")
+  tab.type("Red's name", first)
+  tab.type("Blue's name", second)
+  expect tab.count(role(:alert)) == 0
+  tab.click("Start")
+  expect tab.texts(role(:alert)) == ["Each player needs a different name."]
+  expect tab.value("Red's name") == first and tab.value("Blue's name") == second
+
+  tab.click("Cancel")
+  expect compounds_of(tab, 0) == ["seahorse 2"] and tab.texts(css(".player h2")) == ["Red", "Blue"]
+  expect tab.stored(:local, "lineup") == saved and tab.address() == "/?seed=7"
+}
+
+test "any two seats can clash, and the game starts once their names differ" {
+  tab = open_game()
+  tab.click("New game")
+  tab.click("Add a player")
+  tab.type("Red's name", "Ada")
+  tab.type("Green's name", "ADA")
+  tab.click("Start")
+  expect tab.count(role(:alert)) == 1
+  tab.type("Green's name", "Adam")
+  expect tab.count(role(:alert)) == 0
+  tab.click("Start")
+  expect tab.texts(css(".player h2")) == ["Ada", "Blue", "Adam"]
+}
+
+test "players who were saved with the same name still load" {
+  tab = open_tab("/?seed=7")
+  tab.store(:local, "lineup", `[{"name": "Ada"}, {"name": "Ada"}]`)
+  tab.reload()
+  expect tab.texts(css(".player h2")) == ["Ada", "Ada"]
 }
