@@ -1,4 +1,5 @@
 // The pucks on the table, where the physics meets the rules for coupling.
+import json { Json }
 import ./couplings { Bond, Couplings, Force }
 import ./fair_play {
   clasp_distance, clears, explains_losses, extends, has_only_moved, is_fair, is_past_the_end,
@@ -28,6 +29,8 @@ pub type Board { pub readonly couplings: Couplings, pub readonly discs: List<Dis
   claim every bond in @couplings.bonds {
     @discs[bond.head] is not none and @discs[bond.tail] is not none
   }
+
+pub Board is Json
 
 pub fn Board.new(take couplings: Couplings) -> Board {
   proved require couplings.bonds.is_empty()

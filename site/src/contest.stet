@@ -1,5 +1,6 @@
 // A whole game, which is several rounds with fresh words in each.
-import random { Rng }
+import json { Json }
+import random
 import ./board { Event }
 import ./round { Round }
 import ./shot { Shot }
@@ -7,28 +8,35 @@ import ./shot { Shot }
 pub type PlayerCount = Int where 2 <= it <= 4
 
 pub type Contest {
+  pub readonly seed: Int,
   pub readonly player_count: PlayerCount,
   pub readonly round: Round,
   earlier_scores: List<List<Int>> = [],  // There's a list for each round, with each seat's points.
-  rng: Rng,
 }
   // The round has the game's own players, so every compound counts for one of them.
   claim @round.hands.size == @player_count
   claim @earlier_scores.size < rounds_for(@player_count)
   claim every points in @earlier_scores { points.size == @player_count }
 
+pub Contest is Json
+
 pub fn Contest.new(seed: Int, player_count: PlayerCount) -> Contest {
   claim result.round_number() == 1 and result.round.shooter == 0
-  claim result.player_count == player_count
+  claim result.seed == seed and result.player_count == player_count
 
-  var rng = random.new(seed)
-  round = Round(edit rng, player_count, 0)
-  Contest { player_count, round, rng }
+  Contest { seed, player_count, round: deal_round(seed, player_count, 0) }
+}
+
+// A deal depends only on these, so a game that's reloaded has the same rounds to come.
+fn deal_round(seed: Int, player_count: PlayerCount, earlier_rounds: Int) -> Round {
+  var rng = random.stream(seed, earlier_rounds)
+  Round(edit rng, player_count, earlier_rounds % player_count)
 }
 
 // Other files can change the round only by playing it, and so can't deal it again.
 pub fn Contest.slide(edit self, shot: Shot) -> Bool { @round.slide(shot) }
 pub fn Contest.step(edit self, edit events: List<Event>) { @round.step(edit events) }
+pub fn Contest.settle(edit self) -> List<Event> { @round.settle() }
 
 spec fn rounds_for(player_count: PlayerCount) -> Int {
   if player_count == 3 { 3 } else { 4 }
@@ -88,7 +96,7 @@ pub fn Contest.start_next_round(edit self) {
 
   if @round.stage != :over or @is_over() { return }
   @earlier_scores.push(List.filled_by(@player_count, seat => @round.points(seat)))
-  @round = Round(edit @rng, @player_count, @earlier_scores.size % @player_count)
+  @round = deal_round(@seed, @player_count, @earlier_scores.size)
 }
 
 // The seats with the highest total. Players who tie share the lead.

@@ -1,9 +1,11 @@
 // Which pucks are coupled, and whose each compound is. The physics says only that two pucks have
 // met and how hard, and this file decides what comes of it.
+import json { Json }
 import ./lexicon { Compound, are_partners, is_listed }
 
 // A puck is known by its position in the round's words, and a player by their seat.
 pub data Bond { head: Int, tail: Int, owner: Int }
+pub Bond is Json
 
 pub fn Bond.holds(self, puck: Int) -> Bool { @head == puck or @tail == puck }
 
@@ -18,16 +20,21 @@ pub type Couplings { pub readonly words: List<Text>, pub readonly bonds: List<Bo
       and is_listed(@words[bond.head], @words[bond.tail])
   }
   // A puck has at most one partner.
-  claim every puck: Int { @bonds.count(bond => bond.holds(puck)) <= 1 }
+  // allow(slow-guard): a round has 16 pucks
+  claim every puck in 0..@words.size { @bonds.count(bond => bond.holds(puck)) <= 1 }
+  // allow(slow-guard): a round has 16 pucks
   claim every one in @bonds {
     every other in @bonds {
       one == other or not (one.holds(other.head) or one.holds(other.tail))
     }
   }
   // Every dealt puck has a possible partner.
+  // allow(slow-guard): a round has 16 pucks
   claim every puck in 0..@words.size {
     any other in 0..@words.size { other != puck and are_partners(@words[puck], @words[other]) }
   }
+
+pub Couplings is Json
 
 // Makes a loose puck of each half. The heads come first, and then the tails in the same order.
 pub fn Couplings.new(dealt: [Compound]) -> Couplings {

@@ -12,7 +12,7 @@ const pair_count = puck_count / 2
 pub data Deal { couplings: Couplings, opening: List<Int>, hands: List<List<Int>> }
 
 pub spec fn times_held(hands: [List<Int>], puck: Int) -> Int {
-  hands.sum(hand => hand.count_of(puck))
+  hands.sum(hand => hand.count(held => held == puck))
 }
 
 spec fn times_dealt(puck: Int) -> Int {

@@ -2,6 +2,7 @@
 //
 // A coupled pair is two weights on a rigid rod. That's enough to make it lopsided: it turns about a
 // point nearer the heavier puck, and spins when it's hit off center.
+import json { Json }
 import ./vector { Vector }
 
 pub const steps_per_second = 240
@@ -16,6 +17,7 @@ const spring_speed = 110.0
 const clearance = 0.05
 
 pub data Disc { position: Vector, velocity: Vector = Vector {}, radius: F64 }
+pub Disc is Json
 
 pub fn Disc.mass(self) -> F64 { @radius * @radius }
 pub fn Disc.is_moving(self) -> Bool { @velocity.x != 0.0 or @velocity.y != 0.0 }

@@ -1,4 +1,5 @@
 // One round: the players take turns until their hands are empty.
+import json { Json }
 import random { Rng }
 import ./board { Board, Event }
 import ./couplings { Bond }
@@ -11,6 +12,7 @@ import ./shot { Shot }
 import ./vector { Vector }
 
 pub type Stage = aiming | sliding | over
+pub Stage is Json
 
 pub type Round {
   pub readonly board: Board,
@@ -25,12 +27,22 @@ pub type Round {
   claim every puck: Int {
     deal.times_held(@hands, puck) <= if @board.discs.get(puck) is some(none) { 1 } else { 0 }
   }
+  // This says the same, in a form that can be tested as a saved round is read.
+  // allow(slow-guard): a round has 16 pucks
+  claim every hand in @hands {
+    every puck in hand {
+      @board.discs.get(puck) is some(none) and deal.times_held(@hands, puck) <= 1
+    }
+  }
   // Everyone gets as many shots, and the round ends only when every puck has been played.
+  // allow(slow-guard): there are four hands at most
   claim are_in_turn(@hands, if @stage == :sliding { @shooter + 1 } else { @shooter })
   claim if @stage == :aiming { not @hands[@shooter].is_empty() }
   claim if @stage == :over {
     every hand in @hands { hand.is_empty() }
   }
+
+pub Round is Json
 
 // Going round from the next to shoot, the hands never get larger, and differ by one puck at most.
 spec fn are_in_turn(hands: [List<Int>], next: Int) -> Bool {
@@ -113,7 +125,21 @@ pub fn Round.slide(edit self, shot: Shot) -> Bool {
   @hands[@shooter].retain(puck => puck != shot.puck)
   @board.place(shot.puck, shot.start(), velocity: shot.velocity())
   @stage = :sliding
+  proof says_the_same(@hands, @board.discs)
   true
+}
+
+// The claim that a reader tests follows from the one about every puck.
+proof fn says_the_same(hands: [List<Int>], discs: [Disc?]) {
+  require every puck: Int {
+    deal.times_held(hands, puck) <= if discs.get(puck) is some(none) { 1 } else { 0 }
+  }
+
+  claim every hand in hands {
+    every puck in hand {
+      discs.get(puck) is some(none) and deal.times_held(hands, puck) <= 1
+    }
+  }
 }
 
 // No puck is held twice, so playing one takes just one from the hand.
@@ -149,13 +175,19 @@ pub fn Round.step(edit self, edit events: List<Event>) {
 
 // Plays out the shot that's under way, all at once.
 pub fn Round.settle(edit self) -> List<Event> {
-  claim @stage != :sliding
+  claim @stage != :sliding and @hands == old @hands
+  claim if old @stage == :sliding { @shooter == (old @shooter + 1) % @hands.size }
   claim is_fair(old @board, @board, old @shooter, result, 0)
 
   var events = List<Event>()
   while @stage == :sliding {
     invariant is_fair(old @board, @board, old @shooter, events, 0)
-    invariant if @stage == :sliding { @shooter == old @shooter }
+    invariant @hands == old @hands
+    invariant if old @stage == :sliding {
+      @shooter == if @stage == :sliding { old @shooter } else { (old @shooter + 1) % @hands.size }
+    }
+
+    invariant if @stage == :sliding { old @stage == :sliding }
 
     @step(edit events)
   }

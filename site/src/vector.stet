@@ -1,7 +1,10 @@
 // A position or a velocity on the table. x runs away from the players, and y from their left to
 // their right.
+import json { Json }
+
 pub data Vector { x: F64 = 0.0, y: F64 = 0.0 }
 pub Vector is vector
+pub Vector is Json
 
 pub fn Vector.from_degrees(degrees: F64) -> Vector {
   Vector { x: degrees.to_radians().cos(), y: degrees.to_radians().sin() }

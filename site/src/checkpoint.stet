@@ -1,0 +1,76 @@
+// A game between shots, which is what a reload goes on from.
+//
+// It has the table itself, and not just the seed and the shots. Those would replay as some other
+// game once the word list or the physics had changed.
+import json { Json }
+import ./board { Event }
+import ./contest { Contest }
+import ./deal
+import ./layout
+import ./players { Lineup }
+import ./report { report }
+import ./shot { Shot }
+
+// Reading one tests its claims and those of the types in it, which have the brief's rules.
+pub type Checkpoint {
+  pub readonly lineup: Lineup,
+  pub readonly contest: Contest,
+  pub readonly last_shot: Text = "",  // What the last shot of this round did, in words.
+}
+  claim @lineup.size == @contest.player_count
+  // No shot is ever saved half played.
+  claim @contest.round.stage != :sliding
+
+pub Checkpoint is Json
+
+pub fn Checkpoint.new(take lineup: Lineup, seed: Int) -> Checkpoint {
+  Checkpoint { contest: Contest(seed, lineup.size), lineup }
+}
+
+// Plays a shot to its end, all at once.
+pub fn Checkpoint.play(edit self, shot: Shot) -> List<Event> {
+  require @contest.round.stage == :aiming, @contest.round.hand().has(shot.puck)
+  spec was = old @contest.round
+
+  // The shot counts once: just its puck has been played, and the turn has passed by one seat.
+  claim @contest.round.hands
+    == was.hands.with_item_at(was.shooter, was.hand().filter(puck => puck != shot.puck))
+  claim @contest.round.shooter == (was.shooter + 1) % @lineup.size
+  claim @lineup == old @lineup and @contest.seed == old @contest.seed
+  claim @contest.round_number() == old @contest.round_number()
+
+  (shooter, before) = (@contest.round.shooter, copy @contest.round.board)
+  _ = @contest.slide(shot)
+  events = @contest.settle()
+  names = @lineup.map(player => player.name)
+  @last_shot = report(names, shooter, before.word(shot.puck), before, @contest.round.board, events)
+  events
+}
+
+pub fn Checkpoint.start_next_round(edit self) {
+  @contest.start_next_round()
+  @last_shot = ""
+}
+
+pub fn from_text(text: Str) -> Checkpoint? {
+  checkpoint = try json.try_decode<Checkpoint>(text)
+  if checkpoint.is_believable() { checkpoint } else { none }
+}
+
+// The claims say nothing of sizes, speeds or points, where a wild number could hang the page.
+fn Checkpoint.is_believable(self) -> Bool {
+  board = @contest.round.board
+  for puck, slot in board.discs {
+    disc = slot else continue
+    if disc.is_moving() or disc.radius != layout.radius_for(board.word(puck)) { return false }
+    if not (0.0 < disc.position.x < 2.0 * layout.length) { return false }
+    if not (0.0 < disc.position.y < layout.width) { return false }
+  }
+
+  most_points = layout.Zone.brink.points * deal.puck_count / 2
+  for seat in 0..@lineup.size {
+    if not @contest.scores(seat).all(points => 0 <= points <= most_points) { return false }
+  }
+
+  true
+}
