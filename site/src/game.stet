@@ -1,26 +1,34 @@
 // The game that's being played on this page, and the shot that's being lined up.
 import router
+import storage
+import web
 import ./board { Event }
-import ./contest { Contest }
+import ./checkpoint { Checkpoint }
 import ./effects
 import ./motion
 import ./planner { Planner, Skill }
 import ./players { Lineup }
 import ./preferences
-import ./report { report }
 import ./shot { Angle, Lane, Power, Shot }
 import ./sound
 import ./word_book
 
 const seed_count = 1_000_000_000
+const save_key = "game"
 const step_ms = 1000.0 / F64(motion.steps_per_second)
 
-pub var lineup: Lineup = preferences.lineup
-pub var contest = Contest(first_seed(), @lineup.size)
+// This is read only as the page opens, so that a game in another tab doesn't disturb this one.
+live save = storage.slot<Checkpoint?>(save_key, none, from_text: read_save)
+
+// A shot is played to its end here as soon as it's let go, and saved. The contest, which is what
+// the page draws, then catches up a step at a time.
+var latest = first_game()
+pub var contest = @latest.contest
+pub var last_shot = @latest.last_shot
 pub var shot = first_try()
-pub var last_shot = ""  // What the last shot of this round did, in words.
 pub var games_started = 0
 
+pub live lineup = @latest.lineup
 pub live round = @contest.round
 pub live board = @contest.round.board
 pub live stage = @contest.round.stage
@@ -28,27 +36,51 @@ pub live shooter = @contest.round.shooter
 pub live player = @lineup[@shooter]
 pub live can_aim = @stage == :aiming and @player.control == :person
 
+fn read_save(text: Str) -> Checkpoint?? { some(some(try checkpoint.from_text(text))) }
+
+fn save_game() {
+  @save.set(@latest)
+
+  // A reload that found the older save would undo the shots since then.
+  if @save.has_failed { _ = Storage.set(:local, save_key, none) }
+}
+
 // An address such as "?seed=7" deals the same words each time, for friends to compare scores.
-fn first_seed() -> Int { router.query("seed")?.to_int() else Random.below(seed_count) }
+fn seed_in_address() -> Int? { router.query("seed")?.to_int() }
+
+fn first_game() -> Checkpoint {
+  seed = seed_in_address()
+  if @save.value is some(saved) and (seed is none or seed == saved.contest.seed) { return saved }
+  Checkpoint(preferences.lineup, seed else Random.below(seed_count))
+}
+
+// Nothing else would bring back a deal that isn't in the address.
+task save_first_game {
+  if @save.value is none and seed_in_address() is none { save_game() }
+}
 
 fn first_try() -> Shot { Shot { puck: @contest.round.hand().first() else 0 } }
 
 pub fn start(new_lineup: Lineup) {
   sound.wake()
   @games_started += 1
-  @lineup = new_lineup
-  @contest = Contest(Random.below(seed_count), new_lineup.size)
+  @latest = Checkpoint(new_lineup, Random.below(seed_count))
   begin_round()
+  if router.query("seed") is not none {
+    router.replace(web.with_query_param(Href.on_this_site(router.url) else "/", "seed", none))
+  }
 }
 
 pub fn start_next_round() {
-  @contest.start_next_round()
+  @latest.start_next_round()
   begin_round()
 }
 
 fn begin_round() {
+  save_game()
+  @contest = @latest.contest
+  @last_shot = @latest.last_shot
   @shot = first_try()
-  @last_shot = ""
   effects.clear()
 }
 
@@ -80,13 +112,23 @@ pub fn slide() {
 
 fn launch(chosen: Shot) {
   if not @contest.slide(chosen) { panic("a shot was lined up that can't be played") }
+  events = @latest.play(chosen)
+  save_game()
+
+  // These are counted with the save, so that a reload can't miss one or count it again.
+  for event in events {
+    if @player.control == :person and event is :coupled(bond, _) {
+      word_book.record(@board.couplings.spelling(bond))
+    }
+  }
 }
+
+// What's drawn between shots is what a reload would bring back.
+tested claim if @stage != :sliding { @contest == @latest.contest }
 
 task play_shot {
   run while @stage == :sliding
 
-  (seat, word, before) = (@shooter, Text(@board.word(@shot.puck)), copy @board)
-  var events = List<Event>()
   var last_frame = await Window.next_frame(), unplayed_ms = 0.0
   while @stage == :sliding {
     now = await Window.next_frame()
@@ -94,16 +136,15 @@ task play_shot {
     // A hidden tab gets no frames, so a long gap counts as a short one.
     unplayed_ms += min(now - last_frame, 100.0)
     last_frame = now
-    events.append(advance(edit unplayed_ms))
+    advance(edit unplayed_ms)
   }
 
-  @last_shot = report(@lineup.map(seated => seated.name), seat, word, before, @board, events)
+  @last_shot = @latest.last_shot
   @shot = first_try()
 }
 
 // Time moves in fixed steps, so a shot ends the same way at any frame rate.
-fn advance(edit unplayed_ms: F64) -> List<Event> {
-  is_by_person = @player.control == :person
+fn advance(edit unplayed_ms: F64) {
   var events = List<Event>()
   while unplayed_ms >= step_ms {
     @contest.step(edit events)
@@ -113,12 +154,7 @@ fn advance(edit unplayed_ms: F64) -> List<Event> {
   for event in events {
     effects.show(event, @board)
     sound.play(event)
-    if is_by_person and event is :coupled(bond, _) {
-      word_book.record(@board.couplings.spelling(bond))
-    }
   }
-
-  events
 }
 
 task play_for_computer {

@@ -1,10 +1,11 @@
-import test_tabs { BrowserTab, css, open_tab, wait }
+import test_tabs { BrowserTab, css, open_blank_tab, wait }
 
 // The first round of this game has sand at (677, 60), horse at (479, 180), bird at (803, 300) and
 // house at (603, 420). Red holds black, box, ground, sea, snow and wood. Blue holds back, out,
 // port, shoe, work and worm.
-pub fn open_game() -> BrowserTab {
-  tab = open_tab("/")
+pub fn open_game(browser: Str = "tab") -> BrowserTab {
+  tab = open_blank_tab(browser: browser)
+  tab.store(:local, "game", none)
   tab.store(:local, "lineup", `[{"name": "Red"}, {"name": "Blue"}]`)
 
   // Sound would move a test to Chromium, which is much slower.

@@ -32,15 +32,12 @@ test "players can be added, named and removed, and are remembered" {
   expect tab.texts(css(".player h2")) == ["Red", "Ada", "Green"]
 }
 
-test "a seat that's given to the computer is remembered, and a game in progress isn't" {
+test "a seat that's given to the computer is remembered" {
   tab = open_game()
   tab.click("New game")
   tab.type("Who plays Blue", "Fair computer")
   tab.click("Start")
-  tab.click("Slide")
-  wait(200ms)
-  tab.reload()
-  expect tab.texts(css(".seat-0 .held")) == ["black · box · ground · sea · snow · wood"]
+  tab.visit("/?seed=8")
   tab.click("New game")
   expect tab.value("Who plays Blue") == "fair"
 }

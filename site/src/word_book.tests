@@ -9,8 +9,8 @@ test "the book counts what people have made, on any visit, and lists that first"
   tab = open_game()
   make_seahorse(tab)
   play(tab, "port", 35, 80)
+  make_seahorse(open_game())
   tab.reload()
-  play(tab, "sea", 35, 80)
   tab.click("Word book")
   expect tab.is_visible("Only these words couple. You've made 2 of the 394.")
   expect first_cells(tab, 9)
