@@ -1,7 +1,7 @@
 import test_tabs { css, wait }
 import ./helpers {
-  compounds_of, line_up, make_seahorse, open_game, open_game_of_four, place_of, play, shooter,
-  waste_shots,
+  compounds_of, line_up, make_seahorse, open_game, open_game_of_four, open_seed, place_of, play,
+  shooter, waste_shots,
 }
 
 with test_tabs
@@ -15,10 +15,15 @@ test "a round opens with four pucks on the table and one on the launch line" {
   expect shooter(tab) == ["Red"] and tab.texts(css(".total")) == ["0", "0"]
 }
 
-test "another seed deals other words" {
-  tab = open_game()
+test "a seed deals its own words, and another deals others" {
+  tab = open_seed(7)
+  dealt = tab.texts(css("#table .puck"))
+  expect dealt == ["sand", "horse", "bird", "house", "black"]
+  expect place_of(tab, "[data-word=horse]") == (478.6, 180.0)
+  expect tab.texts(css(".held"))
+    == ["black · box · ground · sea · snow · wood", "back · out · port · shoe · work · worm"]
   tab.visit("/?seed=8")
-  expect tab.texts(css("#table .puck")) != ["sand", "horse", "bird", "house", "black"]
+  expect tab.texts(css("#table .puck")) != dealt
 }
 
 test "the sliders move the chosen puck, and say how they're set" {

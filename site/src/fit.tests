@@ -1,13 +1,9 @@
 // Whether what a player needs can be seen, in windows of different sizes.
+import json
 import test_tabs { BoundingBox, BrowserTab, css }
-import ./helpers { open_game, open_game_of_four, play, waste_shots }
+import ./helpers { open_game, open_game_of_four, people, play, seat, waste_shots }
 
 with test_tabs
-
-fn seat(tab: BrowserTab, names: [Str]) {
-  tab.store(:local, "lineup", "[{names.map(name => "\{\"name\": \"{name}\"}").join(", ")}]")
-  tab.reload()
-}
 
 // Boxes are measured in fractions of a pixel, so an edge is allowed one.
 fn is_inside(inner: BoundingBox, outer: BoundingBox) -> Bool {
@@ -36,7 +32,7 @@ fn make_long_news(tab: BrowserTab) {
 
 test "four players on a laptop can read each other's hands" {
   tab = open_game()
-  seat(tab, ["Christopher", "Alexandra", "Margaret", "Muhammad"])
+  seat(tab, people(["Christopher", "Alexandra", "Margaret", "Muhammad"]))
   tab.resize(1280, 720)
   expect not tab.overflows_horizontally(css(".held"))
 }
@@ -58,7 +54,7 @@ test "the final scores fit a phone that's on its side" {
 
 test "long news on a phone doesn't run under the table" {
   tab = open_game()
-  seat(tab, ["Christopher", "Alexandra"])
+  seat(tab, people(["Christopher", "Alexandra"]))
   make_long_news(tab)
   tab.resize(360, 640)
   expect not tab.bounding_box(css(".news b")).overlaps(tab.bounding_box(css("#table")))
@@ -106,8 +102,8 @@ test "the longest hands and names can be read in any window" {
   set_time_limit(120s)
   (players, seed) = each((2, 759), (3, 1098), (4, 1715))
   tab = open_game()
+  tab.store(:local, "lineup", json.encode(people(long_names[..players])))
   tab.visit("/?seed={seed}")
-  seat(tab, long_names[..players])
   for (width, height) in window_sizes {
     tab.resize(width, height)
     expect_readable(tab)
@@ -117,7 +113,7 @@ test "the longest hands and names can be read in any window" {
 test "long news, and a score that's pending, can be read in any window" {
   set_time_limit(120s)
   tab = open_game()
-  seat(tab, long_names[..2])
+  seat(tab, people(long_names[..2]))
   make_long_news(tab)
   for (width, height) in window_sizes {
     tab.resize(width, height)
@@ -128,7 +124,7 @@ test "long news, and a score that's pending, can be read in any window" {
 test "the tallest final scores show whole in any window" {
   set_time_limit(120s)
   tab = open_game()
-  seat(tab, long_names)
+  seat(tab, people(long_names))
   finish_game(tab, 4)
   for (width, height) in window_sizes {
     tab.resize(width, height)

@@ -2,7 +2,7 @@
 import json
 import test_tabs { BrowserTab, becomes_true, css, open_tab, wait }
 import ./helpers {
-  compounds_of, line_up, make_seahorse, open_game, place_of, play, shooter, waste_shots,
+  compounds_of, line_up, make_seahorse, open_game, open_seed, place_of, play, shooter, waste_shots,
 }
 
 with test_tabs
@@ -39,7 +39,7 @@ fn let_go(tab: BrowserTab, turn: Int) {
 
 test "a whole game goes the same way, with a reload in and after every shot and round" {
   set_time_limit(240s)
-  (steady, reloaded) = (open_game(), open_game(browser: "other"))
+  (steady, reloaded) = (open_seed(7), open_seed(7, browser: "other"))
   for round in 1..=4 {
     for turn in 0..12 {
       let_go(steady, turn)
@@ -106,9 +106,7 @@ test "a computer takes its turn once, whether it was lining up or had let go" {
 }
 
 test "another seed's game replaces the saved one only at its first shot" {
-  tab = open_game()
-  tab.store(:local, "game", none)
-  tab.reload()
+  tab = open_seed(7)
   start_of_seven = view_of(tab)
   for turn in 0..3 {
     let_go(tab, turn)
@@ -131,8 +129,7 @@ test "another seed's game replaces the saved one only at its first shot" {
 }
 
 test "any seed's game is known again" {
-  tab = open_game()
-  tab.visit("/?seed={each(0, -3, 9007199254740993, Int.max_value())}")
+  tab = open_seed(each(0, -3, 9007199254740993, Int.max_value()))
   waste_shots(tab, 1)
   played = view_of(tab)
   tab.reload()

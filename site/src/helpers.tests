@@ -1,30 +1,64 @@
+import json
 import test_tabs { BrowserTab, css, open_blank_tab, wait }
+import ./players { Player }
 
-// The first round of this game has sand at (677, 60), horse at (479, 180), bird at (803, 300) and
-// house at (603, 420). Red holds black, box, ground, sea, snow and wood. Blue holds back, out,
-// port, shoe, work and worm.
+// Most page tests play on this table, which is saved as the first round of seed 7 so that it
+// doesn't change with the word list. It has sand at (677, 60), horse at (479, 180), bird at
+// (803, 300) and house at (603, 420).
+const usual_board = """
+  \{"couplings": \{"bonds": [], "words": [
+    "sand", "horse", "snow", "work", "wood", "sea", "back", "black",
+    "box", "shoe", "bird", "house", "worm", "port", "ground", "out"]},
+  "discs": [
+    \{"position": \{"x": 676.685083427626, "y": 60}, "radius": 39},
+    \{"position": \{"x": 478.5713216275822, "y": 180}, "radius": 42},
+    null, null, null, null, null, null, null, null,
+    \{"position": \{"x": 802.5678143190025, "y": 300}, "radius": 39},
+    \{"position": \{"x": 603.3726603224616, "y": 420}, "radius": 42},
+    null, null, null, null]}
+  """
+
+// Red holds black, box, ground, sea, snow and wood. Blue holds back, out, port, shoe, work and
+// worm.
+const hands_of_two = "[[7, 8, 14, 5, 2, 4], [6, 15, 13, 9, 3, 12]]"
+
+// Red holds box, ground and wood, Blue back, shoe and worm, Green black, sea and snow, and Purple
+// out, port and work.
+const hands_of_four = "[[8, 14, 4], [6, 9, 12], [7, 5, 2], [15, 13, 3]]"
+
+pub fn people(names: [Str]) -> List<Player> { names.map(name => Player { name }) }
+
+// Starts two or four players at the usual table.
+pub fn seat(tab: BrowserTab, lineup: List<Player>) {
+  hands = if lineup.size == 2 { hands_of_two } else { hands_of_four }
+  round = "\{\"board\": {usual_board}, \"hands\": {hands}, \"shooter\": 0}"
+  contest = "\{\"seed\": 7, \"player_count\": {lineup.size}, \"round\": {round}}"
+  tab.store(:local, "game", "\{\"lineup\": {json.encode(lineup)}, \"contest\": {contest}}")
+  tab.store(:local, "lineup", json.encode(lineup))
+  tab.visit("/?seed=7")
+}
+
 pub fn open_game(browser: Str = "tab") -> BrowserTab {
   tab = open_blank_tab(browser: browser)
-  tab.store(:local, "game", none)
-  tab.store(:local, "lineup", `[{"name": "Red"}, {"name": "Blue"}]`)
 
   // Sound would move a test to Chromium, which is much slower.
   tab.store(:local, "sound", "false")
-  tab.visit("/?seed=7")
+  seat(tab, people(["Red", "Blue"]))
   tab.set_frame_rate(10)
   tab
 }
 
-// The table is the same. Red holds box, ground and wood, Blue back, shoe and worm, Green black, sea
-// and snow, and Purple out, port and work.
 pub fn open_game_of_four() -> BrowserTab {
   tab = open_game()
-  tab.store(
-    :local,
-    "lineup",
-    `[{"name": "Red"}, {"name": "Blue"}, {"name": "Green"}, {"name": "Purple"}]`,
-  )
-  tab.reload()
+  seat(tab, people(["Red", "Blue", "Green", "Purple"]))
+  tab
+}
+
+// Red and Blue get what the seed really deals, with no game saved.
+pub fn open_seed(seed: Int, browser: Str = "tab") -> BrowserTab {
+  tab = open_game(browser: browser)
+  tab.store(:local, "game", none)
+  tab.visit("/?seed={seed}")
   tab
 }
 

@@ -1,5 +1,6 @@
 import test_tabs { css, role, wait }
-import ./helpers { compounds_of, open_game, shooter }
+import ./helpers { compounds_of, open_game, seat, shooter }
+import ./players { Player }
 
 with test_tabs
 
@@ -26,8 +27,7 @@ test "holding the key down doesn't play the next turn too" {
 
 test "a person can't aim or play for the computer" {
   tab = open_game()
-  tab.store(:local, "lineup", `[{"name": "Red", "control": "easy"}, {"name": "Blue"}]`)
-  tab.reload()
+  seat(tab, [Player { name: "Red", control: :easy }, Player { name: "Blue" }])
   for key in ["n", "down", "right", "shift+down", "s"] { tab.press(key) }
   expect tab.texts(css(".ready")) == ["black"] and tab.count(css(".hand button")) == 6
   expect tab.texts(css(".controls b")) == ["50", "straight", "50%"]

@@ -1,5 +1,5 @@
 import test_tabs { becomes_true, css, open_tab, role, wait }
-import ./helpers { compounds_of, line_up, make_seahorse, open_game, shooter }
+import ./helpers { compounds_of, make_seahorse, open_game, open_seed, shooter }
 
 with test_tabs
 
@@ -7,10 +7,10 @@ test "a first visit is a game against the computer, which takes its turn and han
   tab = open_tab("/?seed=7")
   tab.set_frame_rate(10)
   expect tab.texts(css(".player h2")) == ["You", "Webster"]
-  line_up(tab, "sea", 35, 80)
+  tab.type("Power", "80")
   tab.click("Slide")
   expect becomes_true(4s, () => shooter(tab) == ["Webster"])
-  expect tab.is_disabled("Slide") and tab.is_disabled("port")
+  expect tab.is_disabled("Slide") and tab.count(css(".hand button:disabled")) == 6
   wait(8s)
   expect shooter(tab) == ["You"] and tab.is_enabled("Slide")
   expect tab.texts(css(".held")).map(held => held.split_text(" · ").list().size) == [5, 5]
@@ -30,6 +30,8 @@ test "players can be added, named and removed, and are remembered" {
   expect tab.is_visible("Round 1 of 3") and tab.count(css(".hand button")) == 4
   tab.reload()
   expect tab.texts(css(".player h2")) == ["Red", "Ada", "Green"]
+  tab.visit("/?seed=8")
+  expect tab.texts(css(".player h2")) == ["Red", "Ada", "Green"]
 }
 
 test "a seat that's given to the computer is remembered" {
@@ -43,7 +45,7 @@ test "a seat that's given to the computer is remembered" {
 }
 
 test "the address's seed deals only the first game" {
-  tab = open_game()
+  tab = open_seed(7)
   first = tab.texts(css(".held"))
   tab.click("New game")
   tab.click("Start")
@@ -85,7 +87,7 @@ test "a computer that's lining up doesn't play in the game that replaces its own
 }
 
 test "a saved lineup that makes no sense is ignored" {
-  tab = open_tab("/")
+  tab = open_tab("/?seed=7")
   tab.store(:local, "lineup", `[{"name": "Alone", "control": "person"}]`)
   tab.reload()
   expect tab.texts(css(".player h2")) == ["You", "Webster"]
