@@ -18,10 +18,10 @@ test "a round opens with four pucks on the table and one on the launch line" {
 test "a seed deals its own words, and another deals others" {
   tab = open_seed(7)
   dealt = tab.texts(css("#table .puck"))
-  expect dealt == ["sand", "horse", "bird", "house", "black"]
-  expect place_of(tab, "[data-word=horse]") == (478.6, 180.0)
+  expect dealt == ["road", "foot", "room", "side", "boat"]
+  expect place_of(tab, "[data-word=foot]") == (478.6, 180.0)
   expect tab.texts(css(".held"))
-    == ["black · box · ground · sea · snow · wood", "back · out · port · shoe · work · worm"]
+    == ["boat · house · pack · rest · time · water", "back · bed · man · out · up · work"]
   tab.visit("/?seed=8")
   expect tab.texts(css("#table .puck")) != dealt
 }

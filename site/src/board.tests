@@ -50,6 +50,23 @@ test "partners couple when they touch, and slide on as one" {
   expect (board.disc(flower).position.x - board.disc(sun).position.x).is_near(81.0, 1e-6)
 }
 
+test "the sliding word leads only if that's an entry" {
+  (sliding, still, made) = each(
+    ("back", "up", "backup"),
+    ("up", "back", "backup"),
+    ("look", "out", "lookout"),
+    ("out", "look", "outlook"),
+  )
+  var board = Board(Couplings([
+    Compound { head: "back", tail: "up" },
+    Compound { head: "look", tail: "out" },
+  ]))
+  words = copy board.couplings.words
+  board.place(words.find(still) else panic("it wasn't dealt"), Vector { x: 500.0, y: 240.0 })
+  _ = slide(edit board, words.find(sliding) else panic("it wasn't dealt"), 240.0, 800.0, 1)
+  expect compounds_on(board) == ["{made} 1"]
+}
+
 test "a glancing touch sets the pair spinning" {
   var board = empty_board()
   board.place(flower, Vector { x: 500.0, y: 240.0 })

@@ -97,10 +97,10 @@ fn expect_readable(tab: BrowserTab) {
   expect tab.bounding_boxes(css(".controls input")).all(slider => slider.width >= 100.0)
 }
 
-// Of the first 3000 seeds, these deal the hands with the most letters.
+// Of the first 30,000 seeds, these deal the hands with the most letters.
 test "the longest hands and names can be read in any window" {
   set_time_limit(120s)
-  (players, seed) = each((2, 759), (3, 1098), (4, 1715))
+  (players, seed) = each((2, 9679), (3, 27481), (4, 20669))
   tab = open_game()
   tab.store(:local, "lineup", json.encode(people(long_names[..players])))
   tab.visit("/?seed={seed}")

@@ -25,3 +25,23 @@ test "two words that spell an entry are always its halves" {
     }
   }
 }
+
+const everyday_words = """
+  airman backfield backrest backup bagpipe bandstand bedpan beeline bellboy blackball boardroom
+  boardwalk boatman breakdown breakout breakup breakwater cakewalk cardboard chairman cutback
+  cutout doorman downplay downwind dropout dustpan fallout fieldwork firearm fireman flyover
+  flypaper handout handover handset headlamp headlock headset headway hillside hilltop hookup
+  horseman keypad keyword landlady lineup lockdown lockout logbook lookout mailman manhole
+  markdown markup milkman millstone nightstand notepaper outdoor outplay outset overcook overhand
+  overstep overwork padlock paperback paperwork pipeline postman printout restroom ringside
+  seaboard seaman seawater setback setup shellfish songbird songbook standout standpoint standup
+  stonewall tailbone tailpipe townhouse township underarm undercut underside underway upset upwind
+  walkout walkway waterbed wheelchair workman
+  """
+
+test "the list has the everyday compounds that its words make, and not upstand" {
+  spellings = compounds.map(entry => entry.spelling())
+  everyday = everyday_words.words().list()
+  expect everyday.size == 102 and everyday.all(word => spellings.has(word))
+  expect spellings.size == 495 and not spellings.has("upstand")
+}

@@ -12,7 +12,7 @@ test "the book counts what people have made, on any visit, and lists that first"
   make_seahorse(open_game())
   tab.reload()
   tab.click("Word book")
-  expect tab.is_visible("Only these words couple. You've made 2 of the 394.")
+  expect tab.is_visible("Only these words couple. You've made 2 of the 495.")
   expect first_cells(tab, 9)
     == ["seahorse", "sea + horse", "2", "seaport", "sea + port", "1", "airdrop", "air + drop", "0"]
 }
@@ -42,5 +42,5 @@ test "the computer's compounds aren't counted" {
   wait(10s)
   expect tab.count(css(".pair.seat-0")) > 0
   tab.click("Word book")
-  expect tab.is_visible("Only these words couple. You've made 0 of the 394.")
+  expect tab.is_visible("Only these words couple. You've made 0 of the 495.")
 }
