@@ -93,6 +93,7 @@ pub fn Round.new(edit rng: Rng, player_count: Int, first_seat: Int) -> Round {
     board.place(puck, Vector { x: distances[i] + 50.0 * rng.float(), y: strip * (F64(i) + 0.5) })
   }
 
+  proof says_the_same(hands, board.discs)
   Round { board, hands, shooter: first_seat }
 }
 
