@@ -21,7 +21,8 @@ pub type Checkpoint {
   // No shot is ever saved half played.
   claim @contest.round.stage != :sliding
 
-pub Checkpoint is Json
+// Its slot has a reader of its own, and so doesn't put it in saved/.
+pub Checkpoint is Json { is_saved = true }
 
 pub fn Checkpoint.new(take lineup: Lineup, seed: Int) -> Checkpoint {
   Checkpoint { contest: Contest(seed, lineup.size), lineup }
