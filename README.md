@@ -9,6 +9,10 @@ It's a web page of HTML and SVG, written in Stet. Stet's pages are experimental,
     stet prove          # proves the claims
     stet release        # writes the site to site/dist
 
+## An open question for the owner
+
+**If the browser saves for a while and then refuses, should a reload go back to the last save?** Today it starts a new game, because a reload must never undo a shot. Going back would keep the earlier scores, but let the later shots be played again.
+
 ## How to play
 
 Pick a word from your hand, pull back anywhere on the table, and let go. Tap behind the red line to start from somewhere else. The sliders and the keyboard can do the same, and *How to play* lists the keys. A dotted line shows the puck's path as far as the first puck that it will meet. *Hints* marks partners and says what that hit will do, and the *Word book* has all 495 compounds.
@@ -43,7 +47,8 @@ The game, the players, the word book's counts and the two switches are saved in 
 - An address such as `?seed=7` fixes a game's deals. It goes on with the saved game if that began from the same seed. Otherwise it starts that seed's game, which replaces the saved one only at its first shot.
 - Two tabs each play on undisturbed. The one that last played a shot or started a round has the save.
 - If there's no save, or it can't be read, a new game starts, and is saved at once unless the address has a seed.
-- If the browser won't save, the game still plays.
+- If the browser won't save, the game still plays, and a notice says so. The older save is dropped, so a reload starts a new game until saving works again.
+- A browser that's killed can lose its last minute of saves, which a page can't prevent.
 
 ## What's proved, and what's only tested
 
@@ -57,14 +62,18 @@ These are proved, for every input. Each says where its proof stops.
 - **Out of bounds.** A loose puck falls once its center reaches the end, and a compound once its clasp and either center have. Sweeping removes exactly the pucks whose centers are short of the red line, and their partners. No puck leaves the table unless the events say that it fell or was swept, and show it out of bounds, or a puck whose word it couples with. That those events are true, that the two were really coupled, and that sweeping waits for the table to be still, are only tested.
 - **Turns.** The shooter doesn't change while pucks are sliding. The turn passes to the next seat once the table is still and swept, and a round ends exactly when every hand is then empty. Each round starts one seat further on, and a game is over exactly when its last round is.
 - **Scores.** A compound is worth the points of the zone that its clasp is in. A player's points for a round are the sum over their compounds, and their total is the sum over the rounds that have ended. The winners are exactly those whose total nobody beats, each named once.
+- **A saved game** is never in the middle of a shot, and has a player for each seat. Playing a shot on it takes just that puck from the shooter's hand and passes the turn by one seat, with the same players, seed and round number. Writing it and reading it back are only tested.
+- **Names.** The check that Start uses passes exactly when no two seats have the same name. What counts as the same is left to Stet's library. That this ignores case and spaces, that a blank name becomes a color, and that Start obeys the check, are only tested.
 
-A proof says nothing about a call that panics or never ends, and that the game does neither is only tested. The limits on a shot and on the number of players are in their types, and are checked at run time.
+A proof says nothing about a call that panics or never ends, and that the game does neither is only tested. The limits on a shot and on the number of players are in their types, and are checked at run time. Every time that a save is read, it's checked that each compound is an entry and is some player's, and that each puck has at most one partner, has a possible one, and is in one place at most. A save that fails isn't used.
 
 The rest is only tested: how pucks move, the word list's shape, the computer, and all that the page shows, saves and does.
 
 - Pucks are set down just either side of each limit, for the zones, the end, the red line and a hard hit.
 - A referee with its own book of compounds watches generated rounds, and has to agree with every owner, announcement and score, and with what the news says was split, made and taken. It checks each hit and each lost puck against where the pucks were a step earlier.
 - Generated games check that each shot stops within five seconds, and that pucks end up inside the rails, without overlapping, and with no loose partners touching.
+- Generated games are written and read back after every shot, and have to match one that never was. A whole game on the page is reloaded during and after every shot, and has to match one in another browser.
+- Page tests cover addresses with seeds, two tabs, damaged saves and a browser that won't save.
 - Page tests play with the pointer, a finger, the sliders and the keys, and read back the scores and the drawing, for two players and for four.
 - The hands, the news, the sliders, the results and the dialogs are measured in windows from 360 by 640 and 568 by 320 up to 1920 by 1080.
 
@@ -78,12 +87,14 @@ They're in site/src. Tests and styles sit beside the file that they're for, and 
 |-|-|
 | Words and their rules | word_list, lexicon, couplings, deal |
 | Physics | vector, motion, layout, board, fair_play (what its claims allow, and the referee) |
-| Play | shot, round, contest, players, planner (the computer), sling (a drag), forecast (the dotted line), report, wording |
+| Play | shot, round, contest, checkpoint (what's saved), players, planner (the computer), sling (a drag), forecast (the dotted line), report, wording |
 | The page's state | game, dragging, keys, screen, preferences, sound |
 | The table's drawing | stage, surface, pucks, guide, effects |
 | The rest of the page | app, scores, news, controls, results, setup, help, word_book |
 
 The first three rows have no vars or views.
+
+Most page tests play on one table, which helpers.tests puts in as a saved game, so a change to the word list doesn't disturb them. A save is checked against the list, so after such a change `stet check` asks you to vouch for old saves, and prints the command. Adding an entry is safe. Removing one makes a save unreadable if its round relies on that entry.
 
 The page uses Stet's look, icons, dialogs, tooltips, shortcuts and data table. It leaves out these parts:
 
