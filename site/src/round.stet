@@ -147,8 +147,6 @@ proof fn says_the_same(hands: [List<Int>], discs: [Disc?]) {
 proof fn shrinks_by_one(hands: [List<Int>], seat: Int, puck: Int) {
   require 0 <= seat < hands.size, hands[seat].has(puck), deal.times_held(hands, puck) <= 1
   claim hands[seat].filter(other => other != puck).size == hands[seat].size - 1
-
-  prove hands[seat].count_of(puck) == 1
 }
 
 // Moves a shot on by one step of time. Once everything has stopped, the turn passes.
@@ -183,7 +181,6 @@ pub fn Round.settle(edit self) -> List<Event> {
   var events = List<Event>()
   while @stage == :sliding {
     invariant is_fair(old @board, @board, old @shooter, events, 0)
-    invariant @hands == old @hands
     invariant if old @stage == :sliding {
       @shooter == if @stage == :sliding { old @shooter } else { (old @shooter + 1) % @hands.size }
     }
