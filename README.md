@@ -9,10 +9,6 @@ It's a web page of HTML and SVG, written in Stet. Stet's pages are experimental,
     stet prove          # proves the claims
     stet release        # writes the site to site/dist
 
-## An open question for the owner
-
-**If the browser saves for a while and then refuses, should a reload go back to the last save?** Today it starts a new game, because a reload must never undo a shot. Going back would keep the earlier scores, but let the later shots be played again.
-
 ## How to play
 
 Pick a word from your hand, pull back anywhere on the table, and let go. Tap behind the red line to start from somewhere else. The sliders and the keyboard can do the same, and *How to play* lists the keys. A dotted line shows the puck's path as far as the first puck that it will meet. *Hints* marks partners and says what that hit will do, and the *Word book* has all 495 compounds.
@@ -47,8 +43,24 @@ The game, the players, the word book's counts and the two switches are saved in 
 - An address such as `?seed=7` fixes a game's deals. It goes on with the saved game if that began from the same seed. Otherwise it starts that seed's game, which replaces the saved one only at its first shot.
 - Two tabs each play on undisturbed. The one that last played a shot or started a round has the save.
 - If there's no save, or it can't be read, a new game starts, and is saved at once unless the address has a seed.
-- If the browser won't save, the game still plays, and a notice says so. The older save is dropped, so a reload starts a new game until saving works again.
+- If the browser won't save, the game still plays, and a notice says so, clear of the sliders and Slide. The older save is dropped, so a reload starts a new game until saving works again.
 - A browser that's killed can lose its last minute of saves, which a page can't prevent.
+
+## The daily table
+
+*Daily* opens a short puzzle for one player, which is the same for everyone on that date.
+
+- It's today's by the device's date, at an address such as `?daily=2027-03-01`. Earlier dates from 2027-01-01 open by address. Any other value opens today's, says "There's no table for that date.", and is replaced in the address by today's date. A seed beside it is ignored. Midnight never changes an open table.
+- It's one round with 16 different words, of which you hold eight. The table has four loose pucks, and two compounds of Webster's, each worth 2 or more. All start still, 400 or more along the table, and touching only a coupled partner. Each puck on the table has a partner in your hand, so either of Webster's compounds can be stolen. Webster never shoots.
+- Shots, owners, hints, news and the word book work as in a game. After eight shots, you score your compounds' points less Webster's, which may be negative.
+- No word is in more than 73 of 2027's 365 tables.
+- A table opens within two seconds, and shows its date and its par, which is from 10 to 20. Par is a score that can be reached, and not the best that can.
+- A date's first attempt to finish is its result, and no practice, reload or other tab changes that. Any other attempt is marked "Practice", and *Try again* starts one.
+- The streak is the number of consecutive dates, ending today or yesterday, that have a result whose first shot was played on that date.
+- A finished attempt shows its score, par, the date's result and the streak. *Copy result* copies the date, the result, par and the table's address. If the browser refuses, the text is shown to copy by hand.
+- *Show par*, which only a finished attempt offers, plays eight shots from the opening table that score par. It lists them as the sliders would show them, and the list stays up, through *Try again* too, until the table is left or reloaded. It can be stopped, and counts toward nothing, not even the word book.
+- Each date's attempt is saved by the rules for a game, apart from other dates and from the game. One that can't be read starts afresh, and results stay. If the browser won't save, the table still plays and saved results are kept. A new result then lasts until a reload, and is saved with the next shot that can be.
+- The ordinary game waits meanwhile. *Back to game* returns to the saved one, at the plain address, and the browser's Back and Forward move between them too. New game's Start also leaves the daily table, and keeps its attempt.
 
 ## What's proved, and what's only tested
 
