@@ -8,6 +8,7 @@ import ./help { Help }
 import ./keys
 import ./news { News }
 import ./preferences
+import ./save_notice { SaveNotice }
 import ./scores { Scores }
 import ./setup { Setup }
 import ./sound
@@ -26,6 +27,7 @@ view Page() {
     <Stage/>
     <Hand/>
     <Controls/>
+    <SaveNotice/>
     <Tooltips/>
     if @popup is some(shown) {
       match shown {

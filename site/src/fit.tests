@@ -13,6 +13,10 @@ fn is_inside(inner: BoundingBox, outer: BoundingBox) -> Bool {
     and inner.y + inner.height <= outer.y + outer.height + 1.0
 }
 
+fn window_of(width: Int, height: Int) -> BoundingBox {
+  BoundingBox { x: 0.0, y: 0.0, width: F64(width), height: F64(height) }
+}
+
 fn finish_game(tab: BrowserTab, rounds: Int) {
   for round in 0..rounds {
     if round > 0 { tab.click("Next round") }
@@ -129,7 +133,7 @@ test "the tallest final scores show whole in any window" {
   for (width, height) in window_sizes {
     tab.resize(width, height)
     card = tab.bounding_box(css(".results"))
-    expect is_inside(card, BoundingBox { x: 0.0, y: 0.0, width: F64(width), height: F64(height) })
+    expect is_inside(card, window_of(width, height))
     expect tab.bounding_boxes(css(".results > *")).all(part => is_inside(part, card))
   }
 }
@@ -141,5 +145,33 @@ test "no dialog has to be scrolled sideways in any window" {
   for (width, height) in window_sizes {
     tab.resize(width, height)
     expect not tab.overflows_horizontally(css("dialog, dialog .entries, dialog td"))
+  }
+}
+
+test "New game's name fields have room for Christopher in any window" {
+  set_time_limit(120s)
+  tab = open_game_of_four()
+  tab.click("New game")
+  tab.type("Red's name", "Christopher")
+  for (width, height) in window_sizes[..] + [(479, 800), (480, 800)] {
+    tab.resize(width, height)
+    expect not tab.overflows_horizontally(css("dialog, dialog input"))
+    expect tab.bounding_boxes(css("dialog input")).all(field => field.width >= 120.0)
+  }
+}
+
+test "the notice that saving failed shows whole, and covers no control, in any window" {
+  set_time_limit(120s)
+  tab = open_game()
+  tab.set_storage_full(true)
+  waste_shots(tab, 1)
+  for (width, height) in window_sizes {
+    tab.resize(width, height)
+    for scroll in [-2000.0, 2000.0] {
+      tab.scroll_by(css(".save-notice"), 0.0, scroll)
+      notice = tab.bounding_box(css(".save-notice"))
+      expect is_inside(notice, window_of(width, height))
+      expect not notice.overlaps(tab.bounding_box(css(".controls")))
+    }
   }
 }

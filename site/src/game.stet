@@ -18,7 +18,7 @@ const save_key = "game"
 const step_ms = 1000.0 / F64(motion.steps_per_second)
 
 // This is read only as the page opens, so that a game in another tab doesn't disturb this one.
-live save = storage.slot<Checkpoint?>(save_key, none, from_text: read_save)
+live save = storage.slot<Checkpoint?>(save_key, none, from_text: read_save, shows_notice: false)
 
 // A shot is played to its end here as soon as it's let go, and saved. The contest, which is what
 // the page draws, then catches up a step at a time.
@@ -28,6 +28,7 @@ pub var last_shot = @latest.last_shot
 pub var shot = first_try()
 pub var games_started = 0
 
+pub live is_unsaved = @save.has_failed
 pub live lineup = @latest.lineup
 pub live round = @contest.round
 pub live board = @contest.round.board

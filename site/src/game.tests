@@ -190,7 +190,7 @@ test "the game plays on in a browser that won't save, which saves again when it 
   play(tab, "port", 35, 80)
   expect compounds_of(tab, 1) == ["seaport 2"]
 
-  // The notice lies over the sliders, so it mustn't come back at every shot.
+  // The notice lies over the scores, so it mustn't come back at every shot.
   tab.click("Dismiss")
   waste_shots(tab, 10)
   expect not tab.is_visible("Dismiss")
@@ -211,4 +211,16 @@ test "a reload doesn't go back to before a shot that couldn't be saved" {
   play(tab, "port", 35, 80)
   tab.visit("/")
   expect pucks_held(tab) == 12 and compounds_of(tab, 0).is_empty()
+}
+
+test "the notice comes back if saving works and then fails again, whatever was being saved" {
+  tab = open_game()
+  control = each("Slide", "Hints")
+  for is_full in [true, false, true] {
+    tab.set_storage_full(is_full)
+    tab.click(control)
+    wait(4s)
+    expect tab.is_visible("Your changes couldn't be saved on this device.") == is_full
+    if is_full { tab.click("Dismiss") }
+  }
 }

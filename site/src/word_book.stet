@@ -12,7 +12,9 @@ Entry is fields.Fields
 data Tally { times_made: Map<Text, Int> = Map() }
 Tally is Json
 
-live tally = storage.slot("word_book", Tally {})
+live tally = storage.slot("word_book", Tally {}, shows_notice: false)
+
+pub live is_unsaved = @tally.has_failed
 
 pub fn record(spelling: Text) {
   @tally.change(it => it.times_made.get_or_insert(spelling, 0) += 1)
