@@ -44,6 +44,13 @@ pub fn Board.place(edit self, puck: Int, position: Vector, velocity: Vector = Ve
   @discs[puck] = Disc { position, velocity, radius: layout.radius_for(@word(puck)) }
 }
 
+// Couples two pucks that have been placed edge to edge, for a table that opens with a compound.
+pub fn Board.couple(edit self, head: Int, tail: Int, owner: Int) {
+  require @discs[head] is not none, @discs[tail] is not none
+
+  if @couplings.meet(head, tail, :soft, owner) is none { panic("these pucks can't couple") }
+}
+
 pub fn Board.disc(self, puck: Int) -> Disc {
   @discs[puck] else panic("the puck isn't on the table")
 }

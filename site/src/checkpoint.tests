@@ -64,6 +64,7 @@ test "a save that breaks a rule, or that no game could reach, isn't read" {
     (`"head": 0, "tail": 1`, `"head": 1, "tail": 0`),
     (`"owner": 0}`, `"owner": 0}, {"head": 0, "tail": 1, "owner": 1}`),
     (`"owner": 0`, `"owner": 2`),
+    (`"shooter": 1`, `"shooter": 1, "idle_seats": 1`),
     (`"port"`, `"jelly"`),
     ("[[2], [3]]", "[[3], [3]]"),
     ("[[2], [3]]", "[[1], [3]]"),

@@ -14,7 +14,7 @@ pub type Contest {
   earlier_scores: List<List<Int>> = [],  // There's a list for each round, with each seat's points.
 }
   // The round has the game's own players, so every compound counts for one of them.
-  claim @round.hands.size == @player_count
+  claim @round.hands.size == @player_count and @round.idle_seats == 0
   claim @earlier_scores.size < rounds_for(@player_count)
   claim every points in @earlier_scores { points.size == @player_count }
 

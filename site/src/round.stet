@@ -19,10 +19,12 @@ pub type Round {
   pub readonly hands: List<List<Int>>,
   pub readonly shooter: Int,
   pub readonly stage: Stage = :aiming,
+  // These come after the hands. They own compounds, and never shoot.
+  pub readonly idle_seats: Int = 0,
 }
-  claim 0 <= @shooter < @hands.size
+  claim 0 <= @shooter < @hands.size and 0 <= @idle_seats <= 1
   // Every compound is some player's.
-  claim every bond in @board.couplings.bonds { 0 <= bond.owner < @hands.size }
+  claim every bond in @board.couplings.bonds { 0 <= bond.owner < @hands.size + @idle_seats }
   // No puck is in two hands, or in a hand and on the table.
   claim every puck: Int {
     deal.times_held(@hands, puck) <= if @board.discs.get(puck) is some(none) { 1 } else { 0 }
@@ -59,6 +61,7 @@ spec fn are_in_turn(hands: [List<Int>], next: Int) -> Bool {
 
 pub fn Round.new(edit rng: Rng, player_count: Int, first_seat: Int) -> Round {
   claim result.stage == :aiming and result.shooter == first_seat
+  claim result.idle_seats == 0
   claim result.hands.size == player_count and result.board.couplings.bonds.is_empty()
   claim every hand in result.hands { hand.size * player_count == 12 }
 
@@ -95,6 +98,20 @@ pub fn Round.new(edit rng: Rng, player_count: Int, first_seat: Int) -> Round {
 
   proof says_the_same(hands, board.discs)
   Round { board, hands, shooter: first_seat }
+}
+
+// One player has every shot, on a table where a rival may already have compounds.
+pub fn Round.solo(take board: Board, take hand: List<Int>) -> Round {
+  require not hand.is_empty()
+
+  // allow(slow-guard): a round has 16 pucks
+  require every puck in hand {
+    board.discs.get(puck) is some(none) and hand.count(held => held == puck) == 1
+  }
+
+  require every bond in board.couplings.bonds { 0 <= bond.owner <= 1 }
+
+  Round { board, hands: [hand], shooter: 0, idle_seats: 1 }
 }
 
 pub fn Round.hand(self) -> [Int] { @hands[@shooter] }

@@ -1,0 +1,136 @@
+// Sets out a daily table. It's dealt as eight compounds, with one half of each on the table and the
+// other in the hand.
+import random { Rng }
+import ./board { Board }
+import ./couplings { Couplings }
+import ./layout
+import ./lexicon { Compound, compounds }
+import ./motion { Disc }
+import ./round { Round }
+import ./vector { Vector }
+
+pub const shot_count = 8
+pub const you = 0
+pub const webster = 1
+
+const gap = 24.0  // Pucks start at least this far from each other, and from the rails.
+
+// A compound, and the half of it that starts on the table.
+data Pairing { entry: Compound, on_table: Text }
+
+pub fn deal(edit rng: Rng) -> Round {
+  pairings = choose_words(edit rng)
+  var board = Board(Couplings(pairings.map(pairing => pairing.entry)))
+  var targets = List<Int>(), hand = List<Int>()
+  for head, pairing in pairings {
+    tail = head + pairings.size
+    is_head_out = pairing.on_table == pairing.entry.head
+    targets.push(if is_head_out { head } else { tail })
+    hand.push(if is_head_out { tail } else { head })
+  }
+
+  place_compound(edit board, targets[0], targets[1], edit rng)
+  place_compound(edit board, targets[2], targets[3], edit rng)
+  for puck in targets[4..] { place_loose(edit board, puck, edit rng) }
+  hand.sort_by(puck => board.word(puck))
+  Round.solo(board, hand)
+}
+
+// The first four put the halves of Webster's compounds on the table, each head before its tail.
+fn choose_words(edit rng: Rng) -> List<Pairing> {
+  var chosen = List<Pairing>()
+  while chosen.size < 4 {
+    websters = draw(edit rng, chosen) else panic("the list has run out of words")
+    if pair_halves(websters, chosen, edit rng) is some(pairings) { chosen.extend(pairings) }
+  }
+
+  while chosen.size < shot_count {
+    entry = draw(edit rng, chosen) else panic("the list has run out of words")
+    chosen.push(Pairing {
+      on_table: if rng.below(2) == 0 { entry.head } else { entry.tail },
+      entry,
+    })
+  }
+
+  chosen
+}
+
+// Finds another partner for each half, or gives none if one has no other left.
+fn pair_halves(websters: Compound, chosen: [Pairing], edit rng: Rng) -> List<Pairing>? {
+  var pairings = List<Pairing>()
+  for half in [websters.head, websters.tail] {
+    taken = words_of(chosen) + words_of(pairings) + [websters.head, websters.tail]
+    entry = try draw_where(edit rng, other => {
+      (other.head == half and not taken.has(other.tail))
+        or (other.tail == half and not taken.has(other.head))
+    })
+
+    pairings.push(Pairing { entry, on_table: half })
+  }
+
+  pairings
+}
+
+fn words_of(chosen: [Pairing]) -> List<Text> {
+  chosen.map(pairing => pairing.entry.head) + chosen.map(pairing => pairing.entry.tail)
+}
+
+fn draw(edit rng: Rng, chosen: [Pairing]) -> Compound? {
+  taken = Set.of(words_of(chosen))
+  draw_where(edit rng, entry => not taken.has(entry.head) and not taken.has(entry.tail))
+}
+
+fn draw_where(edit rng: Rng, is_allowed: fn(Compound) -> Bool) -> Compound? {
+  var weights = List<F64>()
+  for index, entry in compounds {
+    weights.push(if is_allowed(entry) { rarities[index] } else { 0.0 })
+  }
+
+  compounds[try rng.weighted(weights)]
+}
+
+// An entry is drawn less often the more entries its halves are in, or "out" would come most days.
+const rarities: List<F64> =
+  compounds.map(entry => 1.0 / F64(entries_with(entry.head) * entries_with(entry.tail)))
+
+fn entries_with(word: Str) -> Int {
+  compounds.count(entry => entry.head == word or entry.tail == word)
+}
+
+// Its clasp goes in the zone that's worth 2 or the one that's worth 3.
+fn place_compound(edit board: Board, head: Int, tail: Int, edit rng: Rng) {
+  (head_radius, tail_radius) = (radius_of(board, head), radius_of(board, tail))
+  loop {
+    clasp = spot_between(layout.Zone.middle.start + 20.0, layout.Zone.far.end - 60.0, edit rng)
+    axis = Vector.from_degrees(360.0 * rng.float())
+    (head_at, tail_at) = (clasp - axis * head_radius, clasp + axis * tail_radius)
+    if has_room(board, head, head_at) and has_room(board, tail, tail_at) {
+      board.place(head, head_at)
+      board.place(tail, tail_at)
+      board.couple(head, tail, webster)
+      return
+    }
+  }
+}
+
+fn place_loose(edit board: Board, puck: Int, edit rng: Rng) {
+  loop {
+    spot = spot_between(400.0 + layout.largest_radius, layout.Zone.far.end, edit rng)
+    if has_room(board, puck, spot) {
+      board.place(puck, spot)
+      return
+    }
+  }
+}
+
+fn spot_between(near: F64, far: F64, edit rng: Rng) -> Vector {
+  Vector { x: near + (far - near) * rng.float(), y: layout.width * rng.float() }
+}
+
+fn radius_of(board: Board, puck: Int) -> F64 { layout.radius_for(board.word(puck)) }
+
+fn has_room(board: Board, puck: Int, position: Vector) -> Bool {
+  room = Disc { position, radius: radius_of(board, puck) + gap }
+  room.radius <= position.y <= layout.width - room.radius
+    and not board.discs.any(slot => slot is some(disc) and disc.touches(room))
+}
