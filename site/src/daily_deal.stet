@@ -83,18 +83,30 @@ fn draw(edit rng: Rng, chosen: [Pairing]) -> Compound? {
 fn draw_where(edit rng: Rng, is_allowed: fn(Compound) -> Bool) -> Compound? {
   var weights = List<F64>()
   for index, entry in compounds {
-    weights.push(if is_allowed(entry) { rarities[index] } else { 0.0 })
+    weights.push(if is_allowed(entry) { entry_weights[index] } else { 0.0 })
   }
 
   compounds[try rng.weighted(weights)]
 }
 
-// An entry is drawn less often the more entries its halves are in, or "out" would come most days.
-const rarities: List<F64> =
-  compounds.map(entry => 1.0 / F64(entries_with(entry.head) * entries_with(entry.tail)))
+const entry_weights: List<F64> = evened_weights()
 
-fn entries_with(word: Str) -> Int {
-  compounds.count(entry => entry.head == word or entry.tail == word)
+// Drawn evenly, the entries would bring "out" most days. So each is scaled down by how much weight
+// its halves have in all, a few times over, until no word has much more than the others.
+fn evened_weights() -> List<F64> {
+  var weights = List.filled(compounds.size, 1.0)
+  for _ in 0..10 {
+    var totals = Map<Text, F64>()
+    for index, entry in compounds {
+      for half in [entry.head, entry.tail] { totals.get_or_insert(half, 0.0) += weights[index] }
+    }
+
+    for index, entry in compounds {
+      weights[index] /= (totals[entry.head] * totals[entry.tail]).sqrt()
+    }
+  }
+
+  weights
 }
 
 // Its clasp goes in the zone that's worth 2 or the one that's worth 3.
