@@ -14,6 +14,7 @@ pub type Puzzle {
   pub readonly par: Par,
   pub readonly par_shots: List<Shot>,
 }
+  claim @opening.hands.size == 1 and @opening.idle_seats == 1 and @opening.stage == :aiming
 
 pub fn Puzzle.new(date: Date) -> Puzzle {
   var rng = random.new(date.day_number())

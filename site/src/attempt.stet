@@ -1,0 +1,69 @@
+// A try at a daily table, between shots. It's saved whole, as a game's checkpoint is.
+import json { Json }
+import time { Date }
+import ./board { Event }
+import ./checkpoint
+import ./daily_deal { you }
+import ./ledger { Ledger, Outcome }
+import ./par
+import ./puzzle { Puzzle }
+import ./report { report }
+import ./round { Round }
+import ./shot { Shot }
+
+pub type Attempt {
+  pub readonly round: Round,
+  pub readonly last_shot: Text = "",
+  is_on_time: Bool = false,
+  was_first: Bool = false,  // Whether its date had no result when it finished.
+}
+  claim @round.hands.size == 1 and @round.idle_seats == 1
+  // No shot is ever saved half played.
+  claim @round.stage != :sliding
+
+pub Attempt is Json { is_saved = true }
+
+pub fn Attempt.new(puzzle: Puzzle) -> Attempt { Attempt { round: puzzle.opening } }
+
+// Plays a shot to its end, all at once.
+pub fn Attempt.play(edit self, shot: Shot, names: [Text], is_tables_day: Bool) -> List<Event> {
+  require @round.stage == :aiming, @round.hand().has(shot.puck)
+  claim @round.hands == [(old @round.hand()).filter(puck => puck != shot.puck)]
+
+  // The first shot alone decides whether it counts toward a streak.
+  claim @is_on_time == if (old @round.hand()).size == 8 { is_tables_day } else { old @is_on_time }
+
+  if @round.hand().size == daily_deal.shot_count { @is_on_time = is_tables_day }
+  before = copy @round.board
+  _ = @round.slide(shot)
+  events = @round.settle()
+  @last_shot = report(names, you, before.word(shot.puck), before, @round.board, events)
+  events
+}
+
+fn Attempt.outcome(self) -> Outcome {
+  Outcome { score: par.score(@round), is_on_time: @is_on_time }
+}
+
+// Makes a finished attempt its date's result, unless there's one already.
+pub fn Attempt.hand_in(edit self, date: Date, edit ledger: Ledger) {
+  require @round.stage == :over
+  claim ledger.results.get(date) == ((old ledger).results.get(date) else (old self).outcome())
+  claim every earlier, kept in (old ledger).results { ledger.results.get(earlier) == kept }
+
+  @was_first = ledger.record(date, @outcome())
+}
+
+// One that seemed to be first may not have been, if its result couldn't be saved and another tab's
+// could.
+pub fn Attempt.is_practice(self, dates_result: Outcome?) -> Bool {
+  dates_result is some(outcome) and not (@was_first and outcome == @outcome())
+}
+
+pub fn from_text(text: Str, puzzle: Puzzle) -> Attempt? {
+  attempt = try json.try_decode<Attempt>(text)
+  (round, opening) = (attempt.round, puzzle.opening)
+  is_this_table = round.board.couplings.words == opening.board.couplings.words
+    and round.hand().all(puck => opening.hand().has(puck))
+  if is_this_table and checkpoint.is_believable_table(round.board) { attempt } else { none }
+}
