@@ -1,7 +1,9 @@
 // Compound Word Shuffleboard. README.md has a map of the files.
 import icons { Icon }
 import widgets/tooltips { Tooltips }
+import ./address
 import ./controls { Controls, Hand }
+import ./daily
 import ./dragging
 import ./game
 import ./help { Help }
@@ -42,7 +44,16 @@ view Page() {
 view Header() {
   <header>
     <h1><span>"Compound Word "</span>"Shuffle"<em>"board"</em></h1>
-    <p class="round">"Round {game.contest.round_number()} of {game.contest.round_count()}"</p>
+    <p class="round">
+      if daily.sitting is some(sitting) {
+        <span>"{sitting.puzzle.date}"</span>" "<b>"Par {sitting.puzzle.par}"</b>
+      } else {
+        "Round {game.contest.round_number()} of {game.contest.round_count()}"
+      }
+    </p>
+    <Tool label="Daily" on.click={address.go_to_table(daily.today())}>
+      <Icon name={icons.calendar_days}/>
+    </Tool>
     <Tool
       label="Hints"
       aria-pressed={preferences.shows_hints}

@@ -31,7 +31,7 @@ pub fn cancel() { @sling = none }
 // A drag mustn't outlast its turn, or the way that the table lay when it began. Nor is a release
 // always reported once another window has the focus.
 task cancel_stale_drag {
-  restart on game.can_aim, game.games_started, screen.is_tall
+  restart on game.can_aim, game.tables_shown, screen.is_tall
 
   loop {
     cancel()

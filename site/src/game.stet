@@ -1,14 +1,17 @@
-// The game that's being played on this page, and the shot that's being lined up.
+// The game or the daily table that's being played on this page, and the shot that's being lined up.
 import router
 import storage
-import web
+import ./address
 import ./board { Event }
 import ./checkpoint { Checkpoint }
+import ./daily
 import ./effects
 import ./motion
 import ./planner { Planner, Skill }
 import ./players { Lineup }
 import ./preferences
+import ./puzzle
+import ./round { Round }
 import ./shot { Angle, Lane, Power, Shot }
 import ./sound
 import ./word_book
@@ -17,23 +20,26 @@ const seed_count = 1_000_000_000
 const save_key = "game"
 const step_ms = 1000.0 / F64(motion.steps_per_second)
 
-// This is read only as the page opens, so that a game in another tab doesn't disturb this one.
+// This is read only as the page opens or leaves a daily table, so that a game in another tab
+// doesn't disturb this one.
 live save = storage.slot<Checkpoint?>(save_key, none, from_text: read_save, shows_notice: false)
 
 // A shot is played to its end here as soon as it's let go, and saved. The contest, which is what
 // the page draws, then catches up a step at a time.
 var latest = first_game()
 pub var contest = @latest.contest
+var daily_round: Round? = none  // This catches up with a daily attempt in the same way.
 pub var last_shot = @latest.last_shot
-pub var shot = first_try()
-pub var games_started = 0
+pub var shot = first_try(@contest.round)
+pub var tables_shown = 0
 
 pub live is_unsaved = @save.has_failed
-pub live lineup = @latest.lineup
-pub live round = @contest.round
-pub live board = @contest.round.board
-pub live stage = @contest.round.stage
-pub live shooter = @contest.round.shooter
+pub live ordinary_lineup = @latest.lineup
+pub live lineup = if daily.is_open { daily.lineup } else { @ordinary_lineup }
+pub live round = @daily_round else @contest.round
+pub live board = @round.board
+pub live stage = @round.stage
+pub live shooter = @round.shooter
 pub live player = @lineup[@shooter]
 pub live can_aim = @stage == :aiming and @player.control == :person
 
@@ -46,30 +52,53 @@ fn save_game() {
   if @save.has_failed { _ = Storage.set(:local, save_key, none) }
 }
 
-// An address such as "?seed=7" deals the same words each time, for friends to compare scores.
-fn seed_in_address() -> Int? { router.query("seed")?.to_int() }
-
 fn first_game() -> Checkpoint {
-  seed = seed_in_address()
+  seed = address.seed()
   if @save.value is some(saved) and (seed is none or seed == saved.contest.seed) { return saved }
   Checkpoint(preferences.lineup, seed else Random.below(seed_count))
 }
 
 // Nothing else would bring back a deal that isn't in the address.
 task save_first_game {
-  if @save.value is none and seed_in_address() is none { save_game() }
+  run while not daily.is_open
+
+  if @save.value is none and address.seed() is none and address.daily() is none { save_game() }
 }
 
-fn first_try() -> Shot { Shot { puck: @contest.round.hand().first() else 0 } }
+// Daily, Back to game, and the browser's own Back and Forward change only the address.
+task follow_address {
+  restart on router.url
+
+  if address.daily() is some(asked) { open_daily(asked) } else if daily.is_open { resume_game() }
+}
+
+fn open_daily(asked: Str) {
+  today = daily.today()
+  found = puzzle.date_for(asked, today)
+  date = found else today
+  if daily.sitting?.puzzle.date != date {
+    daily.open(date, is_in_place_of_another: found is none)
+    show_latest()
+  }
+
+  // Otherwise a reload after midnight would open another table.
+  if found is none { address.correct_to_table(date) }
+}
+
+fn resume_game() {
+  daily.close()
+  if @save.value is not none or address.seed() is not none { @latest = first_game() }
+  show_latest()
+}
+
+fn first_try(waiting: Round) -> Shot { Shot { puck: waiting.hand().first() else 0 } }
 
 pub fn start(new_lineup: Lineup) {
   sound.wake()
-  @games_started += 1
+  daily.close()
   @latest = Checkpoint(new_lineup, Random.below(seed_count))
   begin_round()
-  if router.query("seed") is not none {
-    router.replace(web.with_query_param(Href.on_this_site(router.url) else "/", "seed", none))
-  }
+  address.drop_seed_and_date()
 }
 
 pub fn start_next_round() {
@@ -79,10 +108,20 @@ pub fn start_next_round() {
 
 fn begin_round() {
   save_game()
+  show_latest()
+}
+
+fn show_latest() {
+  @tables_shown += 1
   @contest = @latest.contest
-  @last_shot = @latest.last_shot
-  @shot = first_try()
+  @daily_round = daily.latest?.round
+  ready_next_shot()
   effects.clear()
+}
+
+fn ready_next_shot() {
+  @last_shot = daily.latest?.last_shot else @latest.last_shot
+  @shot = first_try(@round)
 }
 
 pub fn choose_puck(puck: Int) {
@@ -112,9 +151,14 @@ pub fn slide() {
 }
 
 fn launch(chosen: Shot) {
-  if not @contest.slide(chosen) { panic("a shot was lined up that can't be played") }
-  events = @latest.play(chosen)
-  save_game()
+  is_sliding = if edit @daily_round is some(round) {
+    round.slide(chosen)
+  } else {
+    @contest.slide(chosen)
+  }
+
+  if not is_sliding { panic("a shot was lined up that can't be played") }
+  events = if daily.is_open { daily.play_shot(chosen) } else { play_in_game(chosen) }
 
   // These are counted with the save, so that a reload can't miss one or count it again.
   for event in events {
@@ -124,8 +168,16 @@ fn launch(chosen: Shot) {
   }
 }
 
+fn play_in_game(chosen: Shot) -> List<Event> {
+  events = @latest.play(chosen)
+  save_game()
+  events
+}
+
 // What's drawn between shots is what a reload would bring back.
-tested claim if @stage != :sliding { @contest == @latest.contest }
+tested claim if @stage != :sliding {
+  @contest == @latest.contest and @daily_round == daily.latest?.round
+}
 
 task play_shot {
   run while @stage == :sliding
@@ -140,15 +192,19 @@ task play_shot {
     advance(edit unplayed_ms)
   }
 
-  @last_shot = @latest.last_shot
-  @shot = first_try()
+  ready_next_shot()
 }
 
 // Time moves in fixed steps, so a shot ends the same way at any frame rate.
 fn advance(edit unplayed_ms: F64) {
   var events = List<Event>()
   while unplayed_ms >= step_ms {
-    @contest.step(edit events)
+    if edit @daily_round is some(round) {
+      round.step(edit events)
+    } else {
+      @contest.step(edit events)
+    }
+
     unplayed_ms -= step_ms
   }
 
@@ -160,7 +216,7 @@ fn advance(edit unplayed_ms: F64) {
 
 task play_for_computer {
   run while @stage == :aiming
-  restart on @games_started
+  restart on @tables_shown
 
   skill = @player.control.skill else return
   await sleep(700ms)

@@ -1,26 +1,11 @@
 // What's kept through a reload, an address with a seed, a second tab and a browser that won't save.
-import json
 import test_tabs { BrowserTab, becomes_true, css, open_tab, wait }
 import ./helpers {
-  compounds_of, line_up, make_seahorse, open_game, open_seed, place_of, play, shooter, waste_shots,
+  compounds_of, counts_in_book, line_up, make_seahorse, open_game, open_seed, play, shooter,
+  view_of, waste_shots,
 }
 
 with test_tabs
-
-// The round, the cards, the news, the results, and each puck with its place, unless it's fading.
-fn view_of(tab: BrowserTab) -> List<Text> {
-  places = tab.texts(css("#table .puck:not(.lost *)")).map(word => {
-    (x, y) = place_of(tab, "[data-word={word}]")
-    "{word} {x} {y}"
-  })
-
-  tab.texts(css(".round, .player, .news, .results")) + shooter(tab) + places
-}
-
-fn counts_in_book(tab: BrowserTab) -> Map<Text, Int> {
-  saved = tab.stored(:local, "word_book") else return Map()
-  json.parse(saved).at("times_made").decode<Map<Text, Int>>()
-}
 
 fn pucks_held(tab: BrowserTab) -> Int {
   tab.texts(css(".held")).sum(held => held.split_text(" · ").list().size)

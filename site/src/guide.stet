@@ -1,4 +1,5 @@
 // What's drawn while a shot is lined up: the puck, its path, and hints about its partners.
+import ./daily
 import ./dragging
 import ./forecast { Outcome, forecast }
 import ./game
@@ -45,7 +46,7 @@ pub view Guide() {
 
 fn is_first_shot() -> Bool {
   game.can_aim
-    and game.contest.round_number() == 1
+    and (daily.is_open or game.contest.round_number() == 1)
     and game.last_shot.is_empty()
     and dragging.sling is none
 }

@@ -101,3 +101,28 @@ pub fn waste_shots(tab: BrowserTab, count: Int) {
     wait(1s)
   }
 }
+
+// The round, the cards, the news, the results, and each puck with its place, unless it's fading.
+pub fn view_of(tab: BrowserTab) -> List<Text> {
+  places = tab.texts(css("#table .puck:not(.lost *)")).map(word => {
+    (x, y) = place_of(tab, "[data-word={word}]")
+    "{word} {x} {y}"
+  })
+
+  tab.texts(css(".round, .player, .news, .results")) + shooter(tab) + places
+}
+
+pub fn counts_in_book(tab: BrowserTab) -> Map<Text, Int> {
+  saved = tab.stored(:local, "word_book") else return Map()
+  json.parse(saved).at("times_made").decode<Map<Text, Int>>()
+}
+
+pub fn hand_of(tab: BrowserTab) -> List<Text> { tab.texts(css(".hand button")) }
+
+// A test's clock starts on 2027-03-01, just after 09:00 UTC. That day's table has a par of 20, and
+// Webster has underdog for 3 and buttercup for 2.
+pub fn open_daily(browser: Str = "tab") -> BrowserTab {
+  tab = open_game(browser: browser)
+  tab.click("Daily")
+  tab
+}

@@ -1,9 +1,12 @@
 // The line above the table, which says what the last shot did and what happens next.
+import ./daily
 import ./game
 
 pub view News() {
   <p class="news" role="status">
-    <span class="last-shot">{game.last_shot}</span>
+    <span class="last-shot">
+      if daily.was_date_refused { "There's no table for that date." } else { {game.last_shot} }
+    </span>
     " "
     if game.stage == :aiming { <b class="seat-{game.shooter}">{prompt()}</b> }
   </p>

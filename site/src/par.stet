@@ -14,8 +14,16 @@ const tries_per_turn = 28
 
 pub fn score(round: Round) -> Int {
   claim result
-    == round.board.couplings.bonds.sum(bond => if bond.owner == 0 { round.board.points(bond) } else { 0 })
-      - round.board.couplings.bonds.sum(bond => if bond.owner == 1 { round.board.points(bond) } else { 0 })
+    == round.board.couplings.bonds.sum(bond => if bond.owner == 0 {
+      round.board.points(bond)
+    } else {
+      0
+    })
+      - round.board.couplings.bonds.sum(bond => if bond.owner == 1 {
+        round.board.points(bond)
+      } else {
+        0
+      })
 
   round.points(you) - round.points(webster)
 }

@@ -1,11 +1,14 @@
 // Says that the browser wouldn't save. Stet's own notice lies over the sliders, and knows only of
 // slots.
+import ./daily
 import ./game
 import ./preferences
 import ./word_book
 
 pub view SaveNotice() {
-  if game.is_unsaved or preferences.is_unsaved or word_book.is_unsaved { <Notice/> }
+  if game.is_unsaved or daily.is_unsaved or preferences.is_unsaved or word_book.is_unsaved {
+    <Notice/>
+  }
 }
 
 // Once it's dismissed, it stays away until saving has worked and then failed again.

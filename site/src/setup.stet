@@ -6,7 +6,7 @@ import ./players { Control, Player, most_players, seat_colors }
 import ./preferences
 
 pub view Setup(on.close) {
-  var entered: List<Player> = game.lineup
+  var entered: List<Player> = game.ordinary_lineup
   var was_refused = false
   live lineup = players.lineup_from(@entered) else panic("the form has two to four seats")
   live can_start = players.have_different_names(@lineup)

@@ -1,4 +1,5 @@
 // The table and everything that's drawn on it.
+import ./daily
 import ./dragging
 import ./effects { Effects }
 import ./game
@@ -33,7 +34,7 @@ pub view Stage() {
           <Effects/>
         </g>
       </svg>
-      if game.stage == :over { <Results/> }
+      if game.stage == :over and not daily.is_open { <Results/> }
     </div>
   </div>
 }
