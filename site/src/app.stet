@@ -3,6 +3,7 @@ import icons { Icon }
 import widgets/tooltips { Tooltips }
 import ./address
 import ./controls { Controls, Hand }
+import ./copier { BrowserCopier, Copier }
 import ./daily
 import ./dragging
 import ./game
@@ -16,6 +17,8 @@ import ./setup { Setup }
 import ./sound
 import ./stage { Stage }
 import ./word_book { WordBook }
+
+with Copier = BrowserCopier {}
 
 type Popup = help | setup | word_book
 

@@ -1,28 +1,44 @@
 // The daily table that's open, if one is, and what the browser keeps of each date.
 import json
 import locale
+import storage
 import time { Date }
 import ./attempt { Attempt }
 import ./board { Event }
+import ./ledger { Ledger, Outcome }
 import ./players { Lineup, Player }
 import ./puzzle { Puzzle }
 import ./shot { Shot }
 
+const result_prefix = "daily/result/"
+
 // Each date has keys of its own, so that nothing that happens to one can harm another.
 fn attempt_key(date: Date) -> Text { "daily/attempt/{date}" }
+fn result_key(date: Date) -> Text { "{result_prefix}{date}" }
 
 pub data Sitting { puzzle: Puzzle, attempt: Attempt }
 
 // An attempt is read only as its table opens, so that another tab's doesn't disturb it.
 pub var sitting: Sitting? = none
+pub var ledger = Ledger()
 pub var was_date_refused = false
 pub var is_unsaved = false
 
 // What the browser wouldn't save lasts here until a reload.
 var unsaved_attempts = Map<Date, Attempt>()
 
+live other_tabs = storage.watch(result_prefix, on.outside_change: read_results())
+
 pub live is_open = @sitting is not none
 pub live latest = @sitting?.attempt
+
+pub live result = if @sitting is some(current) {
+  @ledger.results.get(current.puzzle.date)
+} else {
+  none
+}
+
+pub live is_practice = @sitting?.attempt.is_practice(@result) else false
 pub live lineup: Lineup = [Player { name: "You" }, Player { name: "Webster", control: :easy }]
 
 pub fn today() -> Date {
@@ -34,6 +50,7 @@ pub fn open(date: Date, is_in_place_of_another: Bool) {
   attempt = @unsaved_attempts.get(date) else (saved_attempt(puzzle) else Attempt(puzzle))
   @sitting = Sitting { puzzle, attempt }
   @was_date_refused = is_in_place_of_another
+  read_results()
 }
 
 pub fn close() {
@@ -48,15 +65,29 @@ fn saved_attempt(puzzle: Puzzle) -> Attempt? {
 pub fn play_shot(shot: Shot) -> List<Event> {
   var Sitting { puzzle, attempt } = @sitting else panic("no daily table is open")
   events = attempt.play(shot, @lineup.map(player => player.name), today() == puzzle.date)
+  if attempt.round.stage == :over {
+    // This tab may not have heard yet that another has finished.
+    read_results()
+    attempt.hand_in(puzzle.date, edit @ledger)
+  }
+
   keep(Sitting { puzzle, attempt })
   events
+}
+
+pub fn try_again() {
+  puzzle = @sitting?.puzzle else panic("no daily table is open")
+  keep(Sitting { puzzle, attempt: Attempt(puzzle) })
 }
 
 fn keep(next: Sitting) {
   @sitting = next
   @was_date_refused = false
   date = next.puzzle.date
-  @is_unsaved = not Storage.set(:local, attempt_key(date), json.encode(next.attempt))
+
+  // An attempt isn't saved without the results, or a reload could turn practice into a result.
+  @is_unsaved =
+    not (save_results() and Storage.set(:local, attempt_key(date), json.encode(next.attempt)))
   if @is_unsaved {
     // A reload that found the older save would undo the shots since then.
     _ = Storage.set(:local, attempt_key(date), none)
@@ -64,4 +95,31 @@ fn keep(next: Sitting) {
   } else {
     _ = @unsaved_attempts.swap_remove(date)
   }
+}
+
+// The saved results go in first, so they outrank any that this tab couldn't save.
+fn read_results() {
+  var merged = Ledger()
+  for key in Storage.keys(:local) {
+    date = Date.parse(key.strip_prefix(result_prefix) else continue) else continue
+    if read_outcome(Storage.get(:local, key)) is some(outcome) { _ = merged.record(date, outcome) }
+  }
+
+  for date, outcome in @ledger.results { _ = merged.record(date, outcome) }
+  @ledger = merged
+}
+
+fn read_outcome(saved: Str?) -> Outcome? { json.try_decode<Outcome>(try saved) }
+
+// Saves each result whose date has none saved, and returns false if one couldn't be.
+fn save_results() -> Bool {
+  for date, outcome in @ledger.results {
+    saved = Storage.get(:local, result_key(date))
+    if read_outcome(saved) is not none { continue }
+    if not Storage.set_if_unchanged(:local, result_key(date), saved, json.encode(outcome)) {
+      return false
+    }
+  }
+
+  true
 }

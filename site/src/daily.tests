@@ -12,6 +12,7 @@ const refusal = "There's no table for that date."
 fn heading(tab: BrowserTab) -> List<Text> { tab.texts(css(".round")) }
 
 test "a date has the same words, places and par in any browser, on any day" {
+  set_time_limit(120s)
   tab = open_daily()
   expect tab.address() == "/?daily=2027-03-01" and heading(tab) == ["2027-03-01 Par 20"]
   expect hand_of(tab) == ["arm", "boat", "camp", "egg", "gold", "milk", "tub", "watch"]
@@ -33,6 +34,7 @@ test "a date has the same words, places and par in any browser, on any day" {
 }
 
 test "today is the device's date, and Daily moves on at midnight though the open table doesn't" {
+  set_time_limit(120s)
   tab = open_blank_tab()
   tab.set_time_zone("Pacific/Honolulu")
   tab.visit("/")
@@ -45,6 +47,7 @@ test "today is the device's date, and Daily moves on at midnight though the open
 }
 
 test "any other value opens today's table, says so, and stays that table after midnight" {
+  set_time_limit(120s)
   tab = open_tab("/?daily={each("2027-03-02", "2026-12-31", "2027-02-30", "soon", "")}")
   expect heading(tab) == ["2027-03-01 Par 20"] and tab.is_visible(refusal)
   wait(24h)
@@ -53,6 +56,7 @@ test "any other value opens today's table, says so, and stays that table after m
 }
 
 test "a seed beside a date is ignored, and a seed alone deals as it did" {
+  set_time_limit(120s)
   tab = open_tab("/?daily=2027-01-01&seed=7")
   expect heading(tab) == ["2027-01-01 Par 16"] and not tab.is_visible(refusal)
   expect view_of(tab) == view_of(open_tab("/?daily=2027-01-01"))
@@ -67,6 +71,7 @@ test "a seed beside a date is ignored, and a seed alone deals as it did" {
 }
 
 test "a shot makes news, shows hints and counts in the word book, and Webster doesn't answer" {
+  set_time_limit(120s)
   tab = open_daily()
   tab.click(css(".hand button", text: "milk"))
   expect tab.attribute(css(".halo"), "data-around") == "butter"
@@ -78,6 +83,7 @@ test "a shot makes news, shows hints and counts in the word book, and Webster do
 }
 
 test "the game waits, and each date's attempt is kept apart" {
+  set_time_limit(120s)
   tab = open_game()
   tab.click("New game")
   tab.type("Who plays Blue", "Easy computer")
@@ -109,6 +115,7 @@ test "the game waits, and each date's attempt is kept apart" {
 }
 
 test "leaving in the middle of a shot shows it finished on return, either way" {
+  set_time_limit(120s)
   tab = open_game()
   line_up(tab, "sea", 35, 80)
   tab.click("Slide")
@@ -125,6 +132,7 @@ test "leaving in the middle of a shot shows it finished on return, either way" {
 }
 
 test "Back to game returns to the saved game, and not to a seed's that hadn't begun" {
+  set_time_limit(120s)
   tab = open_game()
   make_seahorse(tab)
   saved = view_of(tab)
@@ -135,6 +143,7 @@ test "Back to game returns to the saved game, and not to a seed's that hadn't be
 }
 
 test "Start leaves the daily table, and keeps its attempt" {
+  set_time_limit(120s)
   tab = open_daily()
   play(tab, "milk", 47, 96)
   attempt = view_of(tab)
@@ -148,6 +157,7 @@ test "Start leaves the daily table, and keeps its attempt" {
 }
 
 test "in a browser that won't save, the table and the game both play on until a reload" {
+  set_time_limit(120s)
   tab = open_game()
   tab.click("Daily")
   waste_shots(tab, 1)

@@ -106,6 +106,11 @@ pub fn start_next_round() {
   begin_round()
 }
 
+pub fn try_again() {
+  daily.try_again()
+  show_latest()
+}
+
 fn begin_round() {
   save_game()
   show_latest()

@@ -126,3 +126,20 @@ pub fn open_daily(browser: Str = "tab") -> BrowserTab {
   tab.click("Daily")
   tab
 }
+
+// These are March 1's par shots, as a word, a position, an aim and a power.
+pub const march_first_par = [
+  ("milk", 47, 0, 96), ("tub", 16, -37, 85), ("arm", 32, 46, 87), ("boat", 15, 326, 95),
+  ("camp", 95, -225, 100), ("egg", 22, 181, 46), ("gold", 34, 256, 89), ("watch", 32, 243, 96),
+]
+
+pub fn play_all(tab: BrowserTab, shots: [(Str, Int, Int, Int)]) {
+  for (word, lane, angle, power) in shots {
+    line_up(tab, word, lane, power, angle: angle)
+    tab.click("Slide")
+    wait(5s)
+  }
+}
+
+// A finished attempt's score, par, result and streak.
+pub fn figures(tab: BrowserTab) -> List<Text> { tab.texts(css(".results dd")) }

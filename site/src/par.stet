@@ -56,7 +56,7 @@ fn best_shot(round: Round, edit rng: Rng) -> Shot {
     (puck, place) = targets[rng.below(targets.size)]
     shot = Shot { puck, lane: rng.below(101), power: 40 + rng.below(61) }
     aimed = Shot { ..shot, angle: angle_nearest(place - shot.start()) }
-    scored = score(after(round, aimed))
+    scored = score(after(copy round, aimed))
     if best_score < scored <= highest { (best, best_score) = (aimed, scored) }
   }
 

@@ -1,10 +1,18 @@
 // The card that appears when a round ends. It lies at the players' end, away from the pucks.
+import ./daily
+import ./daily_results { DailyResults }
 import ./game
 import ./wording
 
 pub view Results() {
   <section class="results" aria-label="Results">
-    if game.contest.is_over() { <FinalScores/> } else { <RoundScores/> }
+    if daily.sitting is some(sitting) {
+      <DailyResults key={sitting.puzzle.date} puzzle={sitting.puzzle}/>
+    } else if game.contest.is_over() {
+      <FinalScores/>
+    } else {
+      <RoundScores/>
+    }
   </section>
 }
 

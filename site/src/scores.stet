@@ -12,6 +12,7 @@ pub view Scores() {
 
 view DailyTools() {
   <div class="daily-tools">
+    if daily.is_practice { <span class="badge primary">"Practice"</span> }
     <button class="small" on.click={address.go_to_game()}>"Back to game"</button>
   </div>
 }

@@ -1,5 +1,4 @@
 // The table and everything that's drawn on it.
-import ./daily
 import ./dragging
 import ./effects { Effects }
 import ./game
@@ -34,7 +33,7 @@ pub view Stage() {
           <Effects/>
         </g>
       </svg>
-      if game.stage == :over and not daily.is_open { <Results/> }
+      if game.stage == :over { <Results/> }
     </div>
   </div>
 }

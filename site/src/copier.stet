@@ -1,0 +1,13 @@
+// The clipboard, behind a port of the page's own, since that's the only way that a test can make it
+// refuse.
+pub port Copier {
+  write(text: Str) within 1m -> copied | refused
+}
+
+pub data BrowserCopier {}
+
+pub BrowserCopier is Copier {
+  fn write(self, text: Str) -> Copier.write {
+    if await Clipboard.write(text) { :copied } else { :refused }
+  }
+}
