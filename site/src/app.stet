@@ -10,6 +10,7 @@ import ./game
 import ./help { Help }
 import ./keys
 import ./news { News }
+import ./par_list { ParList }
 import ./preferences
 import ./save_notice { SaveNotice }
 import ./scores { Scores }
@@ -32,6 +33,7 @@ view Page() {
     <Stage/>
     <Hand/>
     <Controls/>
+    if daily.is_par_listed and daily.sitting is some(sitting) { <ParList puzzle={sitting.puzzle}/> }
     <SaveNotice/>
     <Tooltips/>
     if @popup is some(shown) {

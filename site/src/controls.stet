@@ -1,7 +1,8 @@
 // The shooter's hand, and the sliders that line up a shot.
 import ./game
 import ./preferences
-import ./shot { Angle, widest_angle }
+import ./shot { widest_angle }
+import ./wording
 
 pub view Hand() {
   <div class="hand seat-{game.shooter}" role="group" aria-label="Pucks in hand">
@@ -34,7 +35,7 @@ pub view Controls() {
     />
     <Slider
       label="Aim"
-      reading={describe(game.shot.angle)}
+      reading={wording.aim(game.shot.angle)}
       low={-widest_angle}
       high={widest_angle}
       setting={game.shot.angle}
@@ -66,11 +67,6 @@ view Slider(label: Str, reading: Str, low: Int, high: Int, setting: Int, on.move
       on.keydown={keep_arrows(event)}
     />
   </label>
-}
-
-fn describe(angle: Angle) -> Text {
-  if angle == 0 { return "straight" }
-  "{(F64(angle.abs()) / 10.0).to_fixed(1)}° {if angle < 0 { "left" } else { "right" }}"
 }
 
 // A slider that has the focus keeps the arrow keys, which are otherwise the page's shortcuts.

@@ -20,9 +20,13 @@ pub data Sitting { puzzle: Puzzle, attempt: Attempt }
 
 // An attempt is read only as its table opens, so that another tab's doesn't disturb it.
 pub var sitting: Sitting? = none
+pub var is_par_listed = false
 pub var ledger = Ledger()
 pub var was_date_refused = false
 pub var is_unsaved = false
+
+// Par's shots are played on an attempt of their own, which is never saved or handed in.
+var par_attempt: Attempt? = none
 
 // What the browser wouldn't save lasts here until a reload.
 var unsaved_attempts = Map<Date, Attempt>()
@@ -30,7 +34,9 @@ var unsaved_attempts = Map<Date, Attempt>()
 live other_tabs = storage.watch(result_prefix, on.outside_change: read_results())
 
 pub live is_open = @sitting is not none
-pub live latest = @sitting?.attempt
+pub live is_showing_par = @par_attempt is not none
+pub live latest = if @is_showing_par { @par_attempt } else { @sitting?.attempt }
+pub live next_par_shot = next_of_par()
 
 pub live result = if @sitting is some(current) {
   @ledger.results.get(current.puzzle.date)
@@ -39,13 +45,19 @@ pub live result = if @sitting is some(current) {
 }
 
 pub live is_practice = @sitting?.attempt.is_practice(@result) else false
-pub live lineup: Lineup = [Player { name: "You" }, Player { name: "Webster", control: :easy }]
+
+// The computer plays par's shots, so nobody can aim meanwhile, and the word book leaves them out.
+pub live lineup: Lineup = [
+  if @is_showing_par { Player { name: "Par", control: :sharp } } else { Player { name: "You" } },
+  Player { name: "Webster", control: :easy },
+]
 
 pub fn today() -> Date {
   locale.local_date(Clock.now()) else panic("the device doesn't know its own time zone")
 }
 
 pub fn open(date: Date, is_in_place_of_another: Bool) {
+  close()
   puzzle = Puzzle(date)
   attempt = @unsaved_attempts.get(date) else (saved_attempt(puzzle) else Attempt(puzzle))
   @sitting = Sitting { puzzle, attempt }
@@ -55,6 +67,8 @@ pub fn open(date: Date, is_in_place_of_another: Bool) {
 
 pub fn close() {
   @sitting = none
+  @par_attempt = none
+  @is_par_listed = false
   @was_date_refused = false
 }
 
@@ -63,8 +77,11 @@ fn saved_attempt(puzzle: Puzzle) -> Attempt? {
 }
 
 pub fn play_shot(shot: Shot) -> List<Event> {
+  names = @lineup.map(player => player.name)
+  if edit @par_attempt is some(shown) { return shown.play(shot, names, false) }
+
   var Sitting { puzzle, attempt } = @sitting else panic("no daily table is open")
-  events = attempt.play(shot, @lineup.map(player => player.name), today() == puzzle.date)
+  events = attempt.play(shot, names, today() == puzzle.date)
   if attempt.round.stage == :over {
     // This tab may not have heard yet that another has finished.
     read_results()
@@ -77,7 +94,21 @@ pub fn play_shot(shot: Shot) -> List<Event> {
 
 pub fn try_again() {
   puzzle = @sitting?.puzzle else panic("no daily table is open")
+  stop_par()
   keep(Sitting { puzzle, attempt: Attempt(puzzle) })
+}
+
+pub fn show_par() {
+  @par_attempt = Attempt(@sitting?.puzzle else panic("no daily table is open"))
+  @is_par_listed = true
+  @was_date_refused = false
+}
+
+pub fn stop_par() { @par_attempt = none }
+
+fn next_of_par() -> Shot? {
+  (shots, shown) = ((try @sitting).puzzle.par_shots, try @par_attempt)
+  shots.get(shots.size - shown.round.hand().size)
 }
 
 fn keep(next: Sitting) {

@@ -32,7 +32,13 @@ pub view DailyResults(puzzle: Puzzle) {
   }
 
   <h2>
-    if daily.is_practice { "Practice over" } else { "Table finished" }
+    if daily.is_showing_par {
+      "Par's shots"
+    } else if daily.is_practice {
+      "Practice over"
+    } else {
+      "Table finished"
+    }
   </h2>
   <dl>
     <div><dt>"Score"</dt><dd>"{par.score(game.round)}"</dd></div>
@@ -42,6 +48,7 @@ pub view DailyResults(puzzle: Puzzle) {
   </dl>
   <div class="choices">
     <button class="primary" autofocus on.click={game.try_again()}>"Try again"</button>
+    <button on.click={game.show_par()}>"Show par"</button>
     if @dates_result is some(score) {
       <button on.click={copy_result(score)}>"Copy result"</button>
     }

@@ -111,6 +111,17 @@ pub fn try_again() {
   show_latest()
 }
 
+pub fn show_par() {
+  sound.wake()
+  daily.show_par()
+  show_latest()
+}
+
+pub fn stop_par() {
+  daily.stop_par()
+  show_latest()
+}
+
 fn begin_round() {
   save_game()
   show_latest()
@@ -225,7 +236,7 @@ task play_for_computer {
 
   skill = @player.control.skill else return
   await sleep(700ms)
-  chosen = await plan(skill)
+  chosen = daily.next_par_shot else await plan(skill)
 
   // It lines the shot up in plain view, so that the others can see what it's trying.
   resting = @shot

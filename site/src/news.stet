@@ -1,6 +1,7 @@
 // The line above the table, which says what the last shot did and what happens next.
 import ./daily
 import ./game
+import ./wording
 
 pub view News() {
   <p class="news" role="status">
@@ -13,6 +14,11 @@ pub view News() {
 }
 
 fn prompt() -> Text {
+  if daily.next_par_shot is some(shot) {
+    return "Next: {game.board.word(shot.puck)}, position {shot.lane}, "
+      + "aim {wording.aim(shot.angle)}, power {shot.power}%."
+  }
+
   name = game.player.name
   if not game.can_aim { return "Over to {name}, lining up a shot…" }
   turn = if game.lineup.count(player => player.control == :person) == 1 {

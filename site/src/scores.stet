@@ -12,7 +12,13 @@ pub view Scores() {
 
 view DailyTools() {
   <div class="daily-tools">
-    if daily.is_practice { <span class="badge primary">"Practice"</span> }
+    if daily.is_showing_par {
+      if game.stage != :over {
+        <button class="small" autofocus on.click={game.stop_par()}>"Stop"</button>
+      }
+    } else if daily.is_practice {
+      <span class="badge primary">"Practice"</span>
+    }
     <button class="small" on.click={address.go_to_game()}>"Back to game"</button>
   </div>
 }

@@ -1,5 +1,6 @@
 // The sentences that the page puts together. They're in the past tense, which reads well whether a
 // player is called Ada or You.
+import ./shot { Angle }
 
 pub fn listed(items: [Text]) -> Text {
   last = items.last() else return ""
@@ -8,6 +9,11 @@ pub fn listed(items: [Text]) -> Text {
 
 pub fn verdict(winners: [Text]) -> Text {
   "{listed(winners)} {if winners.size == 1 { "won!" } else { "tied!" }}"
+}
+
+pub fn aim(angle: Angle) -> Text {
+  if angle == 0 { return "straight" }
+  "{(F64(angle.abs()) / 10.0).to_fixed(1)}° {if angle < 0 { "left" } else { "right" }}"
 }
 
 expect verdict(["You"]) == "You won!"
