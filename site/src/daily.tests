@@ -1,8 +1,8 @@
 // Opening a daily table, playing on it, and what's kept of it and of the game that waits.
 import test_tabs { BrowserTab, becomes_true, css, open_blank_tab, open_tab, wait }
 import ./helpers {
-  compounds_of, counts_in_book, hand_of, line_up, make_seahorse, open_daily, open_game, people,
-  play, seat, shooter, view_of, waste_shots,
+  compounds_of, counts_in_book, figures, play_all, hand_of, line_up, make_seahorse, open_daily,
+  open_game, people, play, seat, shooter, view_of, waste_shots,
 }
 
 with test_tabs
@@ -172,4 +172,27 @@ test "in a browser that won't save, the table and the game both play on until a 
   expect compounds_of(tab, 0) == ["seahorse 2"]
   tab.visit("/?daily=2027-03-01")
   expect hand_of(tab).size == 8
+}
+
+// February 28 opens with Webster's milkweed and goldfield, which are worth 2 each.
+test "a compound of Webster's is still his after a gentle push, and yours if it splits and rejoins" {
+  set_time_limit(120s)
+  (shot, news, yours, websters, score) = each(
+    (("fish", 76, 0, 55), "You moved milkweed from 2 to 3.", "", "milkweed 3,goldfield 2", "-5"),
+    (
+      ("stone", 64, -200, 100),
+      "You took goldfield from Webster for 3.",
+      "goldfield 3",
+      "milkweed 2",
+      "1",
+    ),
+  )
+  tab = open_game()
+  tab.visit("/?daily=2027-02-28")
+  expect compounds_of(tab, 1) == ["milkweed 2", "goldfield 2"]
+  play_all(tab, [shot])
+  expect tab.texts(css(".last-shot")) == [news]
+  expect compounds_of(tab, 0).join(",") == yours and compounds_of(tab, 1).join(",") == websters
+  waste_shots(tab, 7)
+  expect figures(tab)[0] == score
 }
