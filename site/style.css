@@ -41,8 +41,9 @@ h1 { margin: 0; font-size: 1.6rem; color: var(--ivory); white-space: nowrap }
 h1 span { font-weight: 400 }
 h1 em { color: var(--gold); font-style: normal }
 .round { margin: 0 auto 0 1rem; color: var(--quiet); white-space: nowrap }
+.round b { margin-left: 0.4rem; color: var(--gold) }
 h2 { font-family: var(--font-heading) }
-.tool { background: none }
+.tool { padding-inline: 0.5rem; background: none }
 .tool:hover { background: #ffffff1a }
 .tool[aria-pressed="true"] svg { color: var(--gold) }
 .tool[aria-pressed="false"] { color: var(--quiet) }
@@ -62,16 +63,23 @@ dialog {
 dialog h2 { font-size: 1.5rem }
 
 @media (width < 68rem) {
-  .tool { padding-inline: 0.5rem }
   .tool span { display: none }
 }
 
-@media (width < 44rem) {
+@media (width < 44rem), (orientation: portrait) {
   h1 { font-size: 1.15rem }
   h1 span { display: block; font-size: 0.7rem; line-height: 1 }
   .round { margin-left: 0.4rem; font-size: 0.75rem }
   .parlor > header { gap: 0 }
   .parlor > header .tool { min-width: 0; padding-inline: 0.45rem }
+}
+
+/* A phone has room for six buttons only if the round, or the date and par, take two lines. */
+@media (width < 26rem) {
+  .round { font-size: 0.7rem; line-height: 1.1; white-space: normal }
+  .round span { white-space: nowrap }
+  .round b { display: block; margin: 0 }
+  .parlor > header .tool { padding-inline: 0.3rem }
 }
 
 /* A narrow window has no room for the sliders beside the hand. */

@@ -66,3 +66,24 @@ input { width: 100%; min-width: 0 }
 @media (orientation: landscape) and (height < 32rem) {
   .hand { width: 7.9rem; flex-flow: row wrap; place-content: center start }
 }
+
+/* A daily table's eight pucks are smaller, unless the window has room to spare. */
+@media (width < 72rem), (height < 45rem), (orientation: portrait) {
+  .hand.is-daily { align-items: center; gap: 0.2rem }
+  .hand.is-daily button { flex: none; width: 3.3rem; height: 3.3rem; border-width: 3px; font-size: 0.95rem }
+  .hand.is-daily .letters-5 { font-size: 0.88rem }
+  .hand.is-daily .letters-6 { font-size: 0.78rem }
+}
+
+@media (width >= 72rem) and (height >= 45rem) and (orientation: landscape) {
+  .hand.is-daily { width: 37.5rem }
+}
+
+@media (orientation: portrait) {
+  .hand.is-daily { padding-bottom: 0 }
+  .hand.is-daily button { height: min(3.3rem, 12.5% - 0.175rem) }
+}
+
+@media (orientation: landscape) and (height < 32rem) {
+  .hand.is-daily { width: 10.3rem }
+}

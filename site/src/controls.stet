@@ -1,11 +1,17 @@
 // The shooter's hand, and the sliders that line up a shot.
+import ./daily
 import ./game
 import ./preferences
 import ./shot { widest_angle }
 import ./wording
 
 pub view Hand() {
-  <div class="hand seat-{game.shooter}" role="group" aria-label="Pucks in hand">
+  <div
+    class="hand seat-{game.shooter}"
+    class.is-daily={daily.is_open}
+    role="group"
+    aria-label="Pucks in hand"
+  >
     for puck in game.round.hand() {
       word = game.board.word(puck)
       <button

@@ -31,7 +31,7 @@ pub view DailyResults(puzzle: Puzzle) {
     if not @was_copied { @uncopied = text }
   }
 
-  <h2>
+  <h2 class="title">
     if daily.is_showing_par {
       "Par's shots"
     } else if daily.is_practice {

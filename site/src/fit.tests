@@ -1,7 +1,7 @@
 // Whether what a player needs can be seen, in windows of different sizes.
 import json
-import test_tabs { BoundingBox, BrowserTab, css }
-import ./helpers { open_game, open_game_of_four, people, play, seat, waste_shots }
+import test_tabs { BoundingBox, BrowserTab, css, wait }
+import ./helpers { open_daily, open_game, open_game_of_four, people, play, seat, waste_shots }
 
 with test_tabs
 
@@ -89,7 +89,8 @@ fn expect_apart(boxes: [BoundingBox]) {
 
 // No words are cut off, spill out of their part of the page, or lie on others.
 fn expect_readable(tab: BrowserTab) {
-  expect not tab.overflows_horizontally(css("html, .held, .controls label, .controls span"))
+  expect not tab.overflows_horizontally(css("html, header, .held, .controls label, .controls span"))
+  expect_apart(tab.bounding_boxes(css("header > *")))
   for number, card in tab.bounding_boxes(css(".player")) {
     parts = tab.bounding_boxes(css(".player.seat-{number} > :is(h2, .score, .held)"))
     expect parts.all(part => is_inside(part, card))
@@ -172,6 +173,52 @@ test "the notice that saving failed shows whole, and covers no control, in any w
       notice = tab.bounding_box(css(".save-notice"))
       expect is_inside(notice, window_of(width, height))
       expect not notice.overlaps(tab.bounding_box(css(".controls")))
+    }
+  }
+}
+
+// The header, or a hand of eight, has the least room in these.
+const daily_window_sizes = [(1088, 600), (1152, 600), (1152, 720), (415, 800), (416, 800)]
+
+fn expect_daily_readable(tab: BrowserTab) {
+  expect not tab.overflows_horizontally(css("html, header, .scores, .player h2, .daily-tools > *"))
+  expect not tab.overflows_horizontally(css(".seat-1 ul, .par-list li, .controls span, .hand"))
+  expect_apart(tab.bounding_boxes(css("header > *, .player, .daily-tools > *")))
+  expect_apart(tab.bounding_boxes(css(".scores, .news, #table, .hand, .controls, .par-list")))
+  expect tab.bounding_boxes(css(".controls input")).all(slider => slider.width >= 100.0)
+}
+
+test "a daily table, its date, its par and all eight words show whole in any window" {
+  set_time_limit(120s)
+  tab = open_daily()
+  for (width, height) in window_sizes[..] + daily_window_sizes {
+    tab.resize(width, height)
+    expect_daily_readable(tab)
+    parts = tab.bounding_boxes(css(".round, #table, .hand button, .seat-1 li, .daily-tools > *"))
+    expect parts.size == 13 and parts.all(part => is_inside(part, window_of(width, height)))
+    expect_apart(parts)
+  }
+}
+
+test "Show par, a finished attempt and practice beside the list fit any window" {
+  set_time_limit(240s)
+  tab = open_daily()
+  waste_shots(tab, 8)
+  for (press, pause) in [("Show par", 12s), ("Stop", 1s), ("Try again", 1s)] {
+    tab.click(press)
+    wait(pause)
+    if press == "Stop" { tab.click("Copy result") }
+    for (width, height) in window_sizes[..] + daily_window_sizes {
+      tab.resize(width, height)
+      tab.scroll_by(css("#table"), 0.0, -2000.0)
+      expect_daily_readable(tab)
+      expect tab.bounding_boxes(css(".par-list li")).size == 8
+      if press != "Stop" { continue }
+      card = tab.bounding_box(css(".results"))
+      parts = tab.bounding_boxes(css(".results :is(h2, dt, dd, button, p)"))
+      expect is_inside(card, window_of(width, height)) and parts.all(part => is_inside(part, card))
+      expect_apart(parts)
+      expect_apart(tab.bounding_boxes(css(".results, .scores, .controls, .par-list")))
     }
   }
 }

@@ -39,6 +39,18 @@ pub view Help(on.close) {
       <b>"Hints. "</b>
       "A gold dot marks a word that has a partner on the table, and that partner glows when you pick the word."
     </p>
+    <p>
+      <b>"Daily. "</b>
+      "Each date has a table for one player, the same for everyone. You have eight shots, and score your compounds' points less Webster's, who starts with two and never shoots. "
+      "Your first attempt to finish is that date's result, and later ones are practice. "
+      "Then you can copy your result for friends, or press Show par to watch shots that score par."
+    </p>
+    <p>
+      <b>"Streak. "</b>
+      "It counts the dates in a row, up to today or yesterday, whose result you began on the day. "
+      "Earlier tables open by address, from ?daily=2027-01-01 on. "
+      "Each date's attempt is saved, and your game waits until you press Back to game."
+    </p>
     <details>
       <summary>"Keys"</summary>
       <shortcuts.Sheet commands={keys.commands}/>

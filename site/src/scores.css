@@ -37,3 +37,19 @@ li { margin: 0; padding: 0.05rem 0.55rem; border-radius: 1rem; background: var(-
   /* There's no room for the list, and each compound is named on the table. */
   ul { display: none }
 }
+
+/* Only You hold words on a daily table, and the hand shows those, so a card has no row for them. */
+.scores.is-daily { grid-template-columns: minmax(0, 2fr) minmax(20rem, 1fr) auto }
+.is-daily .player { grid-template: "name score" 1.4rem "compounds score" 1.7rem / minmax(0, 1fr) auto }
+.daily-tools { display: grid; align-content: center; gap: 0.2rem }
+.daily-tools > * { width: auto; height: 1.5rem; min-height: 0; justify-content: center; padding-block: 0; padding-inline: 0.5rem; font-size: 0.8rem }
+
+@media (orientation: portrait), (height < 32rem), (width < 60rem) {
+  .scores.is-daily { grid-template-columns: minmax(0, 1fr) minmax(0, 1fr) auto }
+  .is-daily .player { grid-template: "name score" 1.3rem "compounds compounds" 1.55rem / minmax(0, 1fr) auto }
+
+  /* Webster never has more than two compounds, and there's room for those. */
+  .is-daily .seat-1 ul { display: grid; gap: 0; overflow: visible }
+  .is-daily li { padding: 0; background: none; font-size: 0.75rem; line-height: 1 }
+  .daily-tools > * { padding-inline: 0.3rem; font-size: 0.75rem }
+}
