@@ -4,7 +4,7 @@ import random { Rng }
 import ./board { Board }
 import ./couplings { Couplings }
 import ./layout
-import ./lexicon { Compound, compounds }
+import ./lexicon { Compound, compounds, is_listed }
 import ./motion { Disc }
 import ./round { Round }
 import ./vector { Vector }
@@ -18,7 +18,16 @@ const gap = 24.0  // Pucks start at least this far from each other, and from the
 // A compound, and the half of it that starts on the table.
 data Pairing { entry: Compound, on_table: Text }
 
+spec fn are_listed(pairings: [Pairing]) -> Bool {
+  every pairing in pairings { is_listed(pairing.entry.head, pairing.entry.tail) }
+}
+
 pub fn deal(edit rng: Rng) -> Round {
+  claim result.hands.size == 1 and result.idle_seats == 1 and result.stage == :aiming
+  claim result.board.couplings.words.size == 16 and result.hands[0].size == 8
+  claim result.board.couplings.bonds.size == 2
+  claim every bond in result.board.couplings.bonds { bond.owner == 1 }
+
   pairings = choose_words(edit rng)
   var board = Board(Couplings(pairings.map(pairing => pairing.entry)))
   var targets = List<Int>(), hand = List<Int>()
@@ -38,13 +47,19 @@ pub fn deal(edit rng: Rng) -> Round {
 
 // The first four put the halves of Webster's compounds on the table, each head before its tail.
 fn choose_words(edit rng: Rng) -> List<Pairing> {
+  claim result.size == 8 and are_listed(result)
+
   var chosen = List<Pairing>()
   while chosen.size < 4 {
+    invariant chosen.size is 0 | 2 | 4 and are_listed(chosen)
+
     websters = draw(edit rng, chosen) else panic("the list has run out of words")
     if pair_halves(websters, chosen, edit rng) is some(pairings) { chosen.extend(pairings) }
   }
 
   while chosen.size < shot_count {
+    invariant chosen.size <= 8 and are_listed(chosen)
+
     entry = draw(edit rng, chosen) else panic("the list has run out of words")
     chosen.push(Pairing {
       on_table: if rng.below(2) == 0 { entry.head } else { entry.tail },
@@ -57,6 +72,8 @@ fn choose_words(edit rng: Rng) -> List<Pairing> {
 
 // Finds another partner for each half, or gives none if one has no other left.
 fn pair_halves(websters: Compound, chosen: [Pairing], edit rng: Rng) -> List<Pairing>? {
+  claim if result is some(found) { found.size == 2 and are_listed(found) }
+
   var pairings = List<Pairing>()
   for half in [websters.head, websters.tail] {
     taken = words_of(chosen) + words_of(pairings) + [websters.head, websters.tail]
@@ -81,6 +98,8 @@ fn draw(edit rng: Rng, chosen: [Pairing]) -> Compound? {
 }
 
 fn draw_where(edit rng: Rng, is_allowed: fn(Compound) -> Bool) -> Compound? {
+  claim if result is some(entry) { is_listed(entry.head, entry.tail) }
+
   var weights = List<F64>()
   for index, entry in compounds {
     weights.push(if is_allowed(entry) { entry_weights[index] } else { 0.0 })
@@ -111,6 +130,12 @@ fn evened_weights() -> List<F64> {
 
 // Its clasp goes in the zone that's worth 2 or the one that's worth 3.
 fn place_compound(edit board: Board, head: Int, tail: Int, edit rng: Rng) {
+  claim board.couplings.words == (old board).couplings.words
+  claim board.couplings.bonds.size == (old board).couplings.bonds.size + 1
+  claim every bond in board.couplings.bonds {
+    bond.owner == 1 or (old board).couplings.bonds.has(bond)
+  }
+
   (head_radius, tail_radius) = (radius_of(board, head), radius_of(board, tail))
   loop {
     clasp = spot_between(layout.Zone.middle.start + 20.0, layout.Zone.far.end - 60.0, edit rng)
@@ -126,6 +151,8 @@ fn place_compound(edit board: Board, head: Int, tail: Int, edit rng: Rng) {
 }
 
 fn place_loose(edit board: Board, puck: Int, edit rng: Rng) {
+  claim board.couplings == (old board).couplings
+
   loop {
     spot = spot_between(400.0 + layout.largest_radius, layout.Zone.far.end, edit rng)
     if has_room(board, puck, spot) {
