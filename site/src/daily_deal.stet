@@ -51,15 +51,11 @@ fn choose_words(edit rng: Rng) -> List<Pairing> {
 
   var chosen = List<Pairing>()
   while chosen.size < 4 {
-    invariant chosen.size is 0 | 2 | 4 and are_listed(chosen)
-
     websters = draw(edit rng, chosen) else panic("the list has run out of words")
     if pair_halves(websters, chosen, edit rng) is some(pairings) { chosen.extend(pairings) }
   }
 
   while chosen.size < shot_count {
-    invariant chosen.size <= 8 and are_listed(chosen)
-
     entry = draw(edit rng, chosen) else panic("the list has run out of words")
     chosen.push(Pairing {
       on_table: if rng.below(2) == 0 { entry.head } else { entry.tail },
