@@ -1,6 +1,6 @@
 # Compound Word Shuffleboard
 
-Slide word pucks down a table. When *sun* touches *flower* they couple, and slide on as one lopsided *sunflower*. A hard hit with *pot* can split it, and leave your rival with nothing and you with a *flowerpot*. Two to four can play on one device, and the computer can take any seat at one of three levels.
+Slide word pucks down a table. When *sun* touches *flower* they couple, and slide on as one lopsided *sunflower*. A hard hit with *pot* can split it, and leave your rival with nothing and you with a *flowerpot*. Two to four can play on one device, and the computer can take any seat at one of three levels. There's also a short daily table for one.
 
 It's a web page of HTML and SVG, written in Stet. Stet's pages are experimental, and this one has been tried only in Chromium.
 
@@ -60,6 +60,7 @@ The game, the players, the word book's counts and the two switches are saved in 
 - A finished attempt shows its score, par, the date's result and the streak. *Copy result* copies the date, the result, par and the table's address. If the browser refuses, the text is shown to copy by hand.
 - *Show par*, which only a finished attempt offers, plays eight shots from the opening table that score par. It lists them as the sliders would show them, and the list stays up, through *Try again* too, until the table is left or reloaded. It can be stopped, and counts toward nothing, not even the word book.
 - Each date's attempt is saved by the rules for a game, apart from other dates and from the game. One that can't be read starts afresh, and results stay. If the browser won't save, the table still plays and saved results are kept. A new result then lasts until a reload, and is saved with the next shot that can be.
+- A browser has no lock on its storage, so of two tabs that finish within a few milliseconds, either may have the result. Both then show the same one.
 - The ordinary game waits meanwhile. *Back to game* returns to the saved one, at the plain address, and the browser's Back and Forward move between them too. New game's Start also leaves the daily table, and keeps its attempt.
 
 ## What's proved, and what's only tested
@@ -76,6 +77,8 @@ These are proved, for every input. Each says where its proof stops.
 - **Scores.** A compound is worth the points of the zone that its clasp is in. A player's points for a round are the sum over their compounds, and their total is the sum over the rounds that have ended. The winners are exactly those whose total nobody beats, each named once.
 - **A saved game** is never in the middle of a shot, and has a player for each seat. Playing a shot on it takes just that puck from the shooter's hand and passes the turn by one seat, with the same players, seed and round number. Writing it and reading it back are only tested.
 - **Names.** The check that Start uses passes exactly when no two seats have the same name. What counts as the same is left to Stet's library. That this ignores case and spaces, that a blank name becomes a color, and that Start obeys the check, are only tested.
+- **A daily table** has 16 pucks, a hand of eight for the only player who shoots, and two compounds, both Webster's. Each word has a possible partner, and the claims on words, shots, hits and owners hold there too. The score is the sum over your compounds less the sum over Webster's. That the words differ, where the pucks lie, how often a word comes, and that the par shots score par, are only tested. Par's limits are in its type, and are checked at run time.
+- **A daily result.** Handing in a finished attempt makes it the date's result exactly if there's none, and changes no result that there is. An attempt's first shot alone decides whether it's on time. Given the days that have a result that was on time, the streak is exactly their unbroken run back from today, or from yesterday if today isn't one. An address is never accepted for a date after today, or for one before 2027 unless that's today. Finding those days, telling today's date, marking practice, and all saving and sharing between tabs, are only tested.
 
 A proof says nothing about a call that panics or never ends, and that the game does neither is only tested. The limits on a shot and on the number of players are in their types, and are checked at run time. Every time that a save is read, it's checked that each compound is an entry and is some player's, and that each puck has at most one partner, has a possible one, and is in one place at most. A save that fails isn't used.
 
@@ -85,9 +88,10 @@ The rest is only tested: how pucks move, the word list's shape, the computer, an
 - A referee with its own book of compounds watches generated rounds, and has to agree with every owner, announcement and score, and with what the news says was split, made and taken. It checks each hit and each lost puck against where the pucks were a step earlier.
 - Generated games check that each shot stops within five seconds, and that pucks end up inside the rails, without overlapping, and with no loose partners touching.
 - Generated games are written and read back after every shot, and have to match one that never was. A whole game on the page is reloaded during and after every shot, and has to match one in another browser.
-- Page tests cover addresses with seeds, two tabs, damaged saves and a browser that won't save.
+- Every daily table of 2027 is checked against the rules, and has its par shots played. How long a table takes to open was measured by hand in Chromium: over 2027 and 2028 it's about 0.1 s, and 0.3 s at most, or 0.8 s to load the page with a processor four times slower.
+- Page tests cover addresses with seeds and dates, midnight, time zones, a refused copy, two tabs, damaged saves and a browser that won't save.
 - Page tests play with the pointer, a finger, the sliders and the keys, and read back the scores and the drawing, for two players and for four.
-- The hands, the news, the sliders, the results and the dialogs are measured in windows from 360 by 640 and 568 by 320 up to 1920 by 1080.
+- The hands, the news, the sliders, the results, par's list, the notice and the dialogs are measured in windows from 360 by 640 and 568 by 320 up to 1920 by 1080.
 
 Tests run the sound's code, but nobody has listened to it. The list was written by hand, and hasn't been checked against a dictionary.
 
@@ -100,16 +104,20 @@ They're in site/src. Tests and styles sit beside the file that they're for, and 
 | Words and their rules | word_list, lexicon, couplings, deal |
 | Physics | vector, motion, layout, board, fair_play (what its claims allow, and the referee) |
 | Play | shot, round, contest, checkpoint (what's saved), players, planner (the computer), sling (a drag), forecast (the dotted line), report, wording |
-| The page's state | game, dragging, keys, screen, preferences, sound |
+| The daily table | daily_deal, par (the search for it), puzzle (a date's table), attempt (what's saved), ledger (results and the streak) |
+| The page's state | game, daily, address, copier, dragging, keys, screen, preferences, sound |
 | The table's drawing | stage, surface, pucks, guide, effects |
-| The rest of the page | app, scores, news, controls, results, setup, help, word_book |
+| The rest of the page | app, scores, news, controls, results, daily_results, par_list, save_notice, setup, help, word_book |
 
-The first three rows have no vars or views.
+The first four rows have no vars or views.
 
 Most page tests play on one table, which helpers.tests puts in as a saved game, so a change to the word list doesn't disturb them. A save is checked against the list, so after such a change `stet check` asks you to vouch for old saves, and prints the command. Adding an entry is safe. Removing one makes a save unreadable if its round relies on that entry.
+
+A daily table and its par are worked out from the date as it opens. So a change to the word list, the physics, daily_deal or par gives every date another table, and a test of March 1's fails to warn of that. Saved attempts would then start afresh, and results would stay, beside a different par.
 
 The page uses Stet's look, icons, dialogs, tooltips, shortcuts and data table. It leaves out these parts:
 
 - extra/gestures makes motions for panning and zooming, and a shot needs the point where a pull began.
 - widgets/toasts would stack up a notice for every shot, where one line above the table does.
-- extra/data_table draws the word book, but not the results, which are a short list with nothing to sort.
+- extra/data_table draws the word book, but not the results, which are a short list with nothing to sort, or par's shots, which are in the order that they're played.
+- Stet's own notice that saving failed knows only of slots, whose keys are fixed, and each date has keys of its own. So the page draws one notice for both.

@@ -190,7 +190,8 @@ fn play_in_game(chosen: Shot) -> List<Event> {
   events
 }
 
-// What's drawn between shots is what a reload would bring back.
+// What's drawn between shots is what was played ahead, and so what a reload would bring back,
+// unless it's par's.
 tested claim if @stage != :sliding {
   @contest == @latest.contest and @daily_round == daily.latest?.round
 }
