@@ -161,11 +161,19 @@ test "New game's name fields have room for Christopher in any window" {
   }
 }
 
-test "the notice that saving failed shows whole, and covers no control, in any window" {
+test "the notice that saving failed covers neither the sliders nor Slide, in any window" {
   set_time_limit(120s)
   tab = open_game()
   tab.set_storage_full(true)
   waste_shots(tab, 1)
+
+  // Par's list lets the sliders be scrolled higher.
+  if each(false, true) {
+    tab.click("Daily")
+    waste_shots(tab, 8)
+    tab.click("Show par")
+  }
+
   for (width, height) in window_sizes {
     tab.resize(width, height)
     for scroll in [-2000.0, 2000.0] {

@@ -1,4 +1,4 @@
-/* It goes just under the header. The sliders end the page, so no scrolling brings them up here. */
+/* It goes just under the header. The sliders are too near the page's end to be scrolled up here. */
 .save-notice {
   position: fixed;
   inset: 2.8rem 0.5rem auto;
