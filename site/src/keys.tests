@@ -71,7 +71,7 @@ test "the keyboard can aim to a tenth of a degree, as a pull can" {
 test "a header button that's only an icon shows its name when it's tabbed to" {
   tab = open_game()
   tab.resize(1024, 768)
-  for name in ["Hints", "Sound", "Word book", "How to play", "New game"] {
+  for name in ["Daily", "Hints", "Sound", "Word book", "How to play", "New game"] {
     tab.press("tab")
     wait(1s)
     expect tab.is_focused(role(:button, name)) and tab.texts(role(:tooltip)) == [name]
