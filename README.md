@@ -9,9 +9,13 @@ It's a web page of HTML and SVG, written in Stet. Stet's pages are experimental,
     stet prove          # proves the claims
     stet release        # writes the site to site/dist
 
+## An open question
+
+**Should a game from an address such as `?seed=7` have a wanted compound dealt in?** Today it doesn't. Friends use a seed to play the same deals, and their word books differ, so such a round may name none though the book isn't complete. A daily table is left alone for the same reason.
+
 ## How to play
 
-Pick a word from your hand, pull back anywhere on the table, and let go. Tap behind the red line to start from somewhere else. The sliders and the keyboard can do the same, and *How to play* lists the keys. A dotted line shows the puck's path as far as the first puck that it will meet. *Hints* marks partners and says what that hit will do, and the *Word book* has all 495 compounds.
+Pick a word from your hand, pull back anywhere on the table, and let go. Tap behind the red line to start from somewhere else. The sliders and the keyboard can do the same, and *How to play* lists the keys. A dotted line shows the puck's path as far as the first puck that it will meet. *Hints* marks partners and says what that hit will do, and the *Word book* has all 495 compounds. *Wanted*, at the top, names one that you haven't made yet and that this round's pucks can make.
 
 ## The rules that it keeps
 
@@ -37,14 +41,30 @@ Where the brief is silent, these were decided:
 
 The game, the players, the word book's counts and the two switches are saved in the browser:
 
-- A reload, or a later visit, goes on with the saved game, and later rounds deal what they would have dealt. The aim isn't kept, and a computer that was lining up chooses afresh.
+- A reload, or a later visit, goes on with the saved game, and later rounds deal what they would have dealt with the same word book. The aim isn't kept, and a computer that was lining up chooses afresh.
 - A reload never undoes a shot, plays one twice, or changes how one ends. A shot counts once it's let go, in the word book too, so a reload while pucks are sliding shows the table as they end up.
 - Start and Play again replace the saved game at once, and take any seed out of the address.
-- An address such as `?seed=7` fixes a game's deals. It goes on with the saved game if that began from the same seed. Otherwise it starts that seed's game, which replaces the saved one only at its first shot.
+- An address such as `?seed=7` fixes a game's deals, whatever the word book has. It goes on with the saved game if that began from the same seed. Otherwise it starts that seed's game, which replaces the saved one only at its first shot.
 - Two tabs each play on undisturbed. The one that last played a shot or started a round has the save.
 - If there's no save, or it can't be read, a new game starts, and is saved at once unless the address has a seed.
 - If the browser won't save, the game still plays, and a notice says so, clear of the sliders and Slide. The older save is dropped, so a reload starts a new game until saving works again.
 - A browser that's killed can lose its last minute of saves, which a page can't prevent.
+
+## The wanted compound
+
+These always hold:
+
+- A wanted compound is one that the word book hadn't counted when its round began, and both of its halves are in that round.
+- Being wanted changes nothing about how a compound couples, who owns it or what it scores.
+
+And this is how it goes:
+
+- Each round, and each attempt at a daily table, names one such compound, as in "Wanted: sunflower", whether Hints is on or off. A round that has none names none, and plays as usual.
+- If the usual deal has none and the book isn't complete, the round is dealt again around a compound that the book lacks. One half starts on the table, and whoever shoots first holds the other.
+- Nothing is dealt in to a daily table, or to a game that began from a seed in the address, even if it's continued at the plain address. Those are the same for everyone. Nor is it to a game that was saved before compounds were wanted, since its save doesn't say whether it began from such a seed.
+- It's chosen as the round begins, and stays for the whole round, through a reload too, even if the book counts it elsewhere meanwhile. An attempt begins when its table first opens, or at *Try again*. A seed's game isn't saved until its first shot, so until then a reload chooses afresh, and names the same one unless the book has since counted it.
+- Once a person forms it, with its halves in that order, and that shot has stopped, the line reads "Found: sunflower" for the rest of the round, even if the compound doesn't last. If the computer forms it, it's still wanted. *Show par* leaves the attempt's line as it is.
+- A round or an attempt that was saved before compounds were wanted names none.
 
 ## The daily table
 
