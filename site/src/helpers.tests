@@ -1,5 +1,6 @@
 import json
 import test_tabs { BrowserTab, css, open_blank_tab, wait }
+import ./lexicon
 import ./players { Player }
 
 // Most page tests play on this table, which is saved as the first round of seed 7 so that it
@@ -115,6 +116,12 @@ pub fn view_of(tab: BrowserTab) -> List<Text> {
 pub fn counts_in_book(tab: BrowserTab) -> Map<Text, Int> {
   saved = tab.stored(:local, "word_book") else return Map()
   json.parse(saved).at("times_made").decode<Map<Text, Int>>()
+}
+
+// A word book that has counted everything but these.
+pub fn all_but(lacked: [Str]) -> Map<Text, Int> {
+  spellings = lexicon.compounds.map(entry => entry.spelling())
+  Map.of(spellings.filter(spelling => not lacked.has(spelling)), spelling => (spelling, 1))
 }
 
 pub fn hand_of(tab: BrowserTab) -> List<Text> { tab.texts(css(".hand button")) }

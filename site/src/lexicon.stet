@@ -1,7 +1,9 @@
 // Which words make a compound.
+import json { Json }
 import ./word_list
 
 pub data Compound { head: Text, tail: Text }
+pub Compound is Json
 
 pub const compounds: List<Compound> = word_list.text.lines().flat_map(read_line)
 
@@ -11,6 +13,8 @@ fn read_line(line: Str) -> List<Compound> {
 }
 
 pub fn Compound.spelling(self) -> Text { "{@head}{@tail}" }
+
+pub fn Compound.is_among(self, words: [Text]) -> Bool { words.has(@head) and words.has(@tail) }
 
 // Whether these halves are an entry, in this order.
 pub fn is_listed(head: Str, tail: Str) -> Bool {
