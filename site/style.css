@@ -48,6 +48,14 @@ h2 { font-family: var(--font-heading) }
 .tool[aria-pressed="true"] svg { color: var(--gold) }
 .tool[aria-pressed="false"] { color: var(--quiet) }
 
+/* The wanted compound goes under the round, where it takes no room from the table. */
+.parlor > header:has(.wanted) { display: grid; grid-template: 1fr 1fr / auto 1fr; grid-auto-flow: column; row-gap: 0 }
+header:has(.wanted) > :is(h1, .tool) { grid-row: span 2 }
+.round:has(+ .wanted) { align-self: end; line-height: 1.1 }
+.wanted { align-self: start; margin: 0 0 0 1rem; color: var(--ivory); font-size: 0.9rem; line-height: 1.1; white-space: nowrap }
+.wanted b { color: var(--gold) }
+.wanted.is-found, .wanted.is-found b { color: #8fe0a6 }
+
 dialog {
   --background: #10292a;
   --card: #10292a;
@@ -70,6 +78,7 @@ dialog h2 { font-size: 1.5rem }
   h1 { font-size: 1.15rem }
   h1 span { display: block; font-size: 0.7rem; line-height: 1 }
   .round { margin-left: 0.4rem; font-size: 0.75rem }
+  .wanted { margin-left: 0.4rem }
   .parlor > header { gap: 0 }
   .parlor > header .tool { min-width: 0; padding-inline: 0.45rem }
 }
@@ -101,11 +110,12 @@ dialog h2 { font-size: 1.5rem }
    sliders are a scroll away, since a finger has little use for them. */
 @media (orientation: portrait) {
   .parlor {
+    --wanted-height: 0rem;
     grid-template:
-      "header   header" 2.5rem
+      "header   header" calc(2.5rem + var(--wanted-height))
       "scores   scores" auto
       "news     news" auto
-      "stage    hand" max(26rem, 100svh - 9.7rem)
+      "stage    hand" max(26rem, 100svh - 9.7rem - var(--wanted-height))
       "controls controls" auto / minmax(0, 1fr) auto;
     gap: 0.3rem 0.5rem;
     height: auto;
@@ -114,6 +124,12 @@ dialog h2 { font-size: 1.5rem }
   }
 
   .tool span { display: none }
+
+  /* The header is too narrow for the wanted compound, which has a row of its own. */
+  .parlor:has(.wanted) { --wanted-height: 1rem }
+  .parlor > header:has(.wanted) { grid-template: 2.5rem var(--wanted-height) / auto 1fr repeat(6, auto) }
+  header:has(.wanted) > :is(h1, .round, .tool) { grid-row: 1; align-self: center }
+  .wanted { grid-area: 2 / 1 / 3 / -1; margin: 0; text-align: center }
 }
 
 /* On a phone that's on its side, the hand goes beside the table too. */

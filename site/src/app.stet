@@ -56,6 +56,12 @@ view Header() {
         "Round {game.contest.round_number()} of {game.contest.round_count()}"
       }
     </p>
+    if game.wanted is some(wanted) {
+      <p class="wanted" class.is-found={wanted.is_found} aria-live="polite">
+        if wanted.is_found { "Found: " } else { "Wanted: " }
+        <b>{wanted.entry().spelling()}</b>
+      </p>
+    }
     <Tool label="Daily" on.click={address.go_to_table(daily.today())}>
       <Icon name={icons.calendar_days}/>
     </Tool>

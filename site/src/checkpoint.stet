@@ -10,22 +10,29 @@ import ./layout
 import ./players { Lineup }
 import ./report { report }
 import ./shot { Shot }
+import ./wanted { Counts, Wanted, choose, is_formed, is_well_chosen }
 
 // Reading one tests its claims and those of the types in it, which have the brief's rules.
 pub type Checkpoint {
   pub readonly lineup: Lineup,
   pub readonly contest: Contest,
   pub readonly last_shot: Text = "",  // What the last shot of this round did, in words.
+  pub readonly wanted: Wanted? = none,
 }
   claim @lineup.size == @contest.player_count
   // No shot is ever saved half played.
   claim @contest.round.stage != :sliding
+  // allow(slow-guard): a round has 16 pucks
+  claim if @wanted is some(wanted) { wanted.entry().is_among(@contest.round.words()) }
 
 // Its slot has a reader of its own, and so doesn't put it in saved/.
 pub Checkpoint is Json { is_saved = true }
 
-pub fn Checkpoint.new(take lineup: Lineup, seed: Int) -> Checkpoint {
-  Checkpoint { contest: Contest(seed, lineup.size), lineup }
+pub fn Checkpoint.new(take lineup: Lineup, seed: Int, counts: Counts) -> Checkpoint {
+  claim is_well_chosen(result.wanted, result.contest.round.words(), counts)
+
+  contest = Contest(seed, lineup.size)
+  Checkpoint { wanted: choose(contest.round.words(), counts), contest, lineup }
 }
 
 // Plays a shot to its end, all at once.
@@ -40,16 +47,38 @@ pub fn Checkpoint.play(edit self, shot: Shot) -> List<Event> {
   claim @lineup == old @lineup and @contest.seed == old @contest.seed
   claim @contest.round_number() == old @contest.round_number()
 
+  // The same compound is wanted, and only a person's shot can find it.
+  claim @wanted?.entry() == old @wanted?.entry()
+  claim if old @wanted is some(sought) {
+    @wanted?.is_found
+      == (sought.is_found
+        or (@lineup[was.shooter].control == :person
+          and is_formed(sought.entry(), was.words(), result)))
+  }
+
   (shooter, before) = (@contest.round.shooter, copy @contest.round.board)
   _ = @contest.slide(shot)
   events = @contest.settle()
   names = @lineup.map(player => player.name)
   @last_shot = report(names, shooter, before.word(shot.puck), before, @contest.round.board, events)
+  if @lineup[shooter].control == :person and edit @wanted is some(wanted) {
+    wanted.watch(before.couplings.words, events)
+  }
+
   events
 }
 
-pub fn Checkpoint.start_next_round(edit self) {
+// Does nothing unless a round has ended and there's another to play.
+pub fn Checkpoint.start_next_round(edit self, counts: Counts) {
+  claim if @contest.round_number() == old @contest.round_number() {
+    identical(self, old self)
+  } else {
+    is_well_chosen(@wanted, @contest.round.words(), counts)
+  }
+
+  if @contest.round.stage != :over or @contest.is_over() { return }
   @contest.start_next_round()
+  @wanted = choose(@contest.round.words(), counts)
   @last_shot = ""
 }
 

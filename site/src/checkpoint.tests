@@ -3,7 +3,7 @@ import ./contest { PlayerCount }
 import ./players { Player }
 
 fn new_game(seed: Int, player_count: PlayerCount) -> Checkpoint {
-  Checkpoint(List.filled_by(player_count, seat => Player { name: "P{seat}" }), seed)
+  Checkpoint(List.filled_by(player_count, seat => Player { name: "P{seat}" }), seed, Map())
 }
 
 fn reloaded(game: Checkpoint) -> Checkpoint {
@@ -21,7 +21,7 @@ test "a game that's reloaded at every chance goes just as one that isn't" (
   while not unbroken.is_over() {
     if unbroken.round.stage == :over {
       unbroken.start_next_round()
-      game.start_next_round()
+      game.start_next_round(Map())
     } else {
       shot = Shot {
         puck: unbroken.round.hand()[0],
@@ -44,6 +44,7 @@ test "a game that's reloaded at every chance goes just as one that isn't" (
 // Red's seahorse is on the table, Blue is to play, and they each have one puck left.
 const sample = """
   \{"lineup": [\{"name": "Red"}, \{"name": "Blue"}], "last_shot": "Red made seahorse for 2.",
+  "wanted": \{"head": "horse", "tail": "shoe", "is_found": false},
   "contest": \{"seed": 7, "player_count": 2, "earlier_scores": [[3, 4]],
   "round": \{"hands": [[2], [3]], "shooter": 1, "stage": "aiming", "board": \{
   "couplings": \{"words": ["sea", "horse", "port", "shoe"],
@@ -66,6 +67,8 @@ test "a save that breaks a rule, or that no game could reach, isn't read" {
     (`"owner": 0`, `"owner": 2`),
     (`"shooter": 1`, `"shooter": 1, "idle_seats": 1`),
     (`"port"`, `"jelly"`),
+    (`"tail": "shoe"`, `"tail": "port"`),
+    (`"tail": "shoe"`, `"tail": "fly"`),
     ("[[2], [3]]", "[[3], [3]]"),
     ("[[2], [3]]", "[[1], [3]]"),
     ("[[2], [3]]", "[[4], [3]]"),
@@ -83,4 +86,10 @@ test "a save that breaks a rule, or that no game could reach, isn't read" {
     ("180.0", "1e300"),
   )
   expect sample.contains(good) and from_text(sample.replace(good, bad)) is none
+}
+
+test "asking for the next round too early leaves the wanted compound as it is" {
+  var game = from_text(sample) else panic("the sample couldn't be read")
+  game.start_next_round(Map())
+  expect game == from_text(sample)
 }

@@ -30,6 +30,7 @@ var latest = first_game()
 pub var contest = @latest.contest
 var daily_round: Round? = none  // This catches up with a daily attempt in the same way.
 pub var last_shot = @latest.last_shot
+pub var wanted = @latest.wanted
 pub var shot = first_try(@contest.round)
 pub var tables_shown = 0
 
@@ -55,7 +56,7 @@ fn save_game() {
 fn first_game() -> Checkpoint {
   seed = address.seed()
   if @save.value is some(saved) and (seed is none or seed == saved.contest.seed) { return saved }
-  Checkpoint(preferences.lineup, seed else Random.below(seed_count))
+  Checkpoint(preferences.lineup, seed else Random.below(seed_count), word_book.counts)
 }
 
 // Nothing else would bring back a deal that isn't in the address.
@@ -96,13 +97,13 @@ fn first_try(waiting: Round) -> Shot { Shot { puck: waiting.hand().first() else 
 pub fn start(new_lineup: Lineup) {
   sound.wake()
   daily.close()
-  @latest = Checkpoint(new_lineup, Random.below(seed_count))
+  @latest = Checkpoint(new_lineup, Random.below(seed_count), word_book.counts)
   begin_round()
   address.drop_seed_and_date()
 }
 
 pub fn start_next_round() {
-  @latest.start_next_round()
+  @latest.start_next_round(word_book.counts)
   begin_round()
 }
 
@@ -137,6 +138,7 @@ fn show_latest() {
 
 fn ready_next_shot() {
   @last_shot = daily.latest?.last_shot else @latest.last_shot
+  @wanted = if daily.is_open { none } else { @latest.wanted }
   @shot = first_try(@round)
 }
 

@@ -109,8 +109,11 @@ test "another seed's game replaces the saved one only at its first shot" {
   eight = view_of(tab)
   tab.visit("/")
   expect view_of(tab) == eight and pucks_held(tab) == 11
+
+  // The first three shots made roadhouse, so it's no longer wanted.
   tab.visit("/?seed=7")
-  expect view_of(tab) == start_of_seven
+  expect counts_in_book(tab).has("roadhouse")
+  expect view_of(tab) == start_of_seven.map(part => part.replace("roadhouse", "footwork"))
 }
 
 test "any seed's game is known again" {

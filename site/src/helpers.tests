@@ -110,7 +110,7 @@ pub fn view_of(tab: BrowserTab) -> List<Text> {
     "{word} {x} {y}"
   })
 
-  tab.texts(css(".round, .player, .news, .results")) + shooter(tab) + places
+  tab.texts(css(".round, .wanted, .player, .news, .results")) + shooter(tab) + places
 }
 
 pub fn counts_in_book(tab: BrowserTab) -> Map<Text, Int> {
@@ -123,6 +123,17 @@ pub fn all_but(lacked: [Str]) -> Map<Text, Int> {
   spellings = lexicon.compounds.map(entry => entry.spelling())
   Map.of(spellings.filter(spelling => not lacked.has(spelling)), spelling => (spelling, 1))
 }
+
+pub fn set_book(tab: BrowserTab, counts: Map<Text, Int>) {
+  tab.store(:local, "word_book", "\{\"times_made\": {json.encode(counts)}}")
+}
+
+pub fn start_game(tab: BrowserTab) {
+  tab.click("New game")
+  tab.click("Start")
+}
+
+pub fn wanted_line(tab: BrowserTab) -> List<Text> { tab.texts(css(".wanted")) }
 
 pub fn hand_of(tab: BrowserTab) -> List<Text> { tab.texts(css(".hand button")) }
 

@@ -1,9 +1,7 @@
 // Which words make a compound.
-import json { Json }
 import ./word_list
 
 pub data Compound { head: Text, tail: Text }
-pub Compound is Json
 
 pub const compounds: List<Compound> = word_list.text.lines().flat_map(read_line)
 

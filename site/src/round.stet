@@ -115,6 +115,7 @@ pub fn Round.solo(take board: Board, take hand: List<Int>) -> Round {
 }
 
 pub fn Round.hand(self) -> [Int] { @hands[@shooter] }
+pub fn Round.words(self) -> [Text] { @board.couplings.words }
 
 // Returns false, and changes nothing, unless the table is ready and the puck is the shooter's.
 pub fn Round.slide(edit self, shot: Shot) -> Bool {

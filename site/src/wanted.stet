@@ -5,10 +5,12 @@ import ./board { Event }
 import ./couplings { Bond }
 import ./lexicon { Compound, compounds, is_listed }
 
-pub type Wanted { pub readonly entry: Compound, pub readonly is_found: Bool = false }
-  claim is_listed(@entry.head, @entry.tail)
+pub type Wanted { head: Text, tail: Text, pub readonly is_found: Bool = false }
+  claim is_listed(@head, @tail)
 
 pub Wanted is Json
+
+pub fn Wanted.entry(self) -> Compound { Compound { head: @head, tail: @tail } }
 
 // The word book's counts, by spelling.
 pub type Counts = Map<Text, Int>
@@ -25,7 +27,7 @@ pub fn lacking(counts: Counts) -> List<Compound> {
 // Whether this is a right choice for a round that begins with these words and these counts.
 pub spec fn is_well_chosen(chosen: Wanted?, words: [Text], counts: Counts) -> Bool {
   if chosen is some(wanted) {
-    not wanted.is_found and would_do(wanted.entry, words, counts)
+    not wanted.is_found and would_do(wanted.entry(), words, counts)
   } else {
     every entry in compounds { not would_do(entry, words, counts) }
   }
@@ -39,7 +41,8 @@ pub fn choose(words: [Text], counts: Counts) -> Wanted? {
   claim is_well_chosen(result, words, counts)
 
   candidates = lacking(counts).filter(entry => entry.is_among(words))
-  Wanted { entry: try candidates.min_by(entry => rank(entry, words)) }
+  best = try candidates.min_by(entry => rank(entry, words))
+  Wanted { head: best.head, tail: best.tail }
 }
 
 // The compounds that were dealt whole come first, and in the order of the deal, which is random.
@@ -57,8 +60,8 @@ pub spec fn is_formed(entry: Compound, words: [Text], events: [Event]) -> Bool {
 
 // Takes note of a person's shot, in a round that has these words.
 pub fn Wanted.watch(edit self, words: [Text], events: [Event]) {
-  claim @entry == old @entry
-  claim @is_found == (old @is_found or is_formed(@entry, words, events))
+  claim @entry() == old @entry()
+  claim @is_found == (old @is_found or is_formed(@entry(), words, events))
 
   if events.any(event => event is :coupled(bond, _) and @is_made_by(bond, words)) {
     @is_found = true
@@ -66,5 +69,5 @@ pub fn Wanted.watch(edit self, words: [Text], events: [Event]) {
 }
 
 fn Wanted.is_made_by(self, bond: Bond, words: [Text]) -> Bool {
-  words[bond.head] == @entry.head and words[bond.tail] == @entry.tail
+  words[bond.head] == @head and words[bond.tail] == @tail
 }

@@ -4,7 +4,7 @@ import ./vector { Vector }
 // These are dealt as sunflower, houseboat and teapot.
 const dealt: List<Text> = ["sun", "house", "tea", "flower", "boat", "pot"]
 
-fn chosen_for(counts: Counts) -> Text? { choose(dealt, counts)?.entry.spelling() }
+fn chosen_for(counts: Counts) -> Text? { choose(dealt, counts)?.entry().spelling() }
 
 test "a compound is wanted only if the book lacks it and both its halves are in the round" {
   for lacked in ["sunflower", "flowerpot", "houseboat", "boathouse", "teahouse"] {

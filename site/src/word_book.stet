@@ -14,6 +14,7 @@ Tally is Json
 
 live tally = storage.slot("word_book", Tally {}, shows_notice: false)
 
+pub live counts = @tally.value.times_made
 pub live is_unsaved = @tally.has_failed
 
 pub fn record(spelling: Text) {

@@ -1,0 +1,106 @@
+// The line that names a round's wanted compound.
+import test_tabs { BrowserTab, css, wait }
+import ./helpers {
+  all_but, counts_in_book, line_up, open_game, open_seed, set_book, start_game, view_of,
+  wanted_line, waste_shots,
+}
+import ./lexicon
+
+with test_tabs
+
+fn on_table(tab: BrowserTab) -> List<Text> { tab.texts(css("#table .puck:not(.ready *)")) }
+
+fn hands(tab: BrowserTab) -> List<List<Text>> {
+  tab.texts(css(".held")).map(held => held.split_text(" · ").list().map(word => Text(word)))
+}
+
+fn words_in_play(tab: BrowserTab) -> List<Text> {
+  on_table(tab) + hands(tab).flat_map(hand => hand)
+}
+
+fn expect_one_wanted(tab: BrowserTab) {
+  entry = lexicon.compounds.first_where(it => wanted_line(tab) == ["Wanted: {it.spelling()}"])
+    else panic("no entry is wanted")
+  expect words_in_play(tab).has(entry.head) and words_in_play(tab).has(entry.tail)
+}
+
+test "a round wants one of its compounds, through a shot, Hints, a reload and the book's changes" {
+  tab = open_game()
+  start_game(tab)
+  expect_one_wanted(tab)
+  line = wanted_line(tab)
+  waste_shots(tab, 1)
+  tab.click("Hints")
+  expect tab.is_visible(css(".wanted")) and wanted_line(tab) == line
+  tab.reload()
+  expect tab.is_visible(css(".wanted")) and wanted_line(tab) == line
+
+  set_book(tab, all_but([]))
+  expect wanted_line(tab) == line
+  tab.reload()
+  expect wanted_line(tab) == line
+}
+
+// In seed 7, Red holds rest, and room lies at position 65.
+test "a reload while the finding shot slides shows it found, and another tab's round still wants it" {
+  tab = open_game()
+  set_book(tab, all_but(["restroom"]))
+  (finder, other) = (open_seed(7), open_seed(7))
+  line_up(finder, "rest", 65, 60)
+  finder.click("Slide")
+  wait(200ms)
+  expect wanted_line(finder) == ["Wanted: restroom"]
+  finder.reload()
+  expect wanted_line(finder) == ["Found: restroom"] and counts_in_book(finder).get("restroom") == 1
+  expect wanted_line(other) == ["Wanted: restroom"]
+}
+
+// The page wrote this three shots into seed 7, before compounds were wanted. It's been rounded.
+const old_save = """
+  \{"lineup": [\{"name": "Red", "control": "person"}, \{"name": "Blue", "control": "person"}],
+  "contest": \{"seed": 7, "player_count": 2, "round": \{"board": \{"couplings": \{"words": [
+    "road", "foot", "rest", "up", "water", "time", "back", "boat",
+    "house", "work", "room", "side", "bed", "out", "pack", "man"],
+  "bonds": [\{"head": 2, "tail": 10, "owner": 0}]}, "discs": [
+    \{"position": \{"x": 1044.15, "y": 56.98}, "velocity": \{"x": 0, "y": -0.0}, "radius": 39},
+    \{"position": \{"x": 1057.74, "y": 168.72}, "velocity": \{"x": 0, "y": -0.0}, "radius": 39},
+    \{"position": \{"x": 844.57, "y": 296.13}, "velocity": \{"x": 0, "y": 0}, "radius": 39},
+    null, null, null, null,
+    \{"position": \{"x": 419.06, "y": 183.49}, "velocity": \{"x": 0, "y": 0}, "radius": 39},
+    null, null,
+    \{"position": \{"x": 922.32, "y": 302.37}, "velocity": \{"x": 0, "y": 0}, "radius": 39},
+    \{"position": \{"x": 603.37, "y": 420}, "velocity": \{"x": 0, "y": 0}, "radius": 39},
+    null, null, null,
+    \{"position": \{"x": 606.67, "y": 60.97}, "velocity": \{"x": 0, "y": 0}, "radius": 36}]},
+  "hands": [[8, 14, 5, 4], [6, 12, 13, 3, 9]], "shooter": 1, "stage": "aiming", "idle_seats": 0},
+  "earlier_scores": []}, "last_shot": "Red made restroom for 3."}
+  """
+
+fn open_old_save() -> BrowserTab {
+  tab = open_game()
+  tab.store(:local, "game", old_save)
+  tab.visit("/")
+  tab
+}
+
+test "an old save loads as it was, and its next round wants a compound" {
+  tab = open_old_save()
+  expect view_of(tab) == [
+    "Round 1 of 4",
+    "Red 0 +3 restroom 3 house · pack · time · water",
+    "Blue 0 back · bed · out · up · work",
+    "Red made restroom for 3. Over to Blue.",
+    "Blue",
+    "road 1044.2 57",
+    "foot 1057.7 168.7",
+    "boat 419.1 183.5",
+    "side 603.4 420",
+    "man 606.7 61",
+    "rest 844.6 296.1",
+    "room 922.3 302.4",
+    "back 170 240",
+  ]
+  waste_shots(tab, 9)
+  tab.click("Next round")
+  expect_one_wanted(tab)
+}
