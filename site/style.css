@@ -49,10 +49,10 @@ h2 { font-family: var(--font-heading) }
 .tool[aria-pressed="false"] { color: var(--quiet) }
 
 /* The wanted compound goes under the round, where it takes no room from the table. */
-.parlor > header:has(.wanted) { display: grid; grid-template: 1fr 1fr / auto 1fr; grid-auto-flow: column; row-gap: 0 }
+.parlor > header:has(.wanted) { display: grid; grid-template: 1fr 1fr / auto 1fr; grid-auto-flow: column; gap: 0 }
 header:has(.wanted) > :is(h1, .tool) { grid-row: span 2 }
 .round:has(+ .wanted) { align-self: end; line-height: 1.1 }
-.wanted { align-self: start; margin: 0 0 0 1rem; color: var(--ivory); font-size: 0.9rem; line-height: 1.1; white-space: nowrap }
+.wanted { align-self: start; margin: 0 0 0 1rem; color: var(--ivory); font-size: 0.85rem; line-height: 1.1; white-space: nowrap }
 .wanted b { color: var(--gold) }
 .wanted.is-found, .wanted.is-found b { color: #8fe0a6 }
 

@@ -7,10 +7,11 @@ import ./board { Board, Event }
 import ./contest { Contest }
 import ./deal
 import ./layout
+import ./lexicon { Compound }
 import ./players { Lineup }
 import ./report { report }
 import ./shot { Shot }
-import ./wanted { Counts, Wanted, choose, is_formed, is_well_chosen }
+import ./wanted { Counts, Wanted, choose, is_complete, is_formed, is_well_chosen, lacking }
 
 // Reading one tests its claims and those of the types in it, which have the brief's rules.
 pub type Checkpoint {
@@ -18,6 +19,9 @@ pub type Checkpoint {
   pub readonly contest: Contest,
   pub readonly last_shot: Text = "",  // What the last shot of this round did, in words.
   pub readonly wanted: Wanted? = none,
+  // Friends may be playing the same seed, so the word book mustn't change its deals. An older save
+  // doesn't say, and is taken to be one of those.
+  is_seed_shared: Bool = true,
 }
   claim @lineup.size == @contest.player_count
   // No shot is ever saved half played.
@@ -28,11 +32,26 @@ pub type Checkpoint {
 // Its slot has a reader of its own, and so doesn't put it in saved/.
 pub Checkpoint is Json { is_saved = true }
 
-pub fn Checkpoint.new(take lineup: Lineup, seed: Int, counts: Counts) -> Checkpoint {
-  claim is_well_chosen(result.wanted, result.contest.round.words(), counts)
+pub fn Checkpoint.new(
+  take lineup: Lineup,
+  seed: Int,
+  is_seed_shared: Bool,
+  counts: Counts,
+) -> Checkpoint {
+  claim result.begins_well(counts) and result.is_seed_shared == is_seed_shared
 
-  contest = Contest(seed, lineup.size)
-  Checkpoint { wanted: choose(contest.round.words(), counts), contest, lineup }
+  contest = Contest(seed, lineup.size, lacking: to_deal_in(is_seed_shared, counts))
+  Checkpoint { wanted: choose(contest.round.words(), counts), contest, lineup, is_seed_shared }
+}
+
+fn to_deal_in(is_seed_shared: Bool, counts: Counts) -> List<Compound> {
+  if is_seed_shared { [] } else { lacking(counts) }
+}
+
+// A round wants nothing only if the book is complete, or its deal is everyone's.
+spec fn Checkpoint.begins_well(self, counts: Counts) -> Bool {
+  is_well_chosen(@wanted, @contest.round.words(), counts)
+    and (@wanted is not none or @is_seed_shared or is_complete(counts))
 }
 
 // Plays a shot to its end, all at once.
@@ -73,11 +92,11 @@ pub fn Checkpoint.start_next_round(edit self, counts: Counts) {
   claim if @contest.round_number() == old @contest.round_number() {
     identical(self, old self)
   } else {
-    is_well_chosen(@wanted, @contest.round.words(), counts)
+    @begins_well(counts) and @is_seed_shared == old @is_seed_shared
   }
 
   if @contest.round.stage != :over or @contest.is_over() { return }
-  @contest.start_next_round()
+  @contest.start_next_round(lacking: to_deal_in(@is_seed_shared, counts))
   @wanted = choose(@contest.round.words(), counts)
   @last_shot = ""
 }

@@ -3,7 +3,7 @@ import ./contest { PlayerCount }
 import ./players { Player }
 
 fn new_game(seed: Int, player_count: PlayerCount) -> Checkpoint {
-  Checkpoint(List.filled_by(player_count, seat => Player { name: "P{seat}" }), seed, Map())
+  Checkpoint(List.filled_by(player_count, seat => Player { name: "P{seat}" }), seed, false, Map())
 }
 
 fn reloaded(game: Checkpoint) -> Checkpoint {

@@ -2,6 +2,7 @@
 import json { Json }
 import random
 import ./board { Event }
+import ./lexicon { Compound }
 import ./round { Round }
 import ./shot { Shot }
 
@@ -20,17 +21,34 @@ pub type Contest {
 
 pub Contest is Json
 
-pub fn Contest.new(seed: Int, player_count: PlayerCount) -> Contest {
+pub fn Contest.new(seed: Int, player_count: PlayerCount, lacking: [Compound] = []) -> Contest {
+  claim offers_one_of(lacking, result.round)
   claim result.round_number() == 1 and result.round.shooter == 0
   claim result.seed == seed and result.player_count == player_count
 
-  Contest { seed, player_count, round: deal_round(seed, player_count, 0) }
+  Contest { seed, player_count, round: deal_round(seed, player_count, 0, lacking) }
+}
+
+// Unless there are no such compounds, the round has both halves of one.
+spec fn offers_one_of(lacking: [Compound], round: Round) -> Bool {
+  lacking.is_empty() or any entry in lacking { entry.is_among(round.words()) }
 }
 
 // A deal depends only on these, so a game that's reloaded has the same rounds to come.
-fn deal_round(seed: Int, player_count: PlayerCount, earlier_rounds: Int) -> Round {
+fn deal_round(
+  seed: Int,
+  player_count: PlayerCount,
+  earlier_rounds: Int,
+  lacking: [Compound],
+) -> Round {
+  claim offers_one_of(lacking, result)
+
   var rng = random.stream(seed, earlier_rounds)
-  Round(edit rng, player_count, earlier_rounds % player_count)
+  first_seat = earlier_rounds % player_count
+  usual = Round(edit rng, player_count, first_seat)
+  if lacking.is_empty() or lacking.any(entry => entry.is_among(usual.words())) { return usual }
+  dealt_in = lacking[rng.below(lacking.size)]
+  Round(edit rng, player_count, first_seat, including: dealt_in)
 }
 
 // Other files can change the round only by playing it, and so can't deal it again.
@@ -78,7 +96,7 @@ pub fn Contest.total(self, seat: Int) -> Int {
 }
 
 // Does nothing unless a round has ended and there's another to play.
-pub fn Contest.start_next_round(edit self) {
+pub fn Contest.start_next_round(edit self, lacking: [Compound] = []) {
   // Nobody gains or loses a point between rounds.
   claim every seat in 0..@player_count {
     if @total(seat) returns now {
@@ -92,11 +110,12 @@ pub fn Contest.start_next_round(edit self) {
     @round_number() == old @round_number() + 1
       and @round.stage == :aiming
       and @round.shooter == old @round_number() % @player_count
+      and offers_one_of(lacking, @round)
   }
 
   if @round.stage != :over or @is_over() { return }
   @earlier_scores.push(List.filled_by(@player_count, seat => @round.points(seat)))
-  @round = deal_round(@seed, @player_count, @earlier_scores.size)
+  @round = deal_round(@seed, @player_count, @earlier_scores.size, lacking)
 }
 
 // The seats with the highest total. Players who tie share the lead.

@@ -1,3 +1,4 @@
+import ./lexicon
 import ./shot { Shot }
 
 expect highest_of([3, 9, 4]) == [1]
@@ -71,4 +72,20 @@ test "a seed fixes every round's deal, however the earlier rounds were played" {
   }
 
   expect deals.size == 4
+}
+
+test "any one compound can be dealt in, among 16 different words, where the first shot can make it" {
+  set_time_limit(120s)
+  for seed, entry in lexicon.compounds {
+    players = 2 + seed % 3
+    (round, usual) = (Contest(seed, players, lacking: [entry]).round, Contest(seed, players).round)
+    expect entry.is_among(round.words()) and Set.of(round.words()).size == 16
+    if entry.is_among(usual.words()) {
+      expect round == usual
+    } else {
+      halves = [entry.head, entry.tail].filter_map(word => round.words().find(word))
+      expect halves.count(puck => round.hand().has(puck)) == 1
+      expect halves.count(puck => round.board.discs[puck] is not none) == 1
+    }
+  }
 }

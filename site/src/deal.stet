@@ -19,9 +19,17 @@ spec fn times_dealt(puck: Int) -> Int {
   if 0 <= puck < puck_count { 1 } else { 0 }
 }
 
-pub fn deal(edit rng: Rng, player_count: Int, first_seat: Int) -> Deal {
+// If `including` is given, one of its halves starts on the table, and the first seat has the other.
+pub fn deal(
+  edit rng: Rng,
+  player_count: Int,
+  first_seat: Int,
+  including: Compound? = none,
+) -> Deal {
   require 2 <= player_count <= 4, 0 <= first_seat < player_count
+  require if including is some(entry) { is_listed(entry.head, entry.tail) }
 
+  claim if including is some(entry) { entry.is_among(result.couplings.words) }
   claim every hand in result.hands { hand.size * player_count == held_count }
   claim result.couplings.words.size == puck_count and result.couplings.bonds.is_empty()
   claim result.opening.size == opening_count and result.hands.size == player_count
@@ -31,7 +39,7 @@ pub fn deal(edit rng: Rng, player_count: Int, first_seat: Int) -> Deal {
     result.opening.count_of(puck) + times_held(result.hands, puck) == times_dealt(puck)
   }
 
-  couplings = Couplings(choose_compounds(edit rng, pair_count))
+  couplings = Couplings(choose_compounds(edit rng, pair_count, including))
   (opening, held) = set_aside_opening(edit rng)
   hands = alphabetized(share_out(held, player_count, first_seat), couplings.words)
   Deal { opening, hands, couplings }
@@ -94,13 +102,16 @@ fn share_out(pucks: [Int], player_count: Int, first_seat: Int) -> List<List<Int>
 
 // Whole compounds are dealt, so every puck has a partner. They're drawn to share no word, and to
 // make many other compounds between them, since those are what a player can steal with.
-fn choose_compounds(edit rng: Rng, count: Int) -> List<Compound> {
-  require count >= 0
+fn choose_compounds(edit rng: Rng, count: Int, first: Compound?) -> List<Compound> {
+  require count >= 1
+  require if first is some(entry) { is_listed(entry.head, entry.tail) }
   claim result.size == count
+  claim if first is some(entry) { result[0] == entry }
   claim every entry in result { is_listed(entry.head, entry.tail) }
 
   var chosen = List<Compound>()
-  for _ in 0..count {
+  if first is some(entry) { chosen.push(entry) }
+  for _ in chosen.size..count {
     index = rng.weighted(weights_after(chosen)) else panic("the list has run out of words")
     chosen.push(compounds[index])
   }

@@ -1,7 +1,10 @@
 // Whether what a player needs can be seen, in windows of different sizes.
 import json
 import test_tabs { BoundingBox, BrowserTab, css, wait }
-import ./helpers { open_daily, open_game, open_game_of_four, people, play, seat, waste_shots }
+import ./helpers {
+  all_but, open_daily, open_game, open_game_of_four, people, play, seat, set_book, start_game,
+  wanted_line, waste_shots,
+}
 
 with test_tabs
 
@@ -228,5 +231,30 @@ test "Show par, a finished attempt and practice beside the list fit any window" 
       expect_apart(parts)
       expect_apart(tab.bounding_boxes(css(".results, .scores, .controls, .par-list")))
     }
+  }
+}
+
+fn expect_wanted_readable(tab: BrowserTab, window: BoundingBox) {
+  line = tab.bounding_box(css(".wanted"))
+  expect is_inside(line, window) and is_inside(tab.bounding_box(css(".wanted b")), line)
+  expect not tab.overflows_horizontally(css(".wanted"))
+  others = tab.bounding_boxes(css("h1, .round, .tool, .scores, .news, #table, .hand"))
+  expect not others.any(other => other.overlaps(line))
+}
+
+test "the longest wanted compound shows whole in any window, and pushes nothing out of sight" {
+  set_time_limit(120s)
+  tab = open_game_of_four()
+  set_book(tab, all_but(["groundwater"]))
+  start_game(tab)
+  expect wanted_line(tab) == ["Wanted: groundwater"]
+
+  // The title is at its full size from 704 wide.
+  for (width, height) in window_sizes[..] + daily_window_sizes + [(704, 600)] {
+    tab.resize(width, height)
+    window = window_of(width, height)
+    expect_readable(tab)
+    expect_wanted_readable(tab, window)
+    expect tab.bounding_boxes(css("#table, .hand button")).all(part => is_inside(part, window))
   }
 }

@@ -56,7 +56,7 @@ fn save_game() {
 fn first_game() -> Checkpoint {
   seed = address.seed()
   if @save.value is some(saved) and (seed is none or seed == saved.contest.seed) { return saved }
-  Checkpoint(preferences.lineup, seed else Random.below(seed_count), word_book.counts)
+  Checkpoint(preferences.lineup, seed else Random.below(seed_count), seed is not none, word_book.counts)
 }
 
 // Nothing else would bring back a deal that isn't in the address.
@@ -97,7 +97,7 @@ fn first_try(waiting: Round) -> Shot { Shot { puck: waiting.hand().first() else 
 pub fn start(new_lineup: Lineup) {
   sound.wake()
   daily.close()
-  @latest = Checkpoint(new_lineup, Random.below(seed_count), word_book.counts)
+  @latest = Checkpoint(new_lineup, Random.below(seed_count), false, word_book.counts)
   begin_round()
   address.drop_seed_and_date()
 }

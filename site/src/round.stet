@@ -6,7 +6,7 @@ import ./couplings { Bond }
 import ./deal { Deal }
 import ./fair_play { extends, is_fair, is_robbed, is_short }
 import ./layout
-import ./lexicon
+import ./lexicon { Compound }
 import ./motion { Disc }
 import ./shot { Shot }
 import ./vector { Vector }
@@ -59,7 +59,8 @@ spec fn are_in_turn(hands: [List<Int>], next: Int) -> Bool {
   }
 }
 
-pub fn Round.new(edit rng: Rng, player_count: Int, first_seat: Int) -> Round {
+pub fn Round.new(edit rng: Rng, player_count: Int, first_seat: Int, including: Compound? = none) -> Round {
+  claim if including is some(entry) { entry.is_among(result.words()) }
   claim result.stage == :aiming and result.shooter == first_seat
   claim result.idle_seats == 0
   claim result.hands.size == player_count and result.board.couplings.bonds.is_empty()
@@ -80,7 +81,7 @@ pub fn Round.new(edit rng: Rng, player_count: Int, first_seat: Int) -> Round {
     }
   }
 
-  Deal { couplings, opening, hands } = take deal.deal(edit rng, player_count, first_seat)
+  Deal { couplings, opening, hands } = take deal.deal(edit rng, player_count, first_seat, including: including)
   var board = Board(couplings)
 
   // Each opening puck has a strip of the table to itself, so none is hidden or touches another.

@@ -24,6 +24,10 @@ pub fn lacking(counts: Counts) -> List<Compound> {
   compounds.filter(entry => (counts.get(entry.spelling()) else 0) <= 0)
 }
 
+pub spec fn is_complete(counts: Counts) -> Bool {
+  every entry in compounds { (counts.get(entry.spelling()) else 0) > 0 }
+}
+
 // Whether this is a right choice for a round that begins with these words and these counts.
 pub spec fn is_well_chosen(chosen: Wanted?, words: [Text], counts: Counts) -> Bool {
   if chosen is some(wanted) {

@@ -1,10 +1,12 @@
 // The line that names a round's wanted compound.
+import json
 import test_tabs { BrowserTab, css, wait }
 import ./helpers {
-  all_but, counts_in_book, line_up, open_game, open_seed, set_book, start_game, view_of,
+  all_but, counts_in_book, line_up, open_game, open_seed, people, set_book, start_game, view_of,
   wanted_line, waste_shots,
 }
 import ./lexicon
+import ./players { Player }
 
 with test_tabs
 
@@ -103,4 +105,77 @@ test "an old save loads as it was, and its next round wants a compound" {
   waste_shots(tab, 9)
   tab.click("Next round")
   expect_one_wanted(tab)
+}
+
+// The book has counted everything but one compound.
+fn start_lacking(lacked: Str, lineup: List<Player> = people(["Red", "Blue"])) -> BrowserTab {
+  tab = open_game()
+  set_book(tab, all_but([lacked]))
+  tab.store(:local, "lineup", json.encode(lineup))
+  tab.store(:local, "game", none)
+  tab.visit("/?seed=7")
+  start_game(tab)
+  tab
+}
+
+fn expect_usual_shape(tab: BrowserTab, players: Int) {
+  expect Set.of(words_in_play(tab)).size == 16 and on_table(tab).size == 4
+  expect hands(tab).map(hand => hand.size) == List.filled(players, 12 / players)
+}
+
+test "the last compound that the book lacks is dealt in to every round, through reloads too" {
+  set_time_limit(120s)
+  players = each(2, 3, 4)
+  tab = start_lacking("sunflower", lineup: people(["Red", "Blue", "Green", "Purple"][..players]))
+  for _ in 0..3 {
+    expect wanted_line(tab) == ["Wanted: sunflower"]
+    expect_one_wanted(tab)
+    expect_usual_shape(tab, players)
+    waste_shots(tab, 12)
+    tab.reload()
+    tab.click(css(".results .primary"))
+  }
+
+  expect wanted_line(tab) == ["Wanted: sunflower"]
+}
+
+test "it's dealt in to a game that starts for want of a save" {
+  tab = open_game()
+  set_book(tab, all_but(["sunflower"]))
+  tab.store(:local, "game", none)
+  tab.visit("/")
+  expect wanted_line(tab) == ["Wanted: sunflower"]
+}
+
+// These are seed 7's first two rounds, as they were dealt before compounds were wanted.
+const sevens_words = [
+  "road foot rest up water time back boat house work room side bed out pack man",
+  "sea road side black house water lady moon weed way board out work bed bird walk",
+]
+
+fn expect_sevens_round(tab: BrowserTab, number: Int) {
+  expect words_in_play(tab).sorted().join(" ")
+    == sevens_words[number - 1].words().list().sorted().join(" ")
+}
+
+test "a seed in the address deals the same whatever the book lacks, even once the seed has gone" {
+  tab = open_game()
+  set_book(tab, all_but(["sunflower"]))
+  tab.store(:local, "game", none)
+  tab.visit("/?seed=7")
+  expect_sevens_round(tab, 1)
+  expect wanted_line(tab).is_empty()
+  waste_shots(tab, 12)
+  tab.visit("/")
+  tab.click("Next round")
+  expect_sevens_round(tab, 2)
+  expect wanted_line(tab).is_empty()
+}
+
+test "an old save may have had such a seed, and so deals what it would have dealt" {
+  tab = open_old_save()
+  set_book(tab, all_but(["sunflower"]))
+  waste_shots(tab, 9)
+  tab.click("Next round")
+  expect_sevens_round(tab, 2)
 }
