@@ -1,12 +1,15 @@
 // The line that names a round's wanted compound.
 import json
-import test_tabs { BrowserTab, css, wait }
+import test_tabs { BrowserTab, becomes_true, css, wait }
+import ./board { Board, Event }
+import ./checkpoint
 import ./helpers {
-  all_but, counts_in_book, line_up, open_game, open_seed, people, set_book, start_game, view_of,
-  wanted_line, waste_shots,
+  all_but, compounds_of, counts_in_book, line_up, open_game, open_seed, people, set_book,
+  start_game, view_of, wanted_line, waste_shots,
 }
 import ./lexicon
 import ./players { Player }
+import ./shot { Shot }
 
 with test_tabs
 
@@ -178,4 +181,123 @@ test "an old save may have had such a seed, and so deals what it would have deal
   waste_shots(tab, 9)
   tab.click("Next round")
   expect_sevens_round(tab, 2)
+}
+
+// Tries straight shots on a copy of the saved game, and lets go the first that does what's asked.
+fn let_go_where(tab: BrowserTab, is_right: fn(Board, [Event]) -> Bool) -> Bool {
+  saved = checkpoint.from_text(tab.stored(:local, "game") else "") else panic("there's no save")
+  for puck in saved.contest.round.hand() {
+    for lane in 0..=100 by 2 {
+      for power in 30..=100 by 5 {
+        var round = copy saved.contest.round
+        expect round.slide(Shot { puck, lane, power })
+        events = round.settle()
+        if not is_right(round.board, events) { continue }
+        line_up(tab, round.board.word(puck), lane, power)
+        tab.click("Slide")
+        return true
+      }
+    }
+  }
+
+  false
+}
+
+fn worth_of(board: Board, spelling: Str) -> Int? {
+  bond = try board.couplings.bonds.first_where(bond => board.couplings.spelling(bond) == spelling)
+  board.points(bond)
+}
+
+fn has_coupled(board: Board, events: [Event], spelling: Str) -> Bool {
+  events.any(event => event is :coupled(bond, _) and board.couplings.spelling(bond) == spelling)
+}
+
+fn has_split(board: Board, events: [Event], spelling: Str) -> Bool {
+  events.any(event => event is :split(bond, _) and board.couplings.spelling(bond) == spelling)
+}
+
+// Starts new games until the steps can be played in one.
+fn in_some_game(tab: BrowserTab, steps: fn() -> Bool) {
+  for _ in 0..30 {
+    if steps() { return }
+    start_game(tab)
+  }
+
+  panic("no deal allowed those steps")
+}
+
+test "it's found once the shot stops, scores as usual, and stays found after it's split" {
+  set_time_limit(120s)
+  tab = start_lacking("sunflower")
+  in_some_game(tab, () => let_go_where(tab, (board, _) => worth_of(board, "sunflower") == 2))
+  expect becomes_true(2s, () => tab.count(css(".pair")) > 0)
+  expect tab.is_disabled("Slide") and wanted_line(tab) == ["Wanted: sunflower"]
+  wait(5s)
+  expect wanted_line(tab) == ["Found: sunflower"] and compounds_of(tab, 0) == ["sunflower 2"]
+  expect counts_in_book(tab).size == 495
+
+  expect let_go_where(tab, (board, events) => {
+    has_split(board, events, "sunflower") and worth_of(board, "sunflower") is none
+  })
+
+  wait(5s)
+  expect wanted_line(tab) == ["Found: sunflower"] and compounds_of(tab, 0).is_empty()
+  tab.reload()
+  waste_shots(tab, 10)
+  expect wanted_line(tab) == ["Found: sunflower"]
+
+  tab.click("Next round")
+  expect wanted_line(tab).is_empty()
+  expect_usual_shape(tab, 2)
+}
+
+test "it's found even if it doesn't outlast the shot" {
+  set_time_limit(120s)
+  tab = start_lacking("sunflower")
+  in_some_game(tab, () => let_go_where(tab, (board, events) => {
+    has_coupled(board, events, "sunflower") and worth_of(board, "sunflower") is none
+  }))
+
+  wait(5s)
+  expect wanted_line(tab) == ["Found: sunflower"]
+}
+
+// The computer seldom picks sunflower from a full hand, so here it has only sun, and Blue has tea.
+const two_pucks_left = """
+  \{"lineup": [\{"name": "Webster", "control": "fair"}, \{"name": "Blue"}],
+  "wanted": \{"head": "sun", "tail": "flower"},
+  "contest": \{"seed": 7, "player_count": 2, "round": \{"hands": [[0], [1]], "shooter": 0,
+  "board": \{"couplings": \{"words": ["sun", "tea", "flower", "cup"], "bonds": []},
+  "discs": [null, null, \{"position": \{"x": 400, "y": 240}, "radius": 45}, null]}}}}
+  """
+
+test "it's still wanted if the computer forms it, and found if a person's hit makes it rejoin" {
+  set_time_limit(120s)
+  tab = open_game()
+  set_book(tab, all_but(["sunflower"]))
+  tab.store(:local, "game", two_pucks_left)
+  tab.visit("/")
+  wait(10s)
+  expect tab.texts(css(".name-tag.seat-0")) == ["sunflower"]
+  expect wanted_line(tab) == ["Wanted: sunflower"] and counts_in_book(tab).size == 494
+  expect let_go_where(tab, (board, events) => {
+    has_coupled(board, events, "sunflower") and worth_of(board, "sunflower") is not none
+  })
+
+  wait(5s)
+  expect tab.has_text(css(".news"), "Blue took sunflower from Webster")
+  expect wanted_line(tab) == ["Found: sunflower"] and counts_in_book(tab).size == 495
+}
+
+test "boathouse isn't the houseboat that's wanted" {
+  set_time_limit(120s)
+  tab = start_lacking("houseboat")
+  in_some_game(tab, () => {
+    on_table(tab).has("house") and let_go_where(tab, (board, events) => {
+      worth_of(board, "boathouse") is not none and not has_coupled(board, events, "houseboat")
+    })
+  })
+
+  wait(5s)
+  expect tab.has_text(css(".news"), "made boathouse") and wanted_line(tab) == ["Wanted: houseboat"]
 }
