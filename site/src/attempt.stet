@@ -10,20 +10,30 @@ import ./puzzle { Puzzle }
 import ./report { report }
 import ./round { Round }
 import ./shot { Shot }
+import ./wanted { Counts, Wanted, choose, is_formed, is_well_chosen }
 
 pub type Attempt {
   pub readonly round: Round,
   pub readonly last_shot: Text = "",
+  pub readonly wanted: Wanted? = none,
   is_on_time: Bool = false,
   was_first: Bool = false,  // Whether its date had no result when it finished.
 }
   claim @round.hands.size == 1 and @round.idle_seats == 1
   // No shot is ever saved half played.
   claim @round.stage != :sliding
+  // allow(slow-guard): a round has 16 pucks
+  claim if @wanted is some(wanted) { wanted.entry().is_among(@round.words()) }
 
 pub Attempt is Json { is_saved = true }
 
-pub fn Attempt.new(puzzle: Puzzle) -> Attempt { Attempt { round: puzzle.opening } }
+pub fn Attempt.new(puzzle: Puzzle, counts: Counts) -> Attempt {
+  // A date's table is everyone's, so nothing is dealt in.
+  claim identical(result.round, puzzle.opening)
+  claim is_well_chosen(result.wanted, result.round.words(), counts)
+
+  Attempt { round: puzzle.opening, wanted: choose(puzzle.opening.words(), counts) }
+}
 
 // Plays a shot to its end, all at once.
 pub fn Attempt.play(edit self, shot: Shot, names: [Text], is_tables_day: Bool) -> List<Event> {
@@ -33,11 +43,17 @@ pub fn Attempt.play(edit self, shot: Shot, names: [Text], is_tables_day: Bool) -
   // The first shot alone decides whether it counts toward a streak.
   claim @is_on_time == if (old @round.hand()).size == 8 { is_tables_day } else { old @is_on_time }
 
+  claim @wanted?.entry() == old @wanted?.entry()
+  claim if old @wanted is some(sought) {
+    @wanted?.is_found == (sought.is_found or is_formed(sought.entry(), old @round.words(), result))
+  }
+
   if @round.hand().size == daily_deal.shot_count { @is_on_time = is_tables_day }
   before = copy @round.board
   _ = @round.slide(shot)
   events = @round.settle()
   @last_shot = report(names, you, before.word(shot.puck), before, @round.board, events)
+  if edit @wanted is some(wanted) { wanted.watch(before.couplings.words, events) }
   events
 }
 

@@ -9,6 +9,7 @@ import ./ledger { Ledger, Outcome }
 import ./players { Lineup, Player }
 import ./puzzle { Puzzle }
 import ./shot { Shot }
+import ./word_book
 
 const result_prefix = "daily/result/"
 
@@ -59,7 +60,7 @@ pub fn today() -> Date {
 pub fn open(date: Date, is_in_place_of_another: Bool) {
   close()
   puzzle = Puzzle(date)
-  attempt = @unsaved_attempts.get(date) else (saved_attempt(puzzle) else Attempt(puzzle))
+  attempt = @unsaved_attempts.get(date) else (saved_attempt(puzzle) else first_attempt(puzzle))
   @sitting = Sitting { puzzle, attempt }
   @was_date_refused = is_in_place_of_another
   read_results()
@@ -74,6 +75,14 @@ pub fn close() {
 
 fn saved_attempt(puzzle: Puzzle) -> Attempt? {
   attempt.from_text(try Storage.get(:local, attempt_key(puzzle.date)), puzzle)
+}
+
+// It's saved before any shot, so that a reload wants the same compound. If it can't be, no shot is
+// lost, so the notice waits for one.
+fn first_attempt(puzzle: Puzzle) -> Attempt {
+  attempt = Attempt(puzzle, word_book.counts)
+  _ = Storage.set(:local, attempt_key(puzzle.date), json.encode(attempt))
+  attempt
 }
 
 pub fn play_shot(shot: Shot) -> List<Event> {
@@ -95,11 +104,11 @@ pub fn play_shot(shot: Shot) -> List<Event> {
 pub fn try_again() {
   puzzle = @sitting?.puzzle else panic("no daily table is open")
   stop_par()
-  keep(Sitting { puzzle, attempt: Attempt(puzzle) })
+  keep(Sitting { puzzle, attempt: Attempt(puzzle, word_book.counts) })
 }
 
 pub fn show_par() {
-  @par_attempt = Attempt(@sitting?.puzzle else panic("no daily table is open"))
+  @par_attempt = Attempt(@sitting?.puzzle else panic("no daily table is open"), word_book.counts)
   @is_par_listed = true
   @was_date_refused = false
 }

@@ -201,10 +201,14 @@ fn expect_daily_readable(tab: BrowserTab) {
 
 test "a daily table, its date, its par and all eight words show whole in any window" {
   set_time_limit(120s)
-  tab = open_daily()
+  tab = open_game()
+  is_one_wanted = each(false, true)
+  set_book(tab, all_but(if is_one_wanted { ["underground"] } else { ["sunflower"] }))
+  tab.click("Daily")
   for (width, height) in window_sizes[..] + daily_window_sizes {
     tab.resize(width, height)
     expect_daily_readable(tab)
+    if is_one_wanted { expect_wanted_readable(tab, window_of(width, height)) }
     parts = tab.bounding_boxes(css(".round, #table, .hand button, .seat-1 li, .daily-tools > *"))
     expect parts.size == 13 and parts.all(part => is_inside(part, window_of(width, height)))
     expect_apart(parts)

@@ -27,6 +27,11 @@ live save = storage.slot<Checkpoint?>(save_key, none, from_text: read_save, show
 // A shot is played to its end here as soon as it's let go, and saved. The contest, which is what
 // the page draws, then catches up a step at a time.
 var latest = first_game()
+
+// A page that opens at a daily table, with no save, has a game only to fill this place. It's dealt
+// again when it's first shown, since the word book may have changed by then.
+var is_stand_in = address.daily() is not none and @save.value is none
+
 pub var contest = @latest.contest
 var daily_round: Round? = none  // This catches up with a daily attempt in the same way.
 pub var last_shot = @latest.last_shot
@@ -88,7 +93,7 @@ fn open_daily(asked: Str) {
 
 fn resume_game() {
   daily.close()
-  if @save.value is not none or address.seed() is not none { @latest = first_game() }
+  if @is_stand_in or @save.value is not none or address.seed() is not none { @latest = first_game() }
   show_latest()
 }
 
@@ -130,6 +135,7 @@ fn begin_round() {
 
 fn show_latest() {
   @tables_shown += 1
+  if not daily.is_open { @is_stand_in = false }
   @contest = @latest.contest
   @daily_round = daily.latest?.round
   ready_next_shot()
@@ -138,7 +144,9 @@ fn show_latest() {
 
 fn ready_next_shot() {
   @last_shot = daily.latest?.last_shot else @latest.last_shot
-  @wanted = if daily.is_open { none } else { @latest.wanted }
+
+  // Par's shots aren't the attempt's, and so find nothing.
+  @wanted = if daily.sitting is some(sitting) { sitting.attempt.wanted } else { @latest.wanted }
   @shot = first_try(@round)
 }
 

@@ -4,8 +4,8 @@ import test_tabs { BrowserTab, becomes_true, css, wait }
 import ./board { Board, Event }
 import ./checkpoint
 import ./helpers {
-  all_but, compounds_of, counts_in_book, line_up, open_game, open_seed, people, set_book,
-  start_game, view_of, wanted_line, waste_shots,
+  all_but, compounds_of, counts_in_book, hand_of, line_up, open_daily, open_game, open_seed, people,
+  play, set_book, start_game, view_of, wanted_line, waste_shots,
 }
 import ./lexicon
 import ./players { Player }
@@ -300,4 +300,103 @@ test "boathouse isn't the houseboat that's wanted" {
 
   wait(5s)
   expect tab.has_text(css(".news"), "made boathouse") and wanted_line(tab) == ["Wanted: houseboat"]
+}
+
+fn open_daily_lacking(lacked: [Str]) -> BrowserTab {
+  tab = open_game()
+  set_book(tab, all_but(lacked))
+  tab.click("Daily")
+  tab
+}
+
+test "an attempt keeps its compound from the moment it opens, and Try again chooses afresh" {
+  set_time_limit(120s)
+  tab = open_daily_lacking(["buttermilk", "bathtub", "sunflower"])
+  expect wanted_line(tab) == ["Wanted: buttermilk"]
+  set_book(tab, all_but(["bathtub"]))
+  tab.reload()
+  expect wanted_line(tab) == ["Wanted: buttermilk"]
+
+  line_up(tab, "milk", 47, 96)
+  tab.click("Slide")
+  expect becomes_true(2s, () => tab.has_text(css(".player.seat-0"), "buttermilk"))
+  expect tab.is_disabled("Slide") and wanted_line(tab) == ["Wanted: buttermilk"]
+  wait(5s)
+  expect wanted_line(tab) == ["Found: buttermilk"] and compounds_of(tab, 0) == ["buttermilk 2"]
+  tab.click("Back to game")
+  expect wanted_line(tab).is_empty()
+  tab.click("Daily")
+  waste_shots(tab, 7)
+  expect wanted_line(tab) == ["Found: buttermilk"]
+  tab.click("Try again")
+  expect wanted_line(tab) == ["Wanted: bathtub"]
+}
+
+test "nothing is dealt in to a daily table" {
+  set_time_limit(120s)
+  (collector, newcomer) = (open_daily_lacking(["sunflower"]), open_daily(browser: "other"))
+  expect wanted_line(collector).is_empty() and wanted_line(newcomer) == ["Wanted: underarm"]
+  expect view_of(collector) == view_of(newcomer).filter(part => part != "Wanted: underarm")
+  expect hand_of(collector) == hand_of(newcomer)
+}
+
+test "par's shots don't find it" {
+  set_time_limit(120s)
+  tab = open_daily_lacking(["buttermilk"])
+  waste_shots(tab, 8)
+  tab.click("Show par")
+  expect becomes_true(10s, () => tab.has_text(css(".news"), "made buttermilk"))
+  expect wanted_line(tab) == ["Wanted: buttermilk"]
+  tab.click("Stop")
+  expect wanted_line(tab) == ["Wanted: buttermilk"]
+}
+
+test "an attempt that was saved before compounds were wanted goes on with none" {
+  set_time_limit(120s)
+  tab = open_daily()
+  waste_shots(tab, 1)
+  (key, field) =
+    ("daily/attempt/2027-03-01", `"wanted":{"head":"under","tail":"arm","is_found":false},`)
+  tab.store(:local, key, (tab.stored(:local, key) else "").replace(field, ""))
+  tab.reload()
+  expect hand_of(tab).size == 7 and wanted_line(tab).is_empty()
+}
+
+test "a first game doesn't want what was made on the daily table that came before it" {
+  set_time_limit(120s)
+  tab = open_game()
+  set_book(tab, all_but(["buttermilk"]))
+  tab.store(:local, "game", none)
+  tab.visit("/?daily=2027-03-01")
+  play(tab, "milk", 47, 96)
+  expect wanted_line(tab) == ["Found: buttermilk"]
+  tab.click("Back to game")
+  expect tab.is_visible("Round 1 of 4") and wanted_line(tab).is_empty()
+
+  // Once it has been shown it waits, like any other, even if it can't be saved.
+  tab.set_storage_full(true)
+  waste_shots(tab, 1)
+  played = view_of(tab)
+  tab.click("Daily")
+  tab.click("Back to game")
+  expect view_of(tab) == played
+}
+
+test "in a browser that won't save, the next round doesn't want what was just found" {
+  set_time_limit(120s)
+  tab = start_lacking("sunflower")
+  expect wanted_line(tab) == ["Wanted: sunflower"]
+  in_some_game(tab, () => {
+    tab.set_storage_full(false)
+    let_go_where(tab, (board, _) => {
+      tab.set_storage_full(worth_of(board, "sunflower") is not none)
+      worth_of(board, "sunflower") is not none
+    })
+  })
+
+  wait(5s)
+  expect wanted_line(tab) == ["Found: sunflower"] and counts_in_book(tab).size == 494
+  waste_shots(tab, 11)
+  tab.click("Next round")
+  expect wanted_line(tab).is_empty()
 }
