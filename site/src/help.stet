@@ -40,6 +40,13 @@ pub view Help(on.close) {
       "A gold dot marks a word that has a partner on the table, and that partner glows when you pick the word."
     </p>
     <p>
+      <b>"Wanted. "</b>
+      "Each round, and each daily attempt, names a compound that your word book lacks and that its pucks can make. "
+      "It's found once a person makes it, even if it doesn't last, and it scores like any other. "
+      "One is dealt in if need be, except to a daily table or a game with a seed in its address, which are the same for everyone. "
+      "A round that has none, as when your book is complete, plays as usual."
+    </p>
+    <p>
       <b>"Daily. "</b>
       "Each date has a table for one player, the same for everyone. You have eight shots, and score your compounds' points less Webster's, who starts with two and never shoots. "
       "Your first attempt to finish is that date's result, and later ones are practice. "

@@ -400,3 +400,9 @@ test "in a browser that won't save, the next round doesn't want what was just fo
   tab.click("Next round")
   expect wanted_line(tab).is_empty()
 }
+
+test "How to play explains it" {
+  tab = open_game()
+  tab.click("How to play")
+  expect tab.has_text(css("dialog"), "names a compound that your word book lacks")
+}
