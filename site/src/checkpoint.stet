@@ -40,6 +40,9 @@ pub fn Checkpoint.new(
 ) -> Checkpoint {
   claim result.begins_well(counts) and result.is_seed_shared == is_seed_shared
 
+  // Friends who share a seed are dealt the same, whatever their word books have.
+  claim if is_seed_shared { identical(result.contest, Contest(seed, (old lineup).size)) }
+
   contest = Contest(seed, lineup.size, lacking: to_deal_in(is_seed_shared, counts))
   Checkpoint { wanted: choose(contest.round.words(), counts), contest, lineup, is_seed_shared }
 }
@@ -65,6 +68,7 @@ pub fn Checkpoint.play(edit self, shot: Shot) -> List<Event> {
   claim @contest.round.shooter == (was.shooter + 1) % @lineup.size
   claim @lineup == old @lineup and @contest.seed == old @contest.seed
   claim @contest.round_number() == old @contest.round_number()
+    and @is_seed_shared == old @is_seed_shared
 
   // The same compound is wanted, and only a person's shot can find it.
   claim @wanted?.entry() == old @wanted?.entry()
@@ -99,6 +103,19 @@ pub fn Checkpoint.start_next_round(edit self, counts: Counts) {
   @contest.start_next_round(lacking: to_deal_in(@is_seed_shared, counts))
   @wanted = choose(@contest.round.words(), counts)
   @last_shot = ""
+}
+
+// Whatever is wanted, a shot does to the table, the owners and the scores just what it does in a
+// bare contest, which knows nothing of that. This is only here to be proved.
+pub fn wanting_changes_no_shot(take game: Checkpoint, shot: Shot) -> ProofOnly<Bool> {
+  require game.contest.round.stage == :aiming, game.contest.round.hand().has(shot.puck)
+  claim result
+
+  var bare = copy game.contest
+  _ = bare.slide(shot)
+  _ = bare.settle()
+  _ = game.play(shot)
+  proof_only(identical(game.contest, bare))
 }
 
 pub fn from_text(text: Str) -> Checkpoint? {

@@ -61,7 +61,12 @@ fn save_game() {
 fn first_game() -> Checkpoint {
   seed = address.seed()
   if @save.value is some(saved) and (seed is none or seed == saved.contest.seed) { return saved }
-  Checkpoint(preferences.lineup, seed else Random.below(seed_count), seed is not none, word_book.counts)
+  Checkpoint(
+    preferences.lineup,
+    seed else Random.below(seed_count),
+    seed is not none,
+    word_book.counts,
+  )
 }
 
 // Nothing else would bring back a deal that isn't in the address.
@@ -93,7 +98,10 @@ fn open_daily(asked: Str) {
 
 fn resume_game() {
   daily.close()
-  if @is_stand_in or @save.value is not none or address.seed() is not none { @latest = first_game() }
+  if @is_stand_in or @save.value is not none or address.seed() is not none {
+    @latest = first_game()
+  }
+
   show_latest()
 }
 

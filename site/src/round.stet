@@ -59,7 +59,12 @@ spec fn are_in_turn(hands: [List<Int>], next: Int) -> Bool {
   }
 }
 
-pub fn Round.new(edit rng: Rng, player_count: Int, first_seat: Int, including: Compound? = none) -> Round {
+pub fn Round.new(
+  edit rng: Rng,
+  player_count: Int,
+  first_seat: Int,
+  including: Compound? = none,
+) -> Round {
   claim if including is some(entry) { entry.is_among(result.words()) }
   claim result.stage == :aiming and result.shooter == first_seat
   claim result.idle_seats == 0
@@ -81,7 +86,8 @@ pub fn Round.new(edit rng: Rng, player_count: Int, first_seat: Int, including: C
     }
   }
 
-  Deal { couplings, opening, hands } = take deal.deal(edit rng, player_count, first_seat, including: including)
+  Deal { couplings, opening, hands } =
+    take deal.deal(edit rng, player_count, first_seat, including: including)
   var board = Board(couplings)
 
   // Each opening puck has a strip of the table to itself, so none is hidden or touches another.
@@ -95,6 +101,12 @@ pub fn Round.new(edit rng: Rng, player_count: Int, first_seat: Int, including: C
     prove opening.count_of(puck) <= 1
     prove not opening[..i].has(puck)
     board.place(puck, Vector { x: distances[i] + 50.0 * rng.float(), y: strip * (F64(i) + 0.5) })
+  }
+
+  prove every puck in 0..16 {
+    board.discs[puck] is not none or hands.any(hand => hand.has(puck))
+  } by {
+    is_in_a_hand(hands, puck)
   }
 
   proof says_the_same(hands, board.discs)
@@ -160,6 +172,10 @@ proof fn says_the_same(hands: [List<Int>], discs: [Disc?]) {
       discs.get(puck) is some(none) and deal.times_held(hands, puck) <= 1
     }
   }
+}
+
+proof fn is_in_a_hand(hands: [List<Int>], puck: Int) {
+  claim if deal.times_held(hands, puck) > 0 { hands.any(hand => hand.has(puck)) }
 }
 
 // No puck is held twice, so playing one takes just one from the hand.

@@ -58,7 +58,9 @@ fn rank(entry: Compound, words: [Text]) -> (Bool, Int) {
 
 pub spec fn is_formed(entry: Compound, words: [Text], events: [Event]) -> Bool {
   any event in events {
-    event is :coupled(bond, _) and words[bond.head] == entry.head and words[bond.tail] == entry.tail
+    event is :coupled(bond, _)
+      and words.get(bond.head) == entry.head
+      and words.get(bond.tail) == entry.tail
   }
 }
 
