@@ -96,11 +96,12 @@ These are proved, for every input. Each says where its proof stops.
 - **Turns.** The shooter doesn't change while pucks are sliding. The turn passes to the next seat once the table is still and swept, and a round ends exactly when every hand is then empty. Each round starts one seat further on, and a game is over exactly when its last round is.
 - **Scores.** A compound is worth the points of the zone that its clasp is in. A player's points for a round are the sum over their compounds, and their total is the sum over the rounds that have ended. The winners are exactly those whose total nobody beats, each named once.
 - **A saved game** is never in the middle of a shot, and has a player for each seat. Playing a shot on it takes just that puck from the shooter's hand and passes the turn by one seat, with the same players, seed and round number. Writing it and reading it back are only tested.
+- **The wanted compound** is an entry with both halves among its round's words, and the counts that the round began with hadn't counted it. A round or an attempt begins with none only if no entry would do, and a game that isn't marked as a seed's only if the book is complete. No shot changes which is wanted. It's found exactly once the events of a person's shot say that its halves coupled in that order. Whatever is wanted, a shot in a game leaves the same table, owners and scores. An attempt begins with its date's table, and a seed's game with its seed's first deal, whatever the book has. Keeping the book's counts under the right spellings and passing them in, marking a seed's game, its later deals, that wanting changes no shot on a daily table, and when the line changes, are only tested.
 - **Names.** The check that Start uses passes exactly when no two seats have the same name. What counts as the same is left to Stet's library. That this ignores case and spaces, that a blank name becomes a color, and that Start obeys the check, are only tested.
 - **A daily table** has 16 pucks, a hand of eight for the only player who shoots, and two compounds, both Webster's. Each word has a possible partner, and the claims on words, shots, hits and owners hold there too. The score is the sum over your compounds less the sum over Webster's. That the words differ, where the pucks lie, how often a word comes, and that the par shots score par, are only tested. Par's limits are in its type, and are checked at run time.
 - **A daily result.** Handing in a finished attempt makes it the date's result exactly if there's none, and changes no result that there is. An attempt's first shot alone decides whether it's on time. Given the days that have a result that was on time, the streak is exactly their unbroken run back from today, or from yesterday if today isn't one. An address is never accepted for a date after today, or for one before 2027 unless that's today. Finding those days, telling today's date, marking practice, and all saving and sharing between tabs, are only tested.
 
-A proof says nothing about a call that panics or never ends, and that the game does neither is only tested. The limits on a shot and on the number of players are in their types, and are checked at run time. Every time that a save is read, it's checked that each compound is an entry and is some player's, and that each puck has at most one partner, has a possible one, and is in one place at most. A save that fails isn't used.
+A proof says nothing about a call that panics or never ends, and that the game does neither is only tested. The limits on a shot and on the number of players are in their types, and are checked at run time. Every time that a save is read, it's checked that each compound is an entry and is some player's, and that each puck has at most one partner, has a possible one, and is in one place at most, and that a wanted compound is an entry with both halves in the round. A save that fails isn't used.
 
 The rest is only tested: how pucks move, the word list's shape, the computer, and all that the page shows, saves and does.
 
@@ -109,21 +110,22 @@ The rest is only tested: how pucks move, the word list's shape, the computer, an
 - Generated games check that each shot stops within five seconds, and that pucks end up inside the rails, without overlapping, and with no loose partners touching.
 - Generated games are written and read back after every shot, and have to match one that never was. A whole game on the page is reloaded during and after every shot, and has to match one in another browser.
 - Every daily table of 2027 is checked against the rules, and has its par shots played. How long a table takes to open was measured by hand in Chromium: over 2027 and 2028 it's about 0.1 s, and 0.3 s at most, or 0.8 s to load the page with a processor four times slower.
+- Each of the 495 compounds is tried as the only one that the book lacks, and has to be in a deal of 16 different words.
 - Page tests cover addresses with seeds and dates, midnight, time zones, a refused copy, two tabs, damaged saves and a browser that won't save.
 - Page tests play with the pointer, a finger, the sliders and the keys, and read back the scores and the drawing, for two players and for four.
-- The hands, the news, the sliders, the results, par's list, the notice and the dialogs are measured in windows from 360 by 640 and 568 by 320 up to 1920 by 1080.
+- The hands, the news, the wanted compound, the sliders, the results, par's list, the notice and the dialogs are measured in windows from 360 by 640 and 568 by 320 up to 1920 by 1080.
 
 Tests run the sound's code, but nobody has listened to it. The list was written by hand, and hasn't been checked against a dictionary.
 
 ## The files
 
-They're in site/src. Tests and styles sit beside the file that they're for, and fit.tests measures the whole page.
+They're in site/src. Tests and styles sit beside the file that they're for, fit.tests measures the whole page, and wanted_line.tests plays for a wanted compound.
 
 | Part | Files |
 |-|-|
 | Words and their rules | word_list, lexicon, couplings, deal |
 | Physics | vector, motion, layout, board, fair_play (what its claims allow, and the referee) |
-| Play | shot, round, contest, checkpoint (what's saved), players, planner (the computer), sling (a drag), forecast (the dotted line), report, wording |
+| Play | shot, round, contest, checkpoint (what's saved), wanted, players, planner (the computer), sling (a drag), forecast (the dotted line), report, wording |
 | The daily table | daily_deal, par (the search for it), puzzle (a date's table), attempt (what's saved), ledger (results and the streak) |
 | The page's state | game, daily, address, copier, dragging, keys, screen, preferences, sound |
 | The table's drawing | stage, surface, pucks, guide, effects |
