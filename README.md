@@ -85,23 +85,34 @@ And this is how it goes:
 
 ## What's proved, and what's only tested
 
-These are proved, for every input. Each says where its proof stops.
+These are proved, for every input:
 
-- **Words.** No coupling ever joins two words that aren't an entry, and no puck is ever in two couplings. Reading the list from its text is only tested.
+- **Words.** Two pucks couple only if their words are an entry, and no puck is ever in two couplings.
 - **The deal.** Each of a round's 16 pucks starts in just one place, four on the table and the rest in equal hands, and has a partner among the others. That no word comes twice, and that the opening pucks lie apart, is only tested.
-- **A shot** is accepted exactly when the round is waiting for one and the puck is in the shooter's hand. That puck leaves the hand for the table, at the shot's place and speed, and no other puck or hand changes. Working out that place and speed from the controls is only tested.
-- **A hit.** If two pucks close at 700 or more, just their couplings break, and otherwise none does. They then couple exactly if both are loose and their words are partners, with the faster one's word first if that's an entry. Every touching pair is found. That each is then given its hit is only tested, and so is the geometry of touching, speed and direction, which the claims share with the code.
-- **Owners.** A new compound is the shooter's, and forms only where its halves have just hit. An old one stays its owner's unless a puck hits it hard, or both halves go out of bounds. So a rail never breaks one. These claims take the hits from a step's list of events, where each real hit is proved to be recorded with its true speed. That the list has no false hit is only tested, and so are its splits and couplings, which the news and the word book use.
-- **Out of bounds.** A loose puck falls once its center reaches the end, and a compound once its clasp and either center have. Sweeping removes exactly the pucks whose centers are short of the red line, and their partners. No puck leaves the table unless the events say that it fell or was swept, and show it out of bounds, or a puck whose word it couples with. That those events are true, that the two were really coupled, and that sweeping waits for the table to be still, are only tested.
+- **A shot** is accepted exactly when the round is waiting for one and the puck is in the shooter's hand. That puck leaves the hand for the table, at the shot's place and speed, and no other puck or hand changes.
+- **A hit.** If two pucks close at 700 or more, just their couplings break, and otherwise none does. They then couple exactly if both are loose and their words are partners, with the faster one's word first if that's an entry. Every touching pair is found, but that each is then given its hit is only tested.
+- **Owners.** A new compound is the shooter's, and forms only where its halves have just hit. An old one stays its owner's unless a puck hits it hard, or it's removed because a half is out of bounds. So a rail never breaks one.
+- **Out of bounds.** A loose puck falls once its center reaches the end, and a compound once its clasp and either center have. Sweeping removes exactly the pucks whose centers are short of the red line, and their partners. No puck is lost unless it's out of bounds, or a puck that it could couple with is. That those two were really coupled, and that sweeping waits for the table to be still, are only tested.
 - **Turns.** The shooter doesn't change while pucks are sliding. The turn passes to the next seat once the table is still and swept, and a round ends exactly when every hand is then empty. Each round starts one seat further on, and a game is over exactly when its last round is.
-- **Scores.** A compound is worth the points of the zone that its clasp is in. A player's points for a round are the sum over their compounds, and their total is the sum over the rounds that have ended. The winners are exactly those whose total nobody beats, each named once.
-- **A saved game** is never in the middle of a shot, and has a player for each seat. Playing a shot on it takes just that puck from the shooter's hand and passes the turn by one seat, with the same players, seed and round number. Writing it and reading it back are only tested.
-- **The wanted compound** is an entry with both halves among its round's words, and the counts that the round began with hadn't counted it. A round or an attempt begins with none only if no entry would do, and a game that isn't marked as a seed's only if the book is complete. No shot changes which is wanted. It's found exactly once the events of a person's shot say that its halves coupled in that order. Whatever is wanted, a shot in a game leaves the same table, owners and scores. An attempt begins with its date's table, and a seed's game with its seed's first deal, whatever the book has. Keeping the book's counts under the right spellings and passing them in, marking a seed's game, its later deals, that wanting changes no shot on a daily table, and when the line changes, are only tested.
-- **Names.** The check that Start uses passes exactly when no two seats have the same name. What counts as the same is left to Stet's library. That this ignores case and spaces, that a blank name becomes a color, and that Start obeys the check, are only tested.
-- **A daily table** has 16 pucks, a hand of eight for the only player who shoots, and two compounds, both Webster's. Each word has a possible partner, and the claims on words, shots, hits and owners hold there too. The score is the sum over your compounds less the sum over Webster's. That the words differ, where the pucks lie, how often a word comes, and that the par shots score par, are only tested. Par's limits are in its type, and are checked at run time.
-- **A daily result.** Handing in a finished attempt makes it the date's result exactly if there's none, and changes no result that there is. An attempt's first shot alone decides whether it's on time. Given the days that have a result that was on time, the streak is exactly their unbroken run back from today, or from yesterday if today isn't one. An address is never accepted for a date after today, or for one before 2027 unless that's today. Finding those days, telling today's date, marking practice, and all saving and sharing between tabs, are only tested.
+- **Scores.** A compound is worth the points of the zone that its clasp is in. A player's points for a round are the sum over their compounds, and their total is the sum over the rounds that have ended. Starting the next round changes no total. The winners are exactly those whose total nobody beats, each named once. That a shot leaves earlier rounds' points alone is only tested.
+- **A saved game** is never in the middle of a shot, and has a player for each seat. Playing a shot on it takes just that puck from the shooter's hand and passes the turn by one seat, with the same players, seed and round number.
+- **The wanted compound** is an entry that the word book hadn't counted when the round began, and both of its halves are in that round. A round or an attempt names none only if it has no such entry. No shot changes which is wanted, and it's found exactly when a person's shot has coupled its halves in that order. Whatever is wanted, a shot in a game leaves the same table, owners and scores. That this last rule holds on a daily table is only tested.
+- **Dealing one in.** Every round of a game names a wanted compound unless the book is complete, or the game came from a seed in the address or from an older save. The book never changes a daily table or a seed's first deal. Telling which games those are, and that the book doesn't change a seed's later deals, are only tested.
+- **Names.** The check that Start uses passes exactly when no two seats have the same name. That it ignores case and spaces at either end, and that a blank name becomes a color, are only tested.
+- **A daily table** is dealt with 16 words that each have a partner among the others, a hand of eight for the only player who shoots, and two compounds, both Webster's. The rules above for words, shots, hits and owners hold there too. The score is the sum over your compounds less the sum over Webster's. That the four loose pucks are on the table, where the pucks lie, that the words differ, how often a word comes, and that the par shots score par, are only tested.
+- **A daily result.** A finished attempt becomes its date's result exactly if there's none yet, and changes no other result. Copying the attempt's score and its timing into that result, and marking later attempts as practice, are only tested.
+- **The streak.** An attempt's first shot alone decides whether it was begun on the day. Given the dates whose result was begun on the day, the streak is exactly their unbroken run back from today, or from yesterday if today isn't one. Finding those dates is only tested.
+- **Dates.** No address opens a table for a date after today, or for one before 2027 unless that's today. That each date in between opens its own table is only tested.
 
-A proof says nothing about a call that panics or never ends, and that the game does neither is only tested. The limits on a shot and on the number of players are in their types, and are checked at run time. Every time that a save is read, it's checked that each compound is an entry and is some player's, and that each puck has at most one partner, has a possible one, and is in one place at most, and that a wanted compound is an entry with both halves in the round. A save that fails isn't used.
+Several of those proofs stop at the same places, beyond which things are only tested:
+
+- **What the page gives the rules, and does with their answers.** That's reading the word list, turning the controls into a shot, keeping the word book's counts, telling today's date, obeying the check on names, and when the wanted line changes.
+- **Saving.** No proof covers writing a save, reading it back or sharing it between tabs, or which game is shown after a reload, Back or Forward.
+- **Geometry.** The proofs use the game's own sums for touching, speed and direction, so they wouldn't notice a mistake in those.
+- **The record of a shot.** As a shot plays, the game lists each hit, split, coupling and lost puck. The rules for owners, for lost pucks and for finding the wanted compound trust that list, as do the news and the word book. It's proved to have every hit that's given, with its true speed, and every lost puck. That it has nothing false, and that its splits and couplings are right, are only tested.
+- **Panics and hangs.** A proof says nothing about a call that panics or never ends.
+
+The limits on a shot, on the number of players and on par are checked as the page runs. So is every save as it's read: each compound must be an entry and some player's, each puck must have at most one partner, have a possible one and be in one place at most, and a wanted compound must be an entry with both halves in the round. A save that fails isn't used.
 
 The rest is only tested: how pucks move, the word list's shape, the computer, and all that the page shows, saves and does.
 
