@@ -58,3 +58,32 @@ These look deliberate. Each was seen.
 - Full storage, storage that fills and is then freed, and two tabs counting in one word book.
 
 No other browser was tried, so it's still unknown whether a date's table and par are the same in all of them.
+
+## 2027-01-09, a second review, at 7497a12
+
+No new bug. The code hasn't changed since the review above, so its two bugs are still open. This one looked where that one didn't, in Chromium, in the site from `stet release`. Touch was emulated, and no real phone or other browser was tried.
+
+### For the owner to decide
+
+Each was seen, and none breaks a rule in README.md.
+
+- **On a phone, a touch that wasn't meant as a shot can play one.** It can't be taken back, and on a daily table it counts toward the date's result.
+  - A tap behind the red line that slips backward plays the puck so softly that it's lost. On the table of 2027-01-09 that took a slip of 5 pixels at 568 by 320, 7 at 360 by 640, and 10 at 390 by 844. The news was "You slid arm. Short of the red line: arm."
+  - Spreading two fingers on the table, as if to zoom, plays a shot if the first finger moves toward the players' end. Nothing zooms.
+  - At 844 by 390, where the sliders are a scroll away, a swipe up the table that drifted 9 pixels left played a shot, and didn't scroll.
+- **Just opening a seed's address can replace the saved game.** Start a game with the computer in the first seat, play two turns, and open `?seed=7`. Two seconds later the computer had shot and the saved game was gone, with nothing touched and no warning. README.md says that the first shot replaces the save, but here nobody chose to play it.
+- **A compound that's dealt in may be the wrong way round to make.** With only houseboat lacking, 11 of 20 new games put house on the table and boat in the first hand. Sliding boat into house made boathouse, and houseboat was still wanted. That's the ticket's case 5, but the deal chose it, and How to play doesn't say that the faster word leads. Fourteen entries have both orders listed.
+- **A player's card can hide some of their compounds.** With four players at 1024 by 768, a card that had windfall, landmark and uptown showed only the first and most of the second. The list scrolls, but has no scroll bar. The points were right.
+
+### What else was tried, with no bug found
+
+- Saves that were really written by the builds at 57145f8 and 6cf5fe8: in the middle and at the end of a round, from a seed, and from 6cf5fe8 a daily attempt, both begun and finished. Each loaded as it was, with its word book.
+- About 6,800 random actions by mouse, finger and keys, with double clicks, turning the window, and leaving in the middle of a pull. Nothing panicked, no result or count was lost, and no saved game went backward. In 125 reloads between shots, the page came back the same. Back was used only within one page, to keep clear of bug 1.
+- The hint against what the shot then did, for 96,000 generated shots on tables in play. They always agreed.
+- A touch screen's larger text and buttons, in the dialogs and the results at 360 by 640 and 568 by 320, and for the wanted line in ten windows. On a phone that's on its side, that line just meets the top of the cards, and can be read whole. Forced colors and reduced motion were looked at too.
+- Six time zones from UTC-12 to UTC+14, zones that the browser doesn't know, a change of zone with the page open, and seven locales, including Arabic, Persian and Thai.
+- Storage that's blocked outright, storage that's cleared with the page open, and a restart of the browser. A page that Back brings up again has the newest word book and streak, so bug 1 doesn't harm those.
+- The word book's search, its sorting and all 495 rows, removing a middle seat in New game, the keys after each way of shooting, and addresses with fragments or other parameters.
+- Six games in a row between four computers, which left the heap under 5 MB. With a processor six times slower, a shot and the sharp computer's answer took about seven seconds together.
+
+The built script has no call of the browser's own sine, cosine or arctangent, which are the likeliest things to make a date's table or par differ between browsers.
