@@ -62,4 +62,69 @@ const tests = {
   },
 }
 
-await runTests(tests, { lineup: JSON.stringify([{ name: "Red" }, { name: "Blue" }]), sound: "false" })
+// Everything that tells one game, or one moment of it, from another.
+const view = tab =>
+  tab.texts(".round, .wanted, .player, .news, .results, .hand, #table .puck:not(.lost *)")
+
+// A new tab at the same address shows what a reload would, and leaves this one as it is.
+async function travel(tab, steps) {
+  const saved = await tab.stored()
+  const wasKeptAlive = await tab.go(steps)
+  const [shown, stored] = [await view(tab), await tab.stored()]
+  assert.deepEqual(stored, { ...stored, ...saved }, "something that was saved has changed")
+
+  const fresh = await tab.openAnother()
+  await fresh.enter(await tab.address())
+  assert.deepEqual(shown, await view(fresh))
+  await fresh.close()
+  return wasKeptAlive
+}
+
+const addresses = ["/", "/?seed=7", "/?seed=8", "/?daily=2027-01-02", "/?daily=2027-01-03"]
+
+// Plays a little at several addresses, and then goes to and fro among them, still playing.
+async function wander(tab, seed) {
+  const trail = []
+  let state = seed, keptPages = 0
+
+  function pick(choices) {
+    state = state * 48271 % 2147483647
+    trail.push(choices[state % choices.length])
+    return trail.at(-1)
+  }
+
+  async function play() {
+    const isDaily = (await tab.address()).includes("daily")
+    const across = isDaily ? "Back to game" : "Daily"
+    for (const step of pick([[], ["Slide"], ["Slide"], [across, "Slide"]])) {
+      if (step != "Slide") await tab.press(step)
+      else if ((await hand(tab)).length > 0) await wasteShots(tab, 1)
+    }
+  }
+
+  try {
+    await tab.enter("/")
+    for (let visit = 0; visit < 4; visit++) {
+      const here = await tab.address()
+      await tab.enter(pick(addresses.filter(address => address != here)))
+      await play()
+    }
+
+    for (let move = 0; move < 8; move++) {
+      const history = await tab.history()
+      keptPages += await travel(tab, pick([-1, -1, -1, 1].filter(steps => history.has(steps))))
+      await play()
+    }
+  } catch (error) {
+    throw Error(`after ${JSON.stringify(trail)}\n${error.message}`)
+  }
+
+  assert(keptPages > 0, "no page was kept alive")
+}
+
+for (const seed of [1, 2, 3, 4]) {
+  tests[`Back and Forward show what a reload would, on walk ${seed}`] = tab => wander(tab, seed)
+}
+
+const lineup = JSON.stringify([{ name: "Red" }, { name: "Blue" }])
+await runTests(tests, { lineup, sound: "false" })
