@@ -4,10 +4,10 @@ Slide word pucks down a table. When *sun* touches *flower* they couple, and slid
 
 It's a web page of HTML and SVG, written in Stet. Stet's pages are experimental, and this one has been tried only in Chromium.
 
-    stet run --watch    # serves it at http://127.0.0.1:8080
-    stet test           # runs the tests, some of them in Chromium
-    stet prove          # proves the claims
-    stet release        # writes the site to site/dist
+    stet run --watch       # serves it at http://127.0.0.1:8080
+    stet test --scripts    # runs the tests, some of them in Chromium
+    stet prove             # proves the claims
+    stet release           # writes the site to site/dist
 
 ## An open question
 
@@ -43,6 +43,7 @@ The game, the players, the word book's counts and the two switches are saved in 
 
 - A reload, or a later visit, goes on with the saved game, and later rounds deal what they would have dealt with the same word book. The aim isn't kept, and a computer that was lining up chooses afresh.
 - A reload never undoes a shot, plays one twice, or changes how one ends. A shot counts once it's let go, in the word book too, so a reload while pucks are sliding shows the table as they end up.
+- While saving works, the browser's Back and Forward show what a reload of that address would, and never undo a saved shot.
 - Start and Play again replace the saved game at once, and take any seed out of the address.
 - An address such as `?seed=7` fixes a game's deals, whatever the word book has. It goes on with the saved game if that began from the same seed. Otherwise it starts that seed's game, which replaces the saved one only at its first shot.
 - Two tabs each play on undisturbed. The one that last played a shot or started a round has the save.
@@ -123,6 +124,7 @@ The rest is only tested: how pucks move, the word list's shape, the computer, an
 - Every daily table of 2027 is checked against the rules, and has its par shots played. How long a table takes to open was measured by hand in Chromium: over 2027 and 2028 it's about 0.1 s, and 0.3 s at most, or 0.8 s to load the page with a processor four times slower.
 - Each of the 495 compounds is tried as the only one that the book lacks, and has to be in a deal of 16 different words.
 - Page tests cover addresses with seeds and dates, midnight, time zones, a refused copy, two tabs, damaged saves and a browser that won't save.
+- Plain Chromium keeps a page alive once it's been left, and the page tests' browser doesn't. So test/history.mjs drives Chromium itself, Back and Forward among games and daily tables, and each stop has to match a new tab.
 - Page tests play with the pointer, a finger, the sliders and the keys, and read back the scores and the drawing, for two players and for four.
 - The hands, the news, the wanted compound, the sliders, the results, par's list, the notice and the dialogs are measured in windows from 360 by 640 and 568 by 320 up to 1920 by 1080.
 

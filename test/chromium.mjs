@@ -82,7 +82,7 @@ class Tab {
 
   // Takes a step that leads to some entry of the history, and waits until the page is drawn there.
   async move(step) {
-    const place = () => `${navigation.currentEntry?.id} ${performance.timeOrigin}`
+    const place = () => `${navigation.currentEntry?.key} ${performance.timeOrigin}`
     const left = await this.run(place)
     await this.run(() => {
       window.wasLeft = false

@@ -60,7 +60,9 @@ pub fn today() -> Date {
 pub fn open(date: Date, is_in_place_of_another: Bool) {
   close()
   puzzle = Puzzle(date)
-  attempt = @unsaved_attempts.get(date) else (saved_attempt(puzzle) else first_attempt(puzzle))
+
+  // A failure to save drops the older save, so any that's there is the later of the two.
+  attempt = saved_attempt(puzzle) else (@unsaved_attempts.get(date) else first_attempt(puzzle))
   @sitting = Sitting { puzzle, attempt }
   @was_date_refused = is_in_place_of_another
   read_results()

@@ -174,6 +174,18 @@ test "in a browser that won't save, the table and the game both play on until a 
   expect hand_of(tab).size == 8
 }
 
+test "Back shows an attempt's saved shots, and not an earlier one that couldn't be saved" {
+  set_time_limit(120s)
+  tab = open_daily()
+  tab.set_storage_full(true)
+  waste_shots(tab, 1)
+  tab.click("Back to game")
+  tab.set_storage_full(false)
+  waste_shots(open_tab("/?daily=2027-03-01"), 3)
+  tab.back()
+  expect hand_of(tab).size == 5
+}
+
 // February 28 opens with Webster's milkweed and goldfield, which are worth 2 each.
 test "a compound of Webster's is still his after a gentle push, and yours if it splits and rejoins" {
   set_time_limit(120s)

@@ -20,8 +20,8 @@ const seed_count = 1_000_000_000
 const save_key = "game"
 const step_ms = 1000.0 / F64(motion.steps_per_second)
 
-// This is read only as the page opens or leaves a daily table, so that a game in another tab
-// doesn't disturb this one.
+// This is read only as the page opens, comes back or leaves a daily table, so that a game in
+// another tab doesn't disturb this one.
 live save = storage.slot<Checkpoint?>(save_key, none, from_text: read_save, shows_notice: false)
 
 // A shot is played to its end here as soon as it's let go, and saved. The contest, which is what
@@ -81,6 +81,18 @@ task follow_address {
   restart on router.url
 
   if address.daily() is some(asked) { open_daily(asked) } else if daily.is_open { resume_game() }
+}
+
+// A browser may keep a page alive once it's been left, and bring it up again at Back or Forward,
+// after the game has gone on without it.
+task follow_return {
+  loop {
+    await Window.wait_for(["pagehide"])
+    await Window.wait_for(["pageshow"])
+    @save.read_again()
+    daily.close()
+    if address.daily() is some(asked) { open_daily(asked) } else { resume_game() }
+  }
 }
 
 fn open_daily(asked: Str) {
