@@ -18,6 +18,10 @@ async function wasteShots(tab, count) {
 
 const hand = tab => tab.texts(".hand button")
 
+// Everything that tells one game, or one moment of it, from another.
+const view = tab =>
+  tab.texts(".round, .wanted, .player, .news, .results, .hand, #table .puck:not(.lost *)")
+
 async function progress(tab) {
   const held = (await tab.texts(".held")).flatMap(words => words.match(/\w+/g) ?? [])
   return `${await tab.texts(".round")}, ${12 - held.length} in`
@@ -60,11 +64,20 @@ const tests = {
     assert(await tab.go(-1), "the first page wasn't kept alive")
     assert.deepEqual(await hand(tab), ["out", "play", "sail", "stone"])
   },
-}
 
-// Everything that tells one game, or one moment of it, from another.
-const view = tab =>
-  tab.texts(".round, .wanted, .player, .news, .results, .hand, #table .puck:not(.lost *)")
+  async "jumping forward from a seed's address to the plain one shows the saved game"(tab) {
+    await tab.enter("/")
+    await wasteShots(tab, 3)
+    const saved = await view(tab)
+    await tab.enter("/?seed=7")
+    await tab.press("Daily")
+    await tab.press("Back to game")
+    for (const steps of [-1, -1, 2]) await tab.go(steps)
+    assert.equal(await tab.address(), "/")
+    assert.equal(await progress(tab), "Round 1 of 4, 3 in")
+    assert.deepEqual(await view(tab), saved)
+  },
+}
 
 // A new tab at the same address shows what a reload would, and leaves this one as it is.
 async function travel(tab, steps) {

@@ -1,15 +1,11 @@
 // What's kept through a reload, an address with a seed, a second tab and a browser that won't save.
 import test_tabs { BrowserTab, becomes_true, css, open_tab, wait }
 import ./helpers {
-  compounds_of, counts_in_book, line_up, make_seahorse, open_game, open_seed, play, shooter,
-  view_of, waste_shots,
+  compounds_of, counts_in_book, line_up, make_seahorse, open_game, open_seed, play, pucks_held,
+  shooter, view_of, waste_shots,
 }
 
 with test_tabs
-
-fn pucks_held(tab: BrowserTab) -> Int {
-  tab.texts(css(".held")).sum(held => held.split_text(" · ").list().size)
-}
 
 // Aims each puck straight at one that's on the table.
 fn let_go(tab: BrowserTab, turn: Int) {

@@ -137,6 +137,10 @@ pub fn wanted_line(tab: BrowserTab) -> List<Text> { tab.texts(css(".wanted")) }
 
 pub fn hand_of(tab: BrowserTab) -> List<Text> { tab.texts(css(".hand button")) }
 
+pub fn pucks_held(tab: BrowserTab) -> Int {
+  tab.texts(css(".held")).sum(held => held.split_text(" · ").list().size)
+}
+
 // A test's clock starts on 2027-03-01, just after 09:00 UTC. That day's table has a par of 20, and
 // Webster has underdog for 3 and buttercup for 2.
 pub fn open_daily(browser: Str = "tab") -> BrowserTab {

@@ -1,0 +1,44 @@
+// Which game each address shows. test/history.mjs has what only plain Chromium can show.
+import test_tabs { BrowserTab, css, open_tab }
+import ./helpers { hand_of, open_seed, pucks_held, start_game, view_of, waste_shots }
+
+with test_tabs
+
+test "Back to a seed's address shows its game, and Forward the one that was started since" {
+  set_time_limit(120s)
+  tab = open_seed(7)
+  opening = view_of(tab)
+  tab.click("Daily")
+  start_game(tab)
+  waste_shots(tab, 3)
+  started = view_of(tab)
+
+  tab.back()
+  expect tab.address() == "/?seed=7" and view_of(tab) == opening and pucks_held(tab) == 12
+  expect hand_of(tab) == ["boat", "house", "pack", "rest", "time", "water"]
+  if each(true, false) { tab.reload() }
+  expect view_of(tab) == opening
+  tab.forward()
+  expect tab.address() == "/" and view_of(tab) == started and pucks_held(tab) == 9
+}
+
+test "with no game saved, the plain address starts its own, and not a seed's that hadn't begun" {
+  set_time_limit(120s)
+  tab = open_seed(7)
+  sevens_hand = hand_of(tab)
+  tab.click("Daily")
+  tab.click("Back to game")
+  expect hand_of(tab) != sevens_hand and view_of(open_tab("/")) == view_of(tab)
+}
+
+test "Back between two entries of one address shows the save, as a reload would" {
+  set_time_limit(120s)
+  tab = open_seed(7)
+  start_game(tab)
+  tab.click("Daily")
+  start_game(tab)
+  other = open_tab("/")
+  waste_shots(other, 2)
+  tab.back()
+  expect tab.address() == "/" and view_of(tab) == view_of(other)
+}
