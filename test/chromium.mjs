@@ -149,7 +149,7 @@ export async function runTests(tests, stored) {
     process.env.CHROME ?? process.env.CHROME_PATH ?? "chromium",
     [
       "--headless", "--no-sandbox", "--disable-gpu", "--disable-background-networking",
-      "--window-size=1280,800", "--remote-debugging-pipe", `--user-data-dir=${profile}`,
+      "--window-size=800,600", "--remote-debugging-pipe", `--user-data-dir=${profile}`,
     ],
     { stdio: ["ignore", "ignore", "ignore", "pipe", "pipe"] },
   )

@@ -106,26 +106,30 @@ async function wander(tab, seed) {
     return trail.at(-1)
   }
 
+  // These move to another address without loading a page.
+  async function pressButtons() {
+    const labels = (await tab.address()).includes("daily")
+      ? pick([["Back to game"], ["New game", "Start"]])
+      : ["Daily", ...pick([[], ["Back to game"], ["New game", "Start"]])]
+    for (const label of labels) await tab.press(label)
+  }
+
   async function play() {
-    const isDaily = (await tab.address()).includes("daily")
-    const across = isDaily ? "Back to game" : "Daily"
-    for (const step of pick([[], ["Slide"], ["Slide"], [across, "Slide"]])) {
-      if (step != "Slide") await tab.press(step)
-      else if ((await hand(tab)).length > 0) await wasteShots(tab, 1)
-    }
+    if (pick([0, 1, 1]) == 1 && (await hand(tab)).length > 0) await wasteShots(tab, 1)
   }
 
   try {
-    await tab.enter("/")
     for (let visit = 0; visit < 4; visit++) {
       const here = await tab.address()
       await tab.enter(pick(addresses.filter(address => address != here)))
+      if (pick([true, false])) await pressButtons()
       await play()
     }
 
     for (let move = 0; move < 8; move++) {
       const history = await tab.history()
-      keptPages += await travel(tab, pick([-1, -1, -1, 1].filter(steps => history.has(steps))))
+      const steps = pick([-2, -1, -1, -1, 1, 2].filter(steps => history.has(steps)))
+      keptPages += await travel(tab, steps)
       await play()
     }
   } catch (error) {
@@ -135,7 +139,7 @@ async function wander(tab, seed) {
   assert(keptPages > 0, "no page was kept alive")
 }
 
-for (const seed of [1, 2, 3, 4]) {
+for (const seed of [3, 4, 7, 9]) {
   tests[`Back and Forward show what a reload would, on walk ${seed}`] = tab => wander(tab, seed)
 }
 
