@@ -43,7 +43,7 @@ The game, the players, the word book's counts and the two switches are saved in 
 
 - A reload, or a later visit, goes on with the saved game, and later rounds deal what they would have dealt with the same word book. The aim isn't kept, and a computer that was lining up chooses afresh.
 - A reload never undoes a shot, plays one twice, or changes how one ends. A shot counts once it's let go, in the word book too, so a reload while pucks are sliding shows the table as they end up.
-- While saving works, the browser's Back and Forward show what a reload of that address would, and never undo a saved shot.
+- Each address shows its own game. While saving works, the browser's Back and Forward show what a reload of that address would, and never undo a saved shot.
 - Start and Play again replace the saved game at once, and take any seed out of the address.
 - An address such as `?seed=7` fixes a game's deals, whatever the word book has. It goes on with the saved game if that began from the same seed. Otherwise it starts that seed's game, which replaces the saved one only at its first shot.
 - Two tabs each play on undisturbed. The one that last played a shot or started a round has the save.

@@ -42,3 +42,30 @@ test "Back between two entries of one address shows the save, as a reload would"
   tab.back()
   expect tab.address() == "/" and view_of(tab) == view_of(other)
 }
+
+test "the game waits behind a daily table even if another tab's failure has dropped its save" {
+  set_time_limit(120s)
+  tab = open_seed(7)
+  waste_shots(tab, 2)
+  played = view_of(tab)
+  tab.click("Daily")
+  tab.store(:local, "game", none)
+  if each(true, false) { tab.back() } else { tab.click("Back to game") }
+  expect view_of(tab) == played
+  tab.reload()
+  expect view_of(tab) == played
+}
+
+test "in a browser that won't save, Back and Forward keep the game that was being played" {
+  set_time_limit(120s)
+  tab = open_seed(7)
+  tab.set_storage_full(true)
+  tab.click("Daily")
+  start_game(tab)
+  waste_shots(tab, 3)
+  started = view_of(tab)
+  tab.back()
+  expect pucks_held(tab) == 12
+  tab.forward()
+  expect view_of(tab) == started
+}

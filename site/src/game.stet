@@ -1,5 +1,4 @@
 // The game or the daily table that's being played on this page, and the shot that's being lined up.
-import router
 import storage
 import ./address
 import ./board { Event }
@@ -20,17 +19,16 @@ const seed_count = 1_000_000_000
 const save_key = "game"
 const step_ms = 1000.0 / F64(motion.steps_per_second)
 
-// This is read only as the page opens, comes back or leaves a daily table, so that a game in
-// another tab doesn't disturb this one.
+// This is read only as the page comes to an address, so that a game in another tab doesn't disturb
+// this one.
 live save = storage.slot<Checkpoint?>(save_key, none, from_text: read_save, shows_notice: false)
+
+// The game that this page last read or tried to save, which goes on even if the save has gone.
+var own_game = @save.value
 
 // A shot is played to its end here as soon as it's let go, and saved. The contest, which is what
 // the page draws, then catches up a step at a time.
-var latest = first_game()
-
-// A page that opens at a daily table, with no save, has a game only to fill this place. It's dealt
-// again when it's first shown, since the word book may have changed by then.
-var is_stand_in = address.daily() is not none and @save.value is none
+var latest = game_for_address()
 
 pub var contest = @latest.contest
 var daily_round: Round? = none  // This catches up with a daily attempt in the same way.
@@ -52,15 +50,16 @@ pub live can_aim = @stage == :aiming and @player.control == :person
 fn read_save(text: Str) -> Checkpoint?? { some(some(try checkpoint.from_text(text))) }
 
 fn save_game() {
+  @own_game = @latest
   @save.set(@latest)
 
   // A reload that found the older save would undo the shots since then.
   if @save.has_failed { _ = Storage.set(:local, save_key, none) }
 }
 
-fn first_game() -> Checkpoint {
+fn game_for_address() -> Checkpoint {
   seed = address.seed()
-  if @save.value is some(saved) and (seed is none or seed == saved.contest.seed) { return saved }
+  if @own_game is some(own) and (seed is none or seed == own.contest.seed) { return own }
   Checkpoint(
     preferences.lineup,
     seed else Random.below(seed_count),
@@ -69,40 +68,26 @@ fn first_game() -> Checkpoint {
   )
 }
 
-// Nothing else would bring back a deal that isn't in the address.
-task save_first_game {
-  run while not daily.is_open
-
-  if @save.value is none and address.seed() is none and address.daily() is none { save_game() }
-}
-
-// Daily, Back to game, and the browser's own Back and Forward change only the address.
+// Daily, Back to game, and the browser's own Back and Forward change only the address. However the
+// page comes to one, it shows what loading it would.
 task follow_address {
-  restart on router.url
+  restart on address.moves
 
-  if address.daily() is some(asked) { open_daily(asked) } else if daily.is_open { resume_game() }
-}
-
-// A browser may keep a page alive once it's been left, and bring it up again at Back or Forward,
-// after the game has gone on without it.
-task follow_return {
-  loop {
-    await Window.wait_for(["pagehide"])
-    await Window.wait_for(["pageshow"])
+  if address.moves > 0 {
     @save.read_again()
-    daily.close()
-    if address.daily() is some(asked) { open_daily(asked) } else { resume_game() }
+    if @save.value is some(saved) { @own_game = saved }
+    @latest = game_for_address()
   }
+
+  if address.daily() is some(asked) { open_daily(asked) } else { resume_game() }
+  show_latest()
 }
 
 fn open_daily(asked: Str) {
   today = daily.today()
   found = puzzle.date_for(asked, today)
   date = found else today
-  if daily.sitting?.puzzle.date != date {
-    daily.open(date, is_in_place_of_another: found is none)
-    show_latest()
-  }
+  daily.open(date, is_in_place_of_another: found is none)
 
   // Otherwise a reload after midnight would open another table.
   if found is none { address.correct_to_table(date) }
@@ -110,12 +95,12 @@ fn open_daily(asked: Str) {
 
 fn resume_game() {
   daily.close()
-  if @is_stand_in or @save.value is not none or address.seed() is not none {
-    @latest = first_game()
-  }
 
-  show_latest()
+  // Nothing else would bring back a deal that isn't in the address, or the shots of one that is.
+  if @save.value is none and (address.seed() is none or is_own_game()) { save_game() }
 }
+
+fn is_own_game() -> Bool { @own_game?.contest.seed == @latest.contest.seed }
 
 fn first_try(waiting: Round) -> Shot { Shot { puck: waiting.hand().first() else 0 } }
 
@@ -155,7 +140,6 @@ fn begin_round() {
 
 fn show_latest() {
   @tables_shown += 1
-  if not daily.is_open { @is_stand_in = false }
   @contest = @latest.contest
   @daily_round = daily.latest?.round
   ready_next_shot()
