@@ -1,6 +1,8 @@
 // Which game each address shows. test/history.mjs has what only plain Chromium can show.
-import test_tabs { BrowserTab, css, open_tab }
-import ./helpers { hand_of, open_seed, pucks_held, start_game, view_of, waste_shots }
+import json
+import test_tabs { BrowserTab, becomes_true, css, open_tab, wait }
+import ./helpers { hand_of, open_game, open_seed, pucks_held, start_game, view_of, waste_shots }
+import ./players { Control, Player, seat_colors }
 
 with test_tabs
 
@@ -68,4 +70,64 @@ test "in a browser that won't save, Back and Forward keep the game that was bein
   expect pucks_held(tab) == 12
   tab.forward()
   expect view_of(tab) == started
+}
+
+// Opens the plain address with nothing saved but the players.
+fn open_with(controls: [Control]) -> BrowserTab {
+  lineup = List.filled_by(controls.size, seat => {
+    Player { name: seat_colors[seat], control: controls[seat] }
+  })
+
+  tab = open_game()
+  tab.store(:local, "lineup", json.encode(lineup))
+  tab.store(:local, "game", none)
+  tab.visit("/")
+  tab
+}
+
+fn wait_for_a_person(tab: BrowserTab) { expect becomes_true(30s, () => tab.is_enabled("Slide")) }
+
+test "the computer's shot doesn't save a seed's game, and a person's does" {
+  set_time_limit(120s)
+  tab = open_with([:easy, :person])
+  wait_for_a_person(tab)
+  waste_shots(tab, 1)
+  wait_for_a_person(tab)
+  first = view_of(tab)
+
+  tab.visit("/?seed=7")
+  wait_for_a_person(tab)
+  expect pucks_held(tab) == 11
+  tab.reload()
+  expect pucks_held(tab) == 12
+  wait_for_a_person(tab)
+  tab.visit("/")
+  expect view_of(tab) == first and pucks_held(tab) == 9
+
+  tab.visit("/?seed=7")
+  wait_for_a_person(tab)
+  waste_shots(tab, 1)
+  tab.visit("/")
+  expect tab.texts(css(".seat-1 .held")) == ["bed · man · out · up · work"]
+    and pucks_held(tab) == 10
+
+  // From then on the computer's shots are saved too.
+  tab.visit("/?seed=7")
+  wait_for_a_person(tab)
+  tab.reload()
+  expect pucks_held(tab) == 9
+}
+
+test "a seed's game between computers is first saved at Next round" {
+  set_time_limit(120s)
+  tab = open_with([:easy, :easy])
+  saved = tab.stored(:local, "game")
+  tab.visit("/?seed=7")
+  expect becomes_true(120s, () => tab.is_visible("Next round"))
+  expect tab.stored(:local, "game") == saved
+
+  tab.click("Next round")
+  expect becomes_true(10s, () => pucks_held(tab) == 11)
+  tab.visit("/")
+  expect tab.is_visible("Round 2 of 4") and pucks_held(tab) == 11
 }
