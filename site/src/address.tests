@@ -1,6 +1,7 @@
 // Which game each address shows. test/history.mjs has what only plain Chromium can show.
 import json
 import test_tabs { BrowserTab, becomes_true, css, open_tab, wait }
+import ./checkpoint { Checkpoint }
 import ./helpers { hand_of, open_game, open_seed, pucks_held, start_game, view_of, waste_shots }
 import ./players { Control, Player, seat_colors }
 
@@ -130,4 +131,52 @@ test "a seed's game between computers is first saved at Next round" {
   expect becomes_true(10s, () => pucks_held(tab) == 11)
   tab.visit("/")
   expect tab.is_visible("Round 2 of 4") and pucks_held(tab) == 11
+}
+
+type Seat = person | computer
+type Seats = List<Seat> where 2 <= it.size <= 3
+type Step = enter_plain | enter_seven | enter_eight | reload | leave_and_return | play
+type Steps = List<Step> where 3 <= it.size <= 6
+
+fn saved_game(tab: BrowserTab) -> Checkpoint {
+  checkpoint.from_text(tab.stored(:local, "game") else "") else panic("there's no save")
+}
+
+fn shows(tab: BrowserTab, game: Checkpoint) -> Bool {
+  round = game.contest.round
+  tab.texts(css(".held"))
+    == round.hands.map(hand => hand.map(puck => round.board.word(puck)).join(" · "))
+}
+
+// Each step is followed by time for the computer to shoot.
+test "only a person's play replaces the saved game, which then keeps every shot" (
+  seats: Seats,
+  steps: Steps,
+) {
+  set_time_limit(120s)
+  tab = open_with(seats.map(seat => if seat == :person { Control.person } else { :easy }))
+  var seed = saved_game(tab).contest.seed
+  for step in steps {
+    match step {
+      :enter_plain => tab.visit("/")
+      :enter_seven => tab.visit("/?seed=7")
+      :enter_eight => tab.visit("/?seed=8")
+      :reload => tab.reload()
+      :leave_and_return => {
+        tab.visit("/?seed=9")
+        wait(3s)
+        tab.back()
+      }
+      :play => if tab.is_enabled("Slide") {
+        waste_shots(tab, 1)
+        seed = tab.address().strip_prefix("/?seed=")?.to_int() else seed
+      }
+    }
+
+    wait(3s)
+    expect saved_game(tab).contest.seed == seed
+    if tab.address() == "/" or tab.address() == "/?seed={seed}" {
+      expect shows(tab, saved_game(tab))
+    }
+  }
 }
