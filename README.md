@@ -42,10 +42,11 @@ Where the brief is silent, these were decided:
 The game, the players, the word book's counts and the two switches are saved in the browser:
 
 - A reload, or a later visit, goes on with the saved game, and later rounds deal what they would have dealt with the same word book. The aim isn't kept, and a computer that was lining up chooses afresh.
-- A reload never undoes a shot, plays one twice, or changes how one ends. A shot counts once it's let go, in the word book too, so a reload while pucks are sliding shows the table as they end up.
+- A reload never undoes a shot, plays one twice, or changes how one ends. A shot counts once it's let go, in the word book too, so a reload while pucks are sliding shows the table as they end up. The one exception is a seed's game that isn't saved yet.
 - Each address shows its own game. While saving works, the browser's Back and Forward show what a reload of that address would, and never undo a saved shot.
 - Start and Play again replace the saved game at once, and take any seed out of the address.
-- An address such as `?seed=7` fixes a game's deals, whatever the word book has. It goes on with the saved game if that began from the same seed. Otherwise it starts that seed's game, which replaces the saved one only at its first shot.
+- An address such as `?seed=7` fixes a game's deals, whatever the word book has. It goes on with the saved game if that began from the same seed. Otherwise it starts that seed's game, which is first saved when a person shoots in it or presses Next round. Until then a reload starts it afresh, even if the computer has shot.
+- Opening an address never replaces the saved game with another until a person plays there.
 - Two tabs each play on undisturbed. The one that last played a shot or started a round has the save.
 - If there's no save, or it can't be read, a new game starts, and is saved at once unless the address has a seed.
 - If the browser won't save, the game still plays, and a notice says so, clear of the sliders and Slide. The older save is dropped, so a reload starts a new game until saving works again.
@@ -63,7 +64,7 @@ And this is how it goes:
 - Each round, and each attempt at a daily table, names one such compound, as in "Wanted: sunflower", whether Hints is on or off. A round that has none names none, and plays as usual.
 - If the usual deal has none and the book isn't complete, the round is dealt again around a compound that the book lacks. One half starts on the table, and whoever shoots first holds the other.
 - Nothing is dealt in to a daily table, or to a game that began from a seed in the address, even if it's continued at the plain address. Those are the same for everyone. Nor is it to a game that was saved before compounds were wanted, since its save doesn't say whether it began from such a seed.
-- It's chosen as the round begins, and stays for the whole round, through a reload too, even if the book counts it elsewhere meanwhile. An attempt begins when its table first opens, or at *Try again*. A seed's game isn't saved until its first shot, so until then a reload chooses afresh, and names the same one unless the book has since counted it.
+- It's chosen as the round begins, and stays for the whole round, through a reload too, even if the book counts it elsewhere meanwhile. An attempt begins when its table first opens, or at *Try again*. Until a seed's game is first saved, a reload chooses afresh, and names the same one unless the book has since counted it.
 - Once a person forms it, with its halves in that order, and that shot has stopped, the line reads "Found: sunflower" for the rest of the round, even if the compound doesn't last. If the computer forms it, it's still wanted. *Show par* leaves the attempt's line as it is.
 - A round or an attempt that was saved before compounds were wanted names none.
 
@@ -123,6 +124,7 @@ The rest is only tested: how pucks move, the word list's shape, the computer, an
 - Generated games are written and read back after every shot, and have to match one that never was. A whole game on the page is reloaded during and after every shot, and has to match one in another browser.
 - Every daily table of 2027 is checked against the rules, and has its par shots played. How long a table takes to open was measured by hand in Chromium: over 2027 and 2028 it's about 0.1 s, and 0.3 s at most, or 0.8 s to load the page with a processor four times slower.
 - Each of the 495 compounds is tried as the only one that the book lacks, and has to be in a deal of 16 different words.
+- Generated runs of addresses, reloads and shots, with the computer in any seat, check that only a person's play replaces the saved game.
 - Page tests cover addresses with seeds and dates, midnight, time zones, a refused copy, two tabs, damaged saves and a browser that won't save.
 - Plain Chromium keeps a page alive once it's been left, and the page tests' browser doesn't. So test/history.mjs drives Chromium itself, Back and Forward among games and daily tables, and each stop has to match a new tab.
 - Page tests play with the pointer, a finger, the sliders and the keys, and read back the scores and the drawing, for two players and for four.

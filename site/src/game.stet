@@ -200,12 +200,14 @@ fn launch(chosen: Shot) {
 
 fn play_in_game(chosen: Shot) -> List<Event> {
   events = @latest.play(chosen)
-  save_game()
+
+  // Until a person plays in it, a seed's game is only being looked at.
+  if @player.control == :person or is_own_game() { save_game() }
   events
 }
 
 // What's drawn between shots is what was played ahead, and so what a reload would bring back,
-// unless it's par's.
+// unless it's par's, or a seed's game that's only being looked at.
 tested claim if @stage != :sliding {
   @contest == @latest.contest and @daily_round == daily.latest?.round
 }
