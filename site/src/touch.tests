@@ -1,0 +1,111 @@
+// Which touches play a shot, on a phone. Every distance here is in screen pixels.
+import test_tabs { BrowserTab, css, open_blank_tab, wait }
+import ./helpers { hand_of, place_of }
+
+with test_tabs
+
+// The table as it lies on a screen.
+data Phone { tab: BrowserTab, width: F64, height: F64 }
+
+fn open_phone(size: (Int, Int), address: Str = "/?daily=2027-03-01") -> Phone {
+  tab = open_blank_tab()
+  tab.add_touch_screen()
+  tab.resize(size.0, size.1)
+  tab.store(:local, "sound", "false")
+  tab.visit(address)
+  tab.set_frame_rate(10)
+  box = tab.bounding_box(css("#table"))
+  Phone { tab, width: box.width, height: box.height }
+}
+
+// A place in the drawing, as fractions of its length from the players' end and of its width from
+// their left.
+type Place = (F64, F64)
+
+const middle: Place = (0.5, 0.5)
+const on_the_puck: Place = (192.0 / 1190.0, 0.5)
+const behind_the_line: Place = (0.2, 0.2)
+
+fn Phone.point(self, from: Place, back: F64, right: F64) -> (F64, F64) {
+  if @height > @width {
+    ((from.1 * @width).round() + right, ((1.0 - from.0) * @height).round() + back)
+  } else {
+    ((from.0 * @width).round() - back, (from.1 * @height).round() + right)
+  }
+}
+
+fn Phone.touch(self, place: Place, finger: Int = 1) {
+  (x, y) = @point(place, 0.0, 0.0)
+  @tab.finger_down(css(".frame"), x, y, finger: finger)
+}
+
+fn Phone.move(self, from: Place, back: F64, right: F64, finger: Int = 1) {
+  (x, y) = @point(from, back, right)
+  @tab.finger_move(css(".frame"), x, y, finger: finger)
+}
+
+fn Phone.swipe(self, from: Place, back: F64, right: F64) {
+  @touch(from)
+  @move(from, back, right)
+  @tab.finger_up()
+}
+
+fn Phone.shots_played(self) -> Int { 8 - hand_of(@tab).size }
+fn Phone.readings(self) -> List<Text> { @tab.texts(css(".controls b")) }
+
+test "a tap that slips 15 pixels only moves the puck" {
+  set_time_limit(120s)
+  phone = open_phone(each((568, 320), (360, 640), (390, 844)))
+  phone.swipe(behind_the_line, 15.0, 0.0)
+  expect phone.shots_played() == 0
+
+  // The tap is a fifth of the way across a drawing that's 524 wide, with a rail of 22.
+  expect place_of(phone.tab, ".ready .puck").1.is_near(82.8, 4.0)
+}
+
+test "spreading two fingers plays nothing, whichever lifts first" {
+  set_time_limit(120s)
+  phone = open_phone((390, 844))
+  near = (0.45, 0.5)
+  far = (0.55, 0.5)
+  for (pulling, pushing) in [(1, 2), (2, 1)] {
+    for lifted in [[1, 2], [2, 1]] {
+      for finger in 1..=2 {
+        phone.touch(if finger == pulling { near } else { far }, finger: finger)
+      }
+
+      phone.move(near, 60.0, 0.0, finger: pulling)
+      phone.move(far, -60.0, 0.0, finger: pushing)
+      for finger in lifted { phone.tab.finger_up(finger: finger) }
+      expect phone.shots_played() == 0
+    }
+  }
+}
+
+test "a swipe across the table plays nothing" {
+  set_time_limit(120s)
+  phone = open_phone((844, 390))
+  for from in [(0.5, 0.8), (0.2, 0.8)] {
+    for back in [10.0, 20.0, 30.0] {
+      phone.swipe(from, back, -120.0)
+      expect phone.shots_played() == 0
+    }
+  }
+}
+
+test "a pull of 17 pixels is soft, one of 100 is hard, and one to the side aims" {
+  set_time_limit(120s)
+  phone = open_phone((568, 320))
+  for played, (back, right, aim, powers) in [
+    (17.0, 0.0, "straight", (1, 4)), (100.0, 0.0, "straight", (100, 100)),
+    (40.0, 40.0, "45.0° left", (1, 100)),
+  ] {
+    phone.touch(middle)
+    phone.move(middle, back, right)
+    power = phone.tab.value("Power").to_int() else panic("the power isn't a number")
+    expect phone.readings()[1] == aim and powers.0 <= power <= powers.1
+    phone.tab.finger_up()
+    expect phone.shots_played() == played + 1
+    wait(5s)
+  }
+}
