@@ -1,6 +1,7 @@
 // Which touches play a shot, on a phone. Every distance here is in screen pixels.
+import random
 import test_tabs { BrowserTab, css, open_blank_tab, wait }
-import ./helpers { hand_of, place_of }
+import ./helpers { hand_of, place_of, pucks_held }
 
 with test_tabs
 
@@ -108,4 +109,57 @@ test "a pull of 17 pixels is soft, one of 100 is hard, and one to the side aims"
     expect phone.shots_played() == played + 1
     wait(5s)
   }
+}
+
+fn Phone.start_again(self) {
+  @tab.store(:local, "game", none)
+  @tab.reload()
+}
+
+// Tan 70° is 2.747, so the limit at 17 back is between 46 and 47, and at 30 between 82 and 83.
+const near_the_limits = [
+  (16.0, 0.0), (17.0, 0.0), (16.0, 40.0), (17.0, 46.0), (17.0, 47.0), (30.0, -82.0), (30.0, -83.0),
+]
+
+test "a straight swipe shoots exactly if it ends over 16 pixels back and within 70°" {
+  set_time_limit(120s)
+  (size, from) = (each((568, 320), (360, 640), (1280, 800)), each(middle, on_the_puck))
+  phone = open_phone(size, address: "/?seed=7")
+  var rng = random.new(size.0)
+  drawn = List.filled_by(12, _ => (F64(rng.between(-20, 50)), F64(rng.between(-100, 100))))
+  for (back, right) in drawn + near_the_limits {
+    phone.swipe(from, back, right)
+    is_shot = back > 16.0 and right.abs().atan2(back).to_degrees() <= 70.0
+    expect (back, right, pucks_held(phone.tab)) == (back, right, 12 - Int(is_shot))
+    if is_shot { phone.start_again() }
+  }
+}
+
+// Each step lifts one of three fingers, or puts it down and pulls it well back.
+test "a finger shoots exactly if it had the table to itself from first to last" {
+  set_time_limit(120s)
+  phone = open_phone((390, 844), address: "/?seed=7")
+  var rng = random.new(each(1, 2)), down = Set<Int>(), is_alone = false, shots = 0
+  for _ in 0..50 {
+    finger = rng.between(1, 3)
+    if down.has(finger) {
+      phone.tab.finger_up(finger: finger)
+      _ = down.swap_remove(finger)
+      expect pucks_held(phone.tab) == 12 - Int(is_alone)
+      if is_alone {
+        shots += 1
+        phone.start_again()
+      }
+    } else {
+      is_alone = down.is_empty()
+      down.add(finger)
+
+      // The third ends up off the table.
+      from = (0.5, 0.25 * F64(finger))
+      phone.touch(from, finger: finger)
+      phone.move(from, 80.0, if finger == 3 { 90.0 } else { 0.0 }, finger: finger)
+    }
+  }
+
+  expect shots > 0
 }
