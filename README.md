@@ -17,6 +17,14 @@ It's a web page of HTML and SVG, written in Stet. Stet's pages are experimental,
 
 Pick a word from your hand, pull back anywhere on the table, and let go. Tap behind the red line to start from somewhere else. The sliders and the keyboard can do the same, and *How to play* lists the keys. A dotted line shows the puck's path as far as the first puck that it will meet. *Hints* marks partners and says what that hit will do, and the *Word book* has all 495 compounds. *Wanted*, at the top, names one that you haven't made yet and that this round's pucks can make.
 
+On a touch screen, the page can't know what was meant, so a touch outside these limits plays nothing:
+
+- A finger shoots only if it's let go more than 16 screen pixels back from where its pull began, and within 70° of straight back.
+- A second finger on the table gives up the pull. Nothing is played until all have lifted and a new pull begins.
+- Behind the red line, a finger can carry the puck sideways first, and any drift back while it does is no part of the pull. It can pull as softly as 1 or as hard as 100, at any angle.
+
+The limits don't apply to a mouse or a pen, and a touch on the table neither scrolls nor zooms.
+
 ## The rules that it keeps
 
 From the brief:
@@ -128,13 +136,14 @@ The rest is only tested: how pucks move, the word list's shape, the computer, an
 - Page tests cover addresses with seeds and dates, midnight, time zones, a refused copy, two tabs, damaged saves and a browser that won't save.
 - Plain Chromium keeps a page alive once it's been left, and the page tests' browser doesn't. So test/history.mjs drives Chromium itself, Back and Forward among games and daily tables, and each stop has to match a new tab.
 - Page tests play with the pointer, a finger, the sliders and the keys, and read back the scores and the drawing, for two players and for four.
+- Swipes are tried just either side of a finger's limits, on phones both ways up, and three fingers are put down and lifted in random orders. Touch is emulated, and no real phone has been tried.
 - The hands, the news, the wanted compound, the sliders, the results, par's list, the notice and the dialogs are measured in windows from 360 by 640 and 568 by 320 up to 1920 by 1080.
 
 Tests run the sound's code, but nobody has listened to it. The list was written by hand, and hasn't been checked against a dictionary.
 
 ## The files
 
-They're in site/src. Tests and styles sit beside the file that they're for, fit.tests measures the whole page, and wanted_line.tests plays for a wanted compound.
+They're in site/src. Tests and styles sit beside the file that they're for, fit.tests measures the whole page, touch.tests plays with fingers, and wanted_line.tests plays for a wanted compound.
 
 | Part | Files |
 |-|-|

@@ -41,6 +41,11 @@ pub fn table_point(event: PointerEvent) -> Vector {
   Vector { x: x * full_length - rail, y: y * full_width - rail }
 }
 
+// The length on the table of one screen pixel, at an event on the drawing.
+pub fn pixel_length(event: PointerEvent) -> F64 {
+  full_length / if @is_tall { event.height } else { event.width }
+}
+
 // Where a label for a point can go: just above it on the screen, and not off the drawing.
 pub fn room_for_label(point: Vector) -> Vector {
   if @is_tall {

@@ -21,7 +21,7 @@ pub view Stage() {
         on.pointerdown={dragging.press(event)}
         on.pointermove={dragging.move(event)}
         on.pointerup={dragging.release(event)}
-        on.pointercancel={dragging.cancel()}
+        on.pointercancel={dragging.interrupt(event)}
       >
         <pucks.Finishes/>
         <g transform={screen.table_transform}>

@@ -111,6 +111,37 @@ test "a pull of 17 pixels is soft, one of 100 is hard, and one to the side aims"
   }
 }
 
+test "a finger can carry the puck and then pull it as hard as 100, without leaving the table" {
+  set_time_limit(120s)
+  phone = open_phone(each((568, 320), (360, 640)))
+  length = max(phone.width, phone.height)
+  phone.touch(on_the_puck)
+  phone.move(on_the_puck, 0.0, length * 156.0 / 1190.0)
+  phone.move(on_the_puck, length * 189.0 / 1190.0, length * 156.0 / 1190.0)
+  expect phone.readings() == ["90", "straight", "100%"]
+  phone.tab.finger_up()
+  expect phone.shots_played() == 1
+}
+
+test "a finger that's resting beside the table doesn't stop another from shooting" {
+  set_time_limit(120s)
+  phone = open_phone((390, 844))
+  phone.tab.finger_down(css(".player.seat-0"), 10.0, 10.0, finger: 2)
+  phone.swipe(middle, 60.0, 0.0)
+  expect phone.shots_played() == 1
+}
+
+test "a table that scrolls under a still finger makes no pull" {
+  set_time_limit(120s)
+  phone = open_phone((390, 844))
+  top = phone.tab.bounding_box(css("#table")).y
+  phone.touch(middle)
+  phone.tab.focus("Slide")
+  expect phone.tab.bounding_box(css("#table")).y < top - 30.0
+  phone.tab.finger_up()
+  expect phone.shots_played() == 0
+}
+
 fn Phone.start_again(self) {
   @tab.store(:local, "game", none)
   @tab.reload()
@@ -141,7 +172,9 @@ test "a finger shoots exactly if it had the table to itself from first to last" 
   phone = open_phone((390, 844), address: "/?seed=7")
   var rng = random.new(each(1, 2)), down = Set<Int>(), is_alone = false, shots = 0
   for _ in 0..50 {
-    finger = rng.between(1, 3)
+    // Lifting is the likelier, or the table would seldom be clear.
+    choices = [1, 2, 3].flat_map(it => List.filled(if down.has(it) { 2 } else { 1 }, it))
+    finger = choices[rng.below(choices.size)]
     if down.has(finger) {
       phone.tab.finger_up(finger: finger)
       _ = down.swap_remove(finger)
