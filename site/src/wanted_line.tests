@@ -1,5 +1,6 @@
 // The line that names a round's wanted compound.
 import json
+import random
 import test_tabs { BrowserTab, becomes_true, css, wait }
 import ./board { Board, Event }
 import ./checkpoint
@@ -7,8 +8,9 @@ import ./helpers {
   all_but, compounds_of, counts_in_book, hand_of, line_up, open_daily, open_game, open_seed, people,
   play, set_book, start_game, view_of, wanted_line, waste_shots,
 }
-import ./lexicon
+import ./lexicon { Compound }
 import ./players { Player }
+import ./round { Round }
 import ./shot { Shot }
 
 with test_tabs
@@ -140,6 +142,46 @@ test "the last compound that the book lacks is dealt in to every round, through 
   }
 
   expect wanted_line(tab) == ["Wanted: sunflower"]
+}
+
+// Whether the usual deal of the saved game's round lacks this entry.
+fn was_dealt_in(tab: BrowserTab, entry: Compound) -> Bool {
+  saved = checkpoint.from_text(tab.stored(:local, "game") else "") else panic("there's no save")
+  var rng = random.stream(saved.contest.seed, saved.contest.round_number() - 1)
+  not entry.is_among(Round(edit rng, saved.lineup.size, 0).words())
+}
+
+test "houseboat is dealt in with boat on the table, and house in the hand that shoots first" {
+  set_time_limit(120s)
+  houseboat = Compound { head: "house", tail: "boat" }
+  tab = start_lacking("houseboat")
+  var rounds_seen = [0, 0]
+  for _ in 0..6 {
+    for seat in 0..2 {
+      if was_dealt_in(tab, houseboat) {
+        expect on_table(tab).has("boat") and hands(tab)[seat].has("house")
+        expect wanted_line(tab) == ["Wanted: houseboat"]
+        rounds_seen[seat] += 1
+      }
+
+      if seat == 0 {
+        waste_shots(tab, 12)
+        tab.click("Next round")
+      }
+    }
+
+    start_game(tab)
+  }
+
+  expect rounds_seen.all(count => count > 0)
+}
+
+test "the first person holds the half that's dealt in, and not a computer that shoots sooner" {
+  computers = ["Red", "Blue"].map(name => Player { name, control: :easy })
+  tab = start_lacking("sunflower", lineup: computers + people(["Green", "Purple"]))
+  in_some_game(tab, () => was_dealt_in(tab, Compound { head: "sun", tail: "flower" }))
+  expect on_table(tab).has("flower") and hands(tab)[2].has("sun")
+  expect_usual_shape(tab, 4)
 }
 
 test "it's dealt in to a game that starts for want of a save" {
@@ -405,4 +447,5 @@ test "How to play explains it" {
   tab = open_game()
   tab.click("How to play")
   expect tab.has_text(css("dialog"), "names a compound that your word book lacks")
+  expect tab.has_text(css("dialog"), "the faster word leads")
 }
