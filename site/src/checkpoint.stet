@@ -8,7 +8,7 @@ import ./contest { Contest }
 import ./deal
 import ./layout
 import ./lexicon { Compound }
-import ./players { Lineup }
+import ./players { Lineup, Player }
 import ./report { report }
 import ./shot { Shot }
 import ./wanted { Counts, Wanted, choose, is_complete, is_formed, is_well_chosen, lacking }
@@ -55,6 +55,26 @@ fn to_deal_in(is_seed_shared: Bool, counts: Counts) -> List<Compound> {
 spec fn Checkpoint.begins_well(self, counts: Counts) -> Bool {
   is_well_chosen(@wanted, @contest.round.words(), counts)
     and (@wanted is not none or @is_seed_shared or is_complete(counts))
+    and (@contest.has_usual_deal() or @is_set_up_for_wanted())
+}
+
+// The first person to shoot can slide the wanted compound's first half into its second.
+spec fn Checkpoint.is_set_up_for_wanted(self) -> Bool {
+  @wanted is some(wanted) and every seat in 0..@lineup.size {
+    if is_first_person(@lineup, @contest.round.shooter, seat) {
+      @contest.round.is_set_up(wanted.entry(), seat)
+    }
+  }
+}
+
+// If every seat is the computer's, the first shooter counts as that person.
+spec fn is_first_person(lineup: [Player], first_seat: Int, seat: Int) -> Bool {
+  if lineup.all(player => player.control != :person) { return seat == first_seat }
+  lineup[seat].control == :person and every other in 0..lineup.size {
+    if lineup[other].control == :person {
+      (seat - first_seat).floor_mod(lineup.size) <= (other - first_seat).floor_mod(lineup.size)
+    }
+  }
 }
 
 // Plays a shot to its end, all at once.

@@ -51,6 +51,11 @@ fn deal_round(
   Round(edit rng, player_count, first_seat, including: dealt_in)
 }
 
+// Whether the round is just as the seed deals it, with nothing dealt in.
+pub spec fn Contest.has_usual_deal(self) -> Bool {
+  identical(@round, deal_round(@seed, @player_count, @earlier_scores.size, []))
+}
+
 // Other files can change the round only by playing it, and so can't deal it again.
 pub fn Contest.slide(edit self, shot: Shot) -> Bool { @round.slide(shot) }
 pub fn Contest.step(edit self, edit events: List<Event>) { @round.step(edit events) }

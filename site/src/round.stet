@@ -130,6 +130,13 @@ pub fn Round.solo(take board: Board, take hand: List<Int>) -> Round {
 pub fn Round.hand(self) -> [Int] { @hands[@shooter] }
 pub fn Round.words(self) -> [Text] { @board.couplings.words }
 
+// Whether this seat holds the entry's first half, and its second half is on the table.
+pub spec fn Round.is_set_up(self, entry: Compound, seat: Int) -> Bool {
+  (any puck in @hands[seat] { @words().get(puck) == entry.head }) and any puck in 0..@words().size {
+    @words()[puck] == entry.tail and @board.discs[puck] is not none
+  }
+}
+
 // Returns false, and changes nothing, unless the table is ready and the puck is the shooter's.
 pub fn Round.slide(edit self, shot: Shot) -> Bool {
   claim result == (old @stage == :aiming and (old @hands)[old @shooter].has(shot.puck))
