@@ -70,7 +70,7 @@ These always hold:
 And this is how it goes:
 
 - Each round, and each attempt at a daily table, names one such compound, as in "Wanted: sunflower", whether Hints is on or off. A round that has none names none, and plays as usual.
-- If the usual deal has none and the book isn't complete, the round is dealt again around a compound that the book lacks. One half starts on the table, and whoever shoots first holds the other.
+- If the usual deal has none and the book isn't complete, the round is dealt again around a compound that the book lacks. Its second half starts on the table, and the first person to shoot in that round holds its first half. If every seat is the computer's, the first shooter does. A usual deal that happens to have one stays as it is.
 - Nothing is dealt in to a daily table, or to a game that began from a seed in the address, even if it's continued at the plain address. Those are the same for everyone. Nor is it to a game that was saved before compounds were wanted, since its save doesn't say whether it began from such a seed.
 - It's chosen as the round begins, and stays for the whole round, through a reload too, even if the book counts it elsewhere meanwhile. An attempt begins when its table first opens, or at *Try again*. Until a seed's game is first saved, a reload chooses afresh, and names the same one unless the book has since counted it.
 - Once a person forms it, with its halves in that order, and that shot has stopped, the line reads "Found: sunflower" for the rest of the round, even if the compound doesn't last. If the computer forms it, it's still wanted. *Show par* leaves the attempt's line as it is.
@@ -107,7 +107,7 @@ These are proved, for every input:
 - **Scores.** A compound is worth the points of the zone that its clasp is in. A player's points for a round are the sum over their compounds, and their total is the sum over the rounds that have ended. Starting the next round changes no total. The winners are exactly those whose total nobody beats, each named once. That a shot leaves earlier rounds' points alone is only tested.
 - **A saved game** is never in the middle of a shot, and has a player for each seat. Playing a shot on it takes just that puck from the shooter's hand and passes the turn by one seat, with the same players, seed and round number.
 - **The wanted compound** is an entry that the word book hadn't counted when the round began, and both of its halves are in that round. A round or an attempt names none only if it has no such entry. No shot changes which is wanted, and it's found exactly when a person's shot has coupled its halves in that order. Whatever is wanted, a shot in a game leaves the same table, owners and scores. That this last rule holds on a daily table is only tested.
-- **Dealing one in.** Every round of a game names a wanted compound unless the book is complete, or the game came from a seed in the address or from an older save. The book never changes a daily table or a seed's first deal. Telling which games those are, and that the book doesn't change a seed's later deals, are only tested.
+- **Dealing one in.** Every round of a game names a wanted compound unless the book is complete, or the game came from a seed in the address or from an older save. Any round that isn't the usual deal has the wanted compound's second half on the table, and its first half in the hand of the first person to shoot, or of the first shooter if all are the computer. The book never changes a daily table or a seed's first deal. Telling which games those are, that the book doesn't change a seed's later deals, and that a usual deal stays if it has a wanted compound, are only tested.
 - **Names.** The check that Start uses passes exactly when no two seats have the same name. That it ignores case and spaces at either end, and that a blank name becomes a color, are only tested.
 - **A daily table** is dealt with 16 words that each have a partner among the others, a hand of eight for the only player who shoots, and two compounds, both Webster's. The rules above for words, shots, hits and owners hold there too. The score is the sum over your compounds less the sum over Webster's. That the four loose pucks are on the table, where the pucks lie, that the words differ, how often a word comes, and that the par shots score par, are only tested.
 - **A daily result.** A finished attempt becomes its date's result exactly if there's none yet, and changes no other result. Copying the attempt's score and its timing into that result, and marking later attempts as practice, are only tested.

@@ -43,12 +43,32 @@ pub fn Checkpoint.new(
   // Friends who share a seed are dealt the same, whatever their word books have.
   claim if is_seed_shared { identical(result.contest, Contest(seed, (old lineup).size)) }
 
-  contest = Contest(seed, lineup.size, lacking: to_deal_in(is_seed_shared, counts))
+  contest = Contest(
+    seed,
+    lineup.size,
+    lacking: to_deal_in(is_seed_shared, counts),
+    holder: first_person(lineup, 0),
+  )
   Checkpoint { wanted: choose(contest.round.words(), counts), contest, lineup, is_seed_shared }
 }
 
 fn to_deal_in(is_seed_shared: Bool, counts: Counts) -> List<Compound> {
   if is_seed_shared { [] } else { lacking(counts) }
+}
+
+fn first_person(lineup: Lineup, first_seat: Int) -> Int {
+  require 0 <= first_seat < lineup.size
+  claim 0 <= result < lineup.size
+  claim every seat in 0..lineup.size {
+    is_first_person(lineup, first_seat, seat) == (seat == result)
+  }
+
+  for turn in 0..lineup.size {
+    seat = (first_seat + turn) % lineup.size
+    if lineup[seat].control == :person { return seat }
+  }
+
+  first_seat
 }
 
 // A round wants nothing only if the book is complete, or its deal is everyone's.
@@ -120,7 +140,10 @@ pub fn Checkpoint.start_next_round(edit self, counts: Counts) {
   }
 
   if @contest.round.stage != :over or @contest.is_over() { return }
-  @contest.start_next_round(lacking: to_deal_in(@is_seed_shared, counts))
+  @contest.start_next_round(
+    lacking: to_deal_in(@is_seed_shared, counts),
+    holder: first_person(@lineup, @contest.next_first_seat()),
+  )
   @wanted = choose(@contest.round.words(), counts)
   @last_shot = ""
 }

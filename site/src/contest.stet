@@ -3,7 +3,7 @@ import json { Json }
 import random
 import ./board { Event }
 import ./lexicon { Compound }
-import ./round { Round }
+import ./round { DealtIn, Round }
 import ./shot { Shot }
 
 pub type PlayerCount = Int where 2 <= it <= 4
@@ -21,17 +21,31 @@ pub type Contest {
 
 pub Contest is Json
 
-pub fn Contest.new(seed: Int, player_count: PlayerCount, lacking: [Compound] = []) -> Contest {
+// If one of `lacking` has to be dealt in, the seat `holder` gets its first half.
+pub fn Contest.new(
+  seed: Int,
+  player_count: PlayerCount,
+  lacking: [Compound] = [],
+  holder: Int = 0,
+) -> Contest {
   claim offers_one_of(lacking, result.round)
+  claim result.has_usual_deal() or deals_in_one_of(lacking, holder, result.round)
   claim result.round_number() == 1 and result.round.shooter == 0
   claim result.seed == seed and result.player_count == player_count
 
-  Contest { seed, player_count, round: deal_round(seed, player_count, 0, lacking) }
+  Contest { seed, player_count, round: deal_round(seed, player_count, 0, lacking, holder) }
 }
 
 // Unless there are no such compounds, the round has both halves of one.
 spec fn offers_one_of(lacking: [Compound], round: Round) -> Bool {
   lacking.is_empty() or any entry in lacking { entry.is_among(round.words()) }
+}
+
+// The compound that's dealt first is one of these, and is set up for the holder to make.
+spec fn deals_in_one_of(lacking: [Compound], holder: Int, round: Round) -> Bool {
+  if round.words().size != 16 { return false }
+  first = Compound { head: round.words()[0], tail: round.words()[8] }
+  lacking.has(first) and round.is_set_up(first, holder)
 }
 
 // A deal depends only on these, so a game that's reloaded has the same rounds to come.
@@ -40,6 +54,7 @@ fn deal_round(
   player_count: PlayerCount,
   earlier_rounds: Int,
   lacking: [Compound],
+  holder: Int,
 ) -> Round {
   claim offers_one_of(lacking, result)
 
@@ -47,13 +62,13 @@ fn deal_round(
   first_seat = earlier_rounds % player_count
   usual = Round(edit rng, player_count, first_seat)
   if lacking.is_empty() or lacking.any(entry => entry.is_among(usual.words())) { return usual }
-  dealt_in = lacking[rng.below(lacking.size)]
+  dealt_in = DealtIn { entry: lacking[rng.below(lacking.size)], holder }
   Round(edit rng, player_count, first_seat, including: dealt_in)
 }
 
 // Whether the round is just as the seed deals it, with nothing dealt in.
 pub spec fn Contest.has_usual_deal(self) -> Bool {
-  identical(@round, deal_round(@seed, @player_count, @earlier_scores.size, []))
+  identical(@round, deal_round(@seed, @player_count, @earlier_scores.size, [], 0))
 }
 
 // Other files can change the round only by playing it, and so can't deal it again.
@@ -74,6 +89,8 @@ pub fn Contest.round_count(self) -> Int {
 }
 
 pub fn Contest.round_number(self) -> Int { @earlier_scores.size + 1 }
+
+pub fn Contest.next_first_seat(self) -> Int { @round_number() % @player_count }
 
 pub fn Contest.is_over(self) -> Bool {
   claim result == (@round.stage == :over and @earlier_scores.size + 1 >= rounds_for(@player_count))
@@ -101,7 +118,7 @@ pub fn Contest.total(self, seat: Int) -> Int {
 }
 
 // Does nothing unless a round has ended and there's another to play.
-pub fn Contest.start_next_round(edit self, lacking: [Compound] = []) {
+pub fn Contest.start_next_round(edit self, lacking: [Compound] = [], holder: Int = 0) {
   // Nobody gains or loses a point between rounds.
   claim every seat in 0..@player_count {
     if @total(seat) returns now {
@@ -116,11 +133,12 @@ pub fn Contest.start_next_round(edit self, lacking: [Compound] = []) {
       and @round.stage == :aiming
       and @round.shooter == old @round_number() % @player_count
       and offers_one_of(lacking, @round)
+      and (@has_usual_deal() or deals_in_one_of(lacking, holder, @round))
   }
 
   if @round.stage != :over or @is_over() { return }
   @earlier_scores.push(List.filled_by(@player_count, seat => @round.points(seat)))
-  @round = deal_round(@seed, @player_count, @earlier_scores.size, lacking)
+  @round = deal_round(@seed, @player_count, @earlier_scores.size, lacking, holder)
 }
 
 // The seats with the highest total. Players who tie share the lead.

@@ -74,18 +74,20 @@ test "a seed fixes every round's deal, however the earlier rounds were played" {
   expect deals.size == 4
 }
 
-test "any one compound can be dealt in, among 16 different words, where the first shot can make it" {
+test "any one compound can be dealt in, among 16 different words, for any seat to make" {
   set_time_limit(120s)
   for seed, entry in lexicon.compounds {
     players = 2 + seed % 3
-    (round, usual) = (Contest(seed, players, lacking: [entry]).round, Contest(seed, players).round)
+    holder = seed / 3 % players
+    round = Contest(seed, players, lacking: [entry], holder: holder).round
+    usual = Contest(seed, players).round
     expect entry.is_among(round.words()) and Set.of(round.words()).size == 16
     if entry.is_among(usual.words()) {
       expect round == usual
     } else {
       halves = [entry.head, entry.tail].filter_map(word => round.words().find(word))
-      expect halves.count(puck => round.hand().has(puck)) == 1
-      expect halves.count(puck => round.board.discs[puck] is not none) == 1
+      expect round.hands[holder].has(halves[0]) and round.board.discs[halves[1]] is not none
+      expect round.shooter == 0
     }
   }
 }

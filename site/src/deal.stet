@@ -19,7 +19,8 @@ spec fn times_dealt(puck: Int) -> Int {
   if 0 <= puck < puck_count { 1 } else { 0 }
 }
 
-// If `including` is given, one of its halves starts on the table, and the first seat has the other.
+// The pucks are shared out starting with the first seat. If `including` is given, that seat gets
+// its first half, and its second starts on the table.
 pub fn deal(
   edit rng: Rng,
   player_count: Int,
@@ -29,7 +30,13 @@ pub fn deal(
   require 2 <= player_count <= 4, 0 <= first_seat < player_count
   require if including is some(entry) { is_listed(entry.head, entry.tail) }
 
-  claim if including is some(entry) { entry.is_among(result.couplings.words) }
+  claim if including is some(entry) {
+    result.couplings.words[0] == entry.head
+      and result.hands[first_seat].has(0)
+      and result.couplings.words[pair_count] == entry.tail
+      and result.opening.has(pair_count)
+  }
+
   claim every hand in result.hands { hand.size * player_count == held_count }
   claim result.couplings.words.size == puck_count and result.couplings.bonds.is_empty()
   claim result.opening.size == opening_count and result.hands.size == player_count
@@ -40,14 +47,14 @@ pub fn deal(
   }
 
   couplings = Couplings(choose_compounds(edit rng, pair_count, including))
-  (opening, held) = set_aside_opening(edit rng)
+  (opening, held) = set_aside_opening(edit rng, is_first_in_order: including is not none)
   hands = alphabetized(share_out(held, player_count, first_seat), couplings.words)
   Deal { opening, hands, couplings }
 }
 
 fn alphabetized(take hands: List<List<Int>>, words: [Text]) -> List<List<Int>> {
   claim result.size == (old hands).size
-  claim every seat, hand in result { hand.size == (old hands)[seat].size }
+  claim every seat, hand in result { is_permutation(hand, (old hands)[seat]) }
   claim every puck: Int { times_held(result, puck) == times_held(old hands, puck) }
 
   for edit hand in hands { hand.sort_by(puck => words[puck][..]) }
@@ -56,7 +63,8 @@ fn alphabetized(take hands: List<List<Int>>, words: [Text]) -> List<List<Int>> {
 
 // One half of each of the first few compounds starts on the table. Their other halves come first
 // among the held pucks, so that everyone gets a partner for one.
-fn set_aside_opening(edit rng: Rng) -> (List<Int>, List<Int>) {
+fn set_aside_opening(edit rng: Rng, is_first_in_order: Bool) -> (List<Int>, List<Int>) {
+  claim if is_first_in_order { result.1[0] == 0 and result.0[0] == pair_count }
   claim result.0.size == opening_count and result.1.size == held_count
   claim every puck: Int {
     result.0.count_of(puck) + result.1.count_of(puck) == times_dealt(puck)
@@ -71,7 +79,7 @@ fn set_aside_opening(edit rng: Rng) -> (List<Int>, List<Int>) {
     }
 
     var halves = [pair, pair + pair_count]
-    rng.shuffle(edit halves)
+    if pair > 0 or not is_first_in_order { rng.shuffle(edit halves) }
     held.push(halves[0])
     if pair < opening_count { opening.push(halves[1]) } else { held.push(halves[1]) }
   }
@@ -81,12 +89,13 @@ fn set_aside_opening(edit rng: Rng) -> (List<Int>, List<Int>) {
 
 fn share_out(pucks: [Int], player_count: Int, first_seat: Int) -> List<List<Int>> {
   require 2 <= player_count <= 4, 0 <= first_seat < player_count, pucks.size == held_count
-  claim result.size == player_count
+  claim result.size == player_count and result[first_seat].has(pucks[0])
   claim every hand in result { hand.size * player_count == held_count }
   claim every puck: Int { times_held(result, puck) == pucks.count_of(puck) }
 
   var hands = List.filled(player_count, List<Int>())
   for turn, puck in pucks {
+    invariant if turn > 0 { hands[first_seat].has(pucks[0]) }
     invariant every seat, hand in hands {
       hand.size
         == (first_seat + turn) / player_count

@@ -19,7 +19,7 @@ pub view Help(on.close) {
       </Lesson>
       <Lesson title="Couple" picture="They couple as a red sunflower.">
         view drawing() { <Coupled head="sun" tail="flower" x={110.0} seat={0}/> }
-        "Two loose pucks that make a word in the word book couple when they touch. The compound belongs to whoever made the shot."
+        "Two loose pucks that make a word in the word book couple when they touch. If both orders are compounds, the faster word leads. The compound belongs to whoever made the shot."
       </Lesson>
       <Lesson title="Steal" picture="A pot has knocked the sun away, and made a blue flowerpot.">
         view drawing() {

@@ -59,13 +59,22 @@ spec fn are_in_turn(hands: [List<Int>], next: Int) -> Bool {
   }
 }
 
+// A compound that's dealt in, and the seat that holds its first half.
+pub data DealtIn { entry: Compound, holder: Int }
+
 pub fn Round.new(
   edit rng: Rng,
   player_count: Int,
   first_seat: Int,
-  including: Compound? = none,
+  including: DealtIn? = none,
 ) -> Round {
-  claim if including is some(entry) { entry.is_among(result.words()) }
+  require 0 <= first_seat < player_count
+  claim if including is some(it) {
+    result.words()[0] == it.entry.head
+      and result.words()[8] == it.entry.tail
+      and result.is_set_up(it.entry, it.holder)
+  }
+
   claim result.stage == :aiming and result.shooter == first_seat
   claim result.idle_seats == 0
   claim result.hands.size == player_count and result.board.couplings.bonds.is_empty()
@@ -86,8 +95,12 @@ pub fn Round.new(
     }
   }
 
-  Deal { couplings, opening, hands } =
-    take deal.deal(edit rng, player_count, first_seat, including: including)
+  Deal { couplings, opening, hands } = take deal.deal(
+    edit rng,
+    player_count,
+    including?.holder else first_seat,
+    including: including?.entry,
+  )
   var board = Board(couplings)
 
   // Each opening puck has a strip of the table to itself, so none is hidden or touches another.
@@ -132,9 +145,11 @@ pub fn Round.words(self) -> [Text] { @board.couplings.words }
 
 // Whether this seat holds the entry's first half, and its second half is on the table.
 pub spec fn Round.is_set_up(self, entry: Compound, seat: Int) -> Bool {
-  (any puck in @hands[seat] { @words().get(puck) == entry.head }) and any puck in 0..@words().size {
-    @words()[puck] == entry.tail and @board.discs[puck] is not none
-  }
+  0 <= seat < @hands.size
+    and (any puck in @hands[seat] { @words().get(puck) == entry.head })
+    and any puck in 0..@words().size {
+      @words()[puck] == entry.tail and @board.discs[puck] is not none
+    }
 }
 
 // Returns false, and changes nothing, unless the table is ready and the puck is the shooter's.

@@ -44,6 +44,12 @@ spec fn would_do(entry: Compound, words: [Text], counts: Counts) -> Bool {
 pub fn choose(words: [Text], counts: Counts) -> Wanted? {
   claim is_well_chosen(result, words, counts)
 
+  // A compound that's dealt in is dealt first, and is always the one that's wanted.
+  claim if words.size == 16 {
+    first = Compound { head: words[0], tail: words[8] }
+    if lacking(counts).has(first) { result?.entry() == first }
+  }
+
   candidates = lacking(counts).filter(entry => entry.is_among(words))
   best = try candidates.min_by(entry => rank(entry, words))
   Wanted { head: best.head, tail: best.tail }

@@ -331,13 +331,22 @@ test "it's still wanted if the computer forms it, and found if a person's hit ma
   expect wanted_line(tab) == ["Found: sunflower"] and counts_in_book(tab).size == 495
 }
 
+// A deal seldom has these the wrong way round: Red holds boat, and house is on the table.
+const boat_in_hand = """
+  \{"lineup": [\{"name": "Red"}, \{"name": "Blue"}], "wanted": \{"head": "house", "tail": "boat"},
+  "contest": \{"seed": 7, "player_count": 2, "round": \{"hands": [[0], [1]], "shooter": 0,
+  "board": \{"couplings": \{"words": ["boat", "tea", "house", "cup"], "bonds": []},
+  "discs": [null, null, \{"position": \{"x": 400, "y": 240}, "radius": 42}, null]}}}}
+  """
+
 test "boathouse isn't the houseboat that's wanted" {
   set_time_limit(120s)
-  tab = start_lacking("houseboat")
-  in_some_game(tab, () => {
-    on_table(tab).has("house") and let_go_where(tab, (board, events) => {
-      worth_of(board, "boathouse") is not none and not has_coupled(board, events, "houseboat")
-    })
+  tab = open_game()
+  set_book(tab, all_but(["houseboat"]))
+  tab.store(:local, "game", boat_in_hand)
+  tab.visit("/")
+  expect let_go_where(tab, (board, events) => {
+    worth_of(board, "boathouse") is not none and not has_coupled(board, events, "houseboat")
   })
 
   wait(5s)
