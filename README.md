@@ -9,10 +9,6 @@ It's a web page of HTML and SVG, written in Stet. Stet's pages are experimental,
     stet prove             # proves the claims
     stet release           # writes the site to site/dist
 
-## An open question
-
-**Should a game from an address such as `?seed=7` have a wanted compound dealt in?** Today it doesn't. Friends use a seed to play the same deals, and their word books differ, so such a round may name none though the book isn't complete. A daily table is left alone for the same reason.
-
 ## How to play
 
 Pick a word from your hand, pull back anywhere on the table, and let go. Tap behind the red line to start from somewhere else. The sliders and the keyboard can do the same, and *How to play* lists the keys. A dotted line shows the puck's path as far as the first puck that it will meet. *Hints* marks partners and says what that hit will do, and the *Word book* has all 495 compounds. *Wanted*, at the top, names one that you haven't made yet and that this round's pucks can make.
@@ -71,7 +67,7 @@ And this is how it goes:
 
 - Each round, and each attempt at a daily table, names one such compound, as in "Wanted: sunflower", whether Hints is on or off. A round that has none names none, and plays as usual.
 - If the usual deal has none and the book isn't complete, the round is dealt again around a compound that the book lacks. Its second half starts on the table, and the first person to shoot in that round holds its first half. If every seat is the computer's, the first shooter does. A usual deal that happens to have one stays as it is.
-- Nothing is dealt in to a daily table, or to a game that began from a seed in the address, even if it's continued at the plain address. Those are the same for everyone. Nor is it to a game that was saved before compounds were wanted, since its save doesn't say whether it began from such a seed.
+- Nothing is dealt in to a daily table, or to a game that began from a seed in the address, even if it's continued at the plain address. Those are the same for everyone, so such a round may name none though the book isn't complete. Nor is it to a game that was saved before compounds were wanted, since its save doesn't say whether it began from such a seed.
 - It's chosen as the round begins, and stays for the whole round, through a reload too, even if the book counts it elsewhere meanwhile. An attempt begins when its table first opens, or at *Try again*. Until a seed's game is first saved, a reload chooses afresh, and names the same one unless the book has since counted it.
 - Once a person forms it, with its halves in that order, and that shot has stopped, the line reads "Found: sunflower" for the rest of the round, even if the compound doesn't last. If the computer forms it, it's still wanted. *Show par* leaves the attempt's line as it is.
 - A round or an attempt that was saved before compounds were wanted names none.
