@@ -65,6 +65,17 @@ const tests = {
     assert.deepEqual(await hand(tab), ["out", "play", "sail", "stone"])
   },
 
+  async "Back starts a seed's game afresh, with the players and word book as they now are"(tab) {
+    await tab.enter("/?seed=7")
+    assert.deepEqual(await tab.texts(".wanted"), ["Wanted: roadhouse"])
+    await tab.enter("/")
+    for (const label of ["New game", "Add a player", "Start"]) await tab.press(label)
+    await tab.run(() => localStorage.word_book = `{"times_made": {"roadhouse": 1}}`)
+    assert(await tab.go(-1), "the first page wasn't kept alive")
+    assert.deepEqual(await tab.texts(".player h2"), ["Red", "Blue", "Green"])
+    assert.deepEqual(await tab.texts(".wanted"), ["Wanted: footwork"])
+  },
+
   async "jumping forward from a seed's address to the plain one shows the saved game"(tab) {
     await tab.enter("/")
     await wasteShots(tab, 3)

@@ -71,6 +71,14 @@ test "in a browser that won't save, Back and Forward keep the game that was bein
   expect pucks_held(tab) == 12
   tab.forward()
   expect view_of(tab) == started
+
+  // A game that's been saved since comes first.
+  tab.back()
+  tab.set_storage_full(false)
+  other = open_tab("/")
+  waste_shots(other, 1)
+  tab.forward()
+  expect view_of(tab) == view_of(other)
 }
 
 // Opens the plain address with nothing saved but the players.
@@ -131,6 +139,25 @@ test "a seed's game between computers is first saved at Next round" {
   expect becomes_true(10s, () => pucks_held(tab) == 11)
   tab.visit("/")
   expect tab.is_visible("Round 2 of 4") and pucks_held(tab) == 11
+}
+
+test "a tab's computer takes the save from another game only if a person has played in that tab" {
+  set_time_limit(120s)
+  was_played_in = each(false, true)
+  tab = open_with(if was_played_in { [:person, :easy] } else { [:easy, :person] })
+  seed = saved_game(tab).contest.seed
+  other = open_tab("/?seed=7")
+  other.click("New game")
+  other.type("Who plays Red", "Person")
+  if was_played_in { waste_shots(tab, 1) }
+  other.click("Start")
+  started = saved_game(other)
+  wait_for_a_person(tab)
+  expect if was_played_in {
+    saved_game(tab).contest.seed == seed
+  } else {
+    saved_game(tab) == started
+  }
 }
 
 type Seat = person | computer
