@@ -51,7 +51,7 @@ The game, the players, the word book's counts and the two switches are saved in 
 - Start and Play again replace the saved game at once, and take any seed out of the address.
 - An address such as `?seed=7` fixes a game's deals, whatever the word book has. It goes on with the saved game if that began from the same seed. Otherwise it starts that seed's game, which is first saved when a person shoots in it or presses Next round. Until then a reload starts it afresh, even if the computer has shot.
 - Opening an address never replaces the saved game with another until a person plays there.
-- Two tabs each play on undisturbed. The one that last played a shot or started a round has the save.
+- Two tabs each play on undisturbed. The one that last played a shot or started a round has the save, except that the computer can't take it from another game in a tab where no person has played.
 - If there's no save, or it can't be read, a new game starts, and is saved at once unless the address has a seed.
 - If the browser won't save, the game still plays, and a notice says so, clear of the sliders and Slide. The older save is dropped, so a reload starts a new game until saving works again.
 - A browser that's killed can lose its last minute of saves, which a page can't prevent.

@@ -19,12 +19,13 @@ const seed_count = 1_000_000_000
 const save_key = "game"
 const step_ms = 1000.0 / F64(motion.steps_per_second)
 
-// This is read only as the page comes to an address, so that a game in another tab doesn't disturb
-// this one.
+// Its game is taken up only as the page comes to an address, so that a game in another tab doesn't
+// disturb this one.
 live save = storage.slot<Checkpoint?>(save_key, none, from_text: read_save, shows_notice: false)
 
 // The game that this page last read or tried to save, which goes on even if the save has gone.
 var own_game = @save.value
+var has_person_played = false  // Since the page came to this address.
 
 // A shot is played to its end here as soon as it's let go, and saved. The contest, which is what
 // the page draws, then catches up a step at a time.
@@ -48,6 +49,9 @@ pub live player = @lineup[@shooter]
 pub live can_aim = @stage == :aiming and @player.control == :person
 
 fn read_save(text: Str) -> Checkpoint?? { some(some(try checkpoint.from_text(text))) }
+
+// The slot won't do for this, since it stops following the storage once a save has failed.
+fn stored_game() -> Checkpoint? { checkpoint.from_text(try Storage.get(:local, save_key)) }
 
 fn save_game() {
   @own_game = @latest
@@ -74,8 +78,8 @@ task follow_address {
   restart on address.moves
 
   if address.moves > 0 {
-    @save.read_again()
-    if @save.value is some(saved) { @own_game = saved }
+    if stored_game() is some(saved) { @own_game = saved }
+    @has_person_played = false
     @latest = game_for_address()
   }
 
@@ -97,7 +101,7 @@ fn resume_game() {
   daily.close()
 
   // Nothing else would bring back a deal that isn't in the address, or the shots of one that is.
-  if @save.value is none and (address.seed() is none or is_own_game()) { save_game() }
+  if stored_game() is none and (address.seed() is none or is_own_game()) { save_game() }
 }
 
 fn is_own_game() -> Bool { @own_game?.contest.seed == @latest.contest.seed }
@@ -134,6 +138,7 @@ pub fn stop_par() {
 }
 
 fn begin_round() {
+  @has_person_played = true
   save_game()
   show_latest()
 }
@@ -200,14 +205,20 @@ fn launch(chosen: Shot) {
 
 fn play_in_game(chosen: Shot) -> List<Event> {
   events = @latest.play(chosen)
-
-  // Until a person plays in it, a seed's game is only being looked at.
-  if @player.control == :person or is_own_game() { save_game() }
+  if @player.control == :person { @has_person_played = true }
+  if may_save() { save_game() }
   events
 }
 
+// Until a person plays here, the computer's shots only keep the saved game up to date. They don't
+// save a seed's game that's just been opened, or replace a game that another tab has saved.
+fn may_save() -> Bool {
+  seed = @latest.contest.seed
+  @has_person_played or (is_own_game() and (stored_game()?.contest.seed else seed) == seed)
+}
+
 // What's drawn between shots is what was played ahead, and so what a reload would bring back,
-// unless it's par's, or a seed's game that's only being looked at.
+// unless it's par's, or a game that may not be saved yet.
 tested claim if @stage != :sliding {
   @contest == @latest.contest and @daily_round == daily.latest?.round
 }
