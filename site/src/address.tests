@@ -1,5 +1,6 @@
 // Which game each address shows. test/history.mjs has what only plain Chromium can show.
 import json
+import random
 import test_tabs { BrowserTab, becomes_true, css, open_tab, wait }
 import ./checkpoint { Checkpoint }
 import ./helpers { hand_of, open_game, open_seed, pucks_held, start_game, view_of, waste_shots }
@@ -160,10 +161,7 @@ test "a tab's computer takes the save from another game only if a person has pla
   }
 }
 
-type Seat = person | computer
-type Seats = List<Seat> where 2 <= it.size <= 3
 type Step = enter_plain | enter_seven | enter_eight | reload | leave_and_return | play
-type Steps = List<Step> where 3 <= it.size <= 6
 
 fn saved_game(tab: BrowserTab) -> Checkpoint {
   checkpoint.from_text(tab.stored(:local, "game") else "") else panic("there's no save")
@@ -176,15 +174,19 @@ fn shows(tab: BrowserTab, game: Checkpoint) -> Bool {
 }
 
 // Each step is followed by time for the computer to shoot.
-test "only a person's play replaces the saved game, which then keeps every shot" (
-  seats: Seats,
-  steps: Steps,
-) {
+test "only a person's play replaces the saved game, which then keeps every shot" {
   set_time_limit(120s)
-  tab = open_with(seats.map(seat => if seat == :person { Control.person } else { :easy }))
-  var seed = saved_game(tab).contest.seed
-  for step in steps {
-    match step {
+  lineups: List<List<Control>> = [
+    [:easy, :person],
+    [:person, :easy],
+    [:easy, :easy],
+    [:easy, :easy, :person],
+  ]
+  walk = each(0..12)
+  tab = open_with(lineups[walk % lineups.size])
+  var seed = saved_game(tab).contest.seed, rng = random.new(walk)
+  for _ in 0..12 {
+    match Step.all[rng.below(Step.all.size)] {
       :enter_plain => tab.visit("/")
       :enter_seven => tab.visit("/?seed=7")
       :enter_eight => tab.visit("/?seed=8")
