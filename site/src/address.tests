@@ -1,10 +1,12 @@
 // Which game each address shows. test/history.mjs has what only plain Chromium can show.
-import json
 import random
 import test_tabs { BrowserTab, becomes_true, css, open_tab, wait }
 import ./checkpoint { Checkpoint }
-import ./helpers { hand_of, open_game, open_seed, pucks_held, start_game, view_of, waste_shots }
-import ./players { Control, Player, seat_colors }
+import ./helpers {
+  colors, hand_of, hands, open_afresh, open_seed, pucks_held, saved_game, start_game, view_of,
+  waste_shots,
+}
+import ./players { Control }
 
 with test_tabs
 
@@ -82,24 +84,11 @@ test "in a browser that won't save, Back and Forward keep the game that was bein
   expect view_of(tab) == view_of(other)
 }
 
-// Opens the plain address with nothing saved but the players.
-fn open_with(controls: [Control]) -> BrowserTab {
-  lineup = List.filled_by(controls.size, seat => {
-    Player { name: seat_colors[seat], control: controls[seat] }
-  })
-
-  tab = open_game()
-  tab.store(:local, "lineup", json.encode(lineup))
-  tab.store(:local, "game", none)
-  tab.visit("/")
-  tab
-}
-
 fn wait_for_a_person(tab: BrowserTab) { expect becomes_true(30s, () => tab.is_enabled("Slide")) }
 
 test "the computer's shot doesn't save a seed's game, and a person's does" {
   set_time_limit(120s)
-  tab = open_with([:easy, :person])
+  tab = open_afresh("/", lineup: colors([:easy, :person]))
   wait_for_a_person(tab)
   waste_shots(tab, 1)
   wait_for_a_person(tab)
@@ -130,7 +119,7 @@ test "the computer's shot doesn't save a seed's game, and a person's does" {
 
 test "a seed's game between computers is first saved at Next round" {
   set_time_limit(120s)
-  tab = open_with([:easy, :easy])
+  tab = open_afresh("/", lineup: colors([:easy, :easy]))
   saved = tab.stored(:local, "game")
   tab.visit("/?seed=7")
   expect becomes_true(120s, () => tab.is_visible("Next round"))
@@ -145,7 +134,8 @@ test "a seed's game between computers is first saved at Next round" {
 test "a tab's computer takes the save from another game only if a person has played in that tab" {
   set_time_limit(120s)
   was_played_in = each(false, true)
-  tab = open_with(if was_played_in { [:person, :easy] } else { [:easy, :person] })
+  lineup = colors(if was_played_in { [:person, :easy] } else { [:easy, :person] })
+  tab = open_afresh("/", lineup: lineup)
   seed = saved_game(tab).contest.seed
   other = open_tab("/?seed=7")
   other.click("New game")
@@ -163,14 +153,9 @@ test "a tab's computer takes the save from another game only if a person has pla
 
 type Step = enter_plain | enter_seven | enter_eight | reload | leave_and_return | play
 
-fn saved_game(tab: BrowserTab) -> Checkpoint {
-  checkpoint.from_text(tab.stored(:local, "game") else "") else panic("there's no save")
-}
-
 fn shows(tab: BrowserTab, game: Checkpoint) -> Bool {
   round = game.contest.round
-  tab.texts(css(".held"))
-    == round.hands.map(hand => hand.map(puck => round.board.word(puck)).join(" · "))
+  hands(tab) == round.hands.map(hand => hand.map(puck => Text(round.board.word(puck))))
 }
 
 // Each step is followed by time for the computer to shoot.
@@ -183,7 +168,7 @@ test "only a person's play replaces the saved game, which then keeps every shot"
     [:easy, :easy, :person],
   ]
   walk = each(0..12)
-  tab = open_with(lineups[walk % lineups.size])
+  tab = open_afresh("/", lineup: colors(lineups[walk % lineups.size]))
   var seed = saved_game(tab).contest.seed, rng = random.new(walk)
   for _ in 0..12 {
     match Step.all[rng.below(Step.all.size)] {

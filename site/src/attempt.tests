@@ -1,8 +1,7 @@
 import random
+import ./samples { march }
 
 const names: List<Text> = ["You", "Webster"]
-
-fn march(day: Int) -> Date { Date.of(2027, 3, day) else panic("there's no such date") }
 
 fn waste_shot(edit attempt: Attempt, is_tables_day: Bool = true) {
   _ = attempt.play(Shot { puck: attempt.round.hand()[0], power: 1 }, names, is_tables_day)

@@ -1,16 +1,5 @@
 import ./lexicon { Compound }
-
-const sun = 0
-const tea = 1
-const flower = 2
-const pot = 3
-
-fn empty_board() -> Board {
-  Board(Couplings([
-    Compound { head: "sun", tail: "flower" },
-    Compound { head: "tea", tail: "pot" },
-  ]))
-}
+import ./samples { empty_board, flower, pot, sun, tea }
 
 fn settle(edit board: Board, shooter: Int) -> List<Event> {
   var events = List<Event>()

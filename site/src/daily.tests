@@ -1,8 +1,8 @@
 // Opening a daily table, playing on it, and what's kept of it and of the game that waits.
 import test_tabs { BrowserTab, becomes_true, css, open_blank_tab, open_tab, wait }
 import ./helpers {
-  compounds_of, counts_in_book, figures, play_all, hand_of, line_up, make_seahorse, open_daily,
-  open_game, people, play, seat, shooter, view_of, waste_shots,
+  compounds_of, counts_in_book, figures, hand_of, hands, line_up, make_seahorse, on_table,
+  open_daily, open_game, people, play, play_all, seat, shooter, view_of, waste_shots,
 }
 
 with test_tabs
@@ -16,7 +16,7 @@ test "a date has the same words, places and par in any browser, on any day" {
   tab = open_daily()
   expect tab.address() == "/?daily=2027-03-01" and heading(tab) == ["2027-03-01 Par 20"]
   expect hand_of(tab) == ["arm", "boat", "camp", "egg", "gold", "milk", "tub", "watch"]
-  expect tab.count(css("#table .puck:not(.ready *)")) == 8
+  expect on_table(tab).size == 8
   expect tab.texts(css(".player h2")) == ["You", "Webster"]
     and tab.texts(css(".total")) == ["0", "5"]
   expect compounds_of(tab, 1) == ["underdog 3", "buttercup 2"] and compounds_of(tab, 0).is_empty()
@@ -61,7 +61,7 @@ test "a seed beside a date is ignored, and a seed alone deals as it did" {
   expect heading(tab) == ["2027-01-01 Par 16"] and not tab.is_visible(refusal)
   expect view_of(tab) == view_of(open_tab("/?daily=2027-01-01"))
   seven = open_tab("/?seed=7")
-  expect seven.texts(css("#table .puck:not(.ready *)")) == ["road", "foot", "room", "side"]
+  expect on_table(seven) == ["road", "foot", "room", "side"]
 
   tab.click("Back to game")
   started = view_of(tab)
@@ -109,7 +109,7 @@ test "the game waits, and each date's attempt is kept apart" {
   tab.click("Back to game")
   expect tab.address() == "/" and tab.texts(css(".player, .news")) == game
   wait(30s)
-  expect tab.texts(css(".held")).map(held => held.split_text(" · ").list().size) == [4, 4]
+  expect hands(tab).map(hand => hand.size) == [4, 4]
   tab.click("Daily")
   expect view_of(tab) == two_shots_in
 }

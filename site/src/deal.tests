@@ -1,7 +1,6 @@
 import random
+import ./contest { PlayerCount }
 import ./lexicon { are_partners }
-
-type PlayerCount = Int where 2 <= it <= 4
 
 test "every puck is dealt once, in even hands, and no word comes twice" (
   seed: u32,

@@ -1,9 +1,8 @@
 // Whether what a player needs can be seen, in windows of different sizes.
-import json
 import test_tabs { BoundingBox, BrowserTab, css, wait }
 import ./helpers {
-  all_but, open_daily, open_game, open_game_of_four, people, play, seat, set_book, start_game,
-  wanted_line, waste_shots,
+  all_but, open_afresh, open_daily, open_game, open_game_of_four, people, play, seat, set_book,
+  start_game, wanted_line, waste_shots,
 }
 
 with test_tabs
@@ -109,9 +108,7 @@ fn expect_readable(tab: BrowserTab) {
 test "the longest hands and names can be read in any window" {
   set_time_limit(120s)
   (players, seed) = each((2, 9679), (3, 27481), (4, 20669))
-  tab = open_game()
-  tab.store(:local, "lineup", json.encode(people(long_names[..players])))
-  tab.visit("/?seed={seed}")
+  tab = open_afresh("/?seed={seed}", lineup: people(long_names[..players]))
   for (width, height) in window_sizes {
     tab.resize(width, height)
     expect_readable(tab)

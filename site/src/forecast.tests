@@ -1,17 +1,4 @@
-import ./couplings { Couplings }
-import ./lexicon { Compound }
-
-const sun = 0
-const tea = 1
-const flower = 2
-const pot = 3
-
-fn empty_board() -> Board {
-  Board(Couplings([
-    Compound { head: "sun", tail: "flower" },
-    Compound { head: "tea", tail: "pot" },
-  ]))
-}
+import ./samples { empty_board, flower, pot, sun, tea }
 
 // The flower grazes the sun and couples, in the same step as it runs hard into the tea.
 test "a word that's split as soon as it's made isn't promised" {

@@ -1,7 +1,8 @@
 import json
 import test_tabs { BrowserTab, css, open_blank_tab, wait }
+import ./checkpoint { Checkpoint }
 import ./lexicon
-import ./players { Player }
+import ./players { Control, Player, seat_colors }
 
 // Most page tests play on this table, which is saved as the first round of seed 7 so that it
 // doesn't change with the word list. It has sand at (677, 60), horse at (479, 180), bird at
@@ -29,6 +30,11 @@ const hands_of_four = "[[8, 14, 4], [6, 9, 12], [7, 5, 2], [15, 13, 3]]"
 
 pub fn people(names: [Str]) -> List<Player> { names.map(name => Player { name }) }
 
+// Each player is named for their seat's color.
+pub fn colors(controls: [Control]) -> List<Player> {
+  List.filled_by(controls.size, seat => Player { name: seat_colors[seat], control: controls[seat] })
+}
+
 // Starts two or four players at the usual table.
 pub fn seat(tab: BrowserTab, lineup: List<Player>) {
   hands = if lineup.size == 2 { hands_of_two } else { hands_of_four }
@@ -55,12 +61,28 @@ pub fn open_game_of_four() -> BrowserTab {
   tab
 }
 
-// Red and Blue get what the seed really deals, with no game saved.
-pub fn open_seed(seed: Int, browser: Str = "tab") -> BrowserTab {
+// Opens an address with no game saved, so the players get what's really dealt. The word book is
+// left as it is, unless one is given.
+pub fn open_afresh(
+  address: Str,
+  lineup: List<Player> = people(["Red", "Blue"]),
+  book: Map<Text, Int>? = none,
+  browser: Str = "tab",
+) -> BrowserTab {
   tab = open_game(browser: browser)
+  if book is some(counts) { set_book(tab, counts) }
+  tab.store(:local, "lineup", json.encode(lineup))
   tab.store(:local, "game", none)
-  tab.visit("/?seed={seed}")
+  tab.visit(address)
   tab
+}
+
+pub fn open_seed(seed: Int, browser: Str = "tab") -> BrowserTab {
+  open_afresh("/?seed={seed}", browser: browser)
+}
+
+pub fn saved_game(tab: BrowserTab) -> Checkpoint {
+  checkpoint.from_text(tab.stored(:local, "game") else "") else panic("there's no save")
 }
 
 pub fn line_up(tab: BrowserTab, word: Str, lane: Int, power: Int, angle: Int = 0) {
@@ -137,9 +159,14 @@ pub fn wanted_line(tab: BrowserTab) -> List<Text> { tab.texts(css(".wanted")) }
 
 pub fn hand_of(tab: BrowserTab) -> List<Text> { tab.texts(css(".hand button")) }
 
-pub fn pucks_held(tab: BrowserTab) -> Int {
-  tab.texts(css(".held")).sum(held => held.split_text(" · ").list().size)
+// The words on each player's card.
+pub fn hands(tab: BrowserTab) -> List<List<Text>> {
+  tab.texts(css(".held")).map(held => held.split_text(" · ").list().map(word => Text(word)))
 }
+
+pub fn pucks_held(tab: BrowserTab) -> Int { hands(tab).sum(hand => hand.size) }
+
+pub fn on_table(tab: BrowserTab) -> List<Text> { tab.texts(css("#table .puck:not(.ready *)")) }
 
 // A test's clock starts on 2027-03-01, just after 09:00 UTC. That day's table has a par of 20, and
 // Webster has underdog for 3 and buttercup for 2.

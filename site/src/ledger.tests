@@ -1,6 +1,4 @@
-fn march(day: Int) -> Date {
-  Date.of(2027, 3, 1)?.plus_days(day - 1) else panic("there's no such date")
-}
+import ./samples { march }
 
 fn ledger_of(on_time: [Int], late: [Int]) -> Ledger {
   var ledger = Ledger()

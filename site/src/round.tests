@@ -1,9 +1,8 @@
 import random
+import ./contest { PlayerCount }
 import ./lexicon
 import ./motion
 import ./shot { Angle, Lane, Power }
-
-type PlayerCount = Int where 2 <= it <= 4
 
 fn new_round(seed: Int, players: Int, first_seat: Int) -> Round {
   var rng = random.new(seed)

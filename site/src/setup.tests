@@ -1,5 +1,5 @@
 import test_tabs { becomes_true, css, open_tab, role, wait }
-import ./helpers { compounds_of, make_seahorse, open_game, open_seed, shooter }
+import ./helpers { compounds_of, hands, make_seahorse, open_game, open_seed, shooter }
 
 with test_tabs
 
@@ -13,7 +13,7 @@ test "a first visit is a game against the computer, which takes its turn and han
   expect tab.is_disabled("Slide") and tab.count(css(".hand button:disabled")) == 6
   wait(8s)
   expect shooter(tab) == ["You"] and tab.is_enabled("Slide")
-  expect tab.texts(css(".held")).map(held => held.split_text(" · ").list().size) == [5, 5]
+  expect hands(tab).map(hand => hand.size) == [5, 5]
 }
 
 test "players can be added, named and removed, and are remembered" {

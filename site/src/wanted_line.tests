@@ -1,12 +1,11 @@
 // The line that names a round's wanted compound.
-import json
 import random
 import test_tabs { BrowserTab, becomes_true, css, wait }
 import ./board { Board, Event }
-import ./checkpoint
 import ./helpers {
-  all_but, compounds_of, counts_in_book, hand_of, line_up, open_daily, open_game, open_seed, people,
-  play, set_book, start_game, view_of, wanted_line, waste_shots,
+  all_but, colors, compounds_of, counts_in_book, hand_of, hands, line_up, on_table, open_afresh,
+  open_daily, open_game, open_seed, people, play, saved_game, set_book, start_game, view_of,
+  wanted_line, waste_shots,
 }
 import ./lexicon { Compound }
 import ./players { Player }
@@ -14,12 +13,6 @@ import ./round { Round }
 import ./shot { Shot }
 
 with test_tabs
-
-fn on_table(tab: BrowserTab) -> List<Text> { tab.texts(css("#table .puck:not(.ready *)")) }
-
-fn hands(tab: BrowserTab) -> List<List<Text>> {
-  tab.texts(css(".held")).map(held => held.split_text(" · ").list().map(word => Text(word)))
-}
 
 fn words_in_play(tab: BrowserTab) -> List<Text> {
   on_table(tab) + hands(tab).flat_map(hand => hand)
@@ -114,11 +107,7 @@ test "an old save loads as it was, and its next round wants a compound" {
 
 // The book has counted everything but one compound.
 fn start_lacking(lacked: Str, lineup: List<Player> = people(["Red", "Blue"])) -> BrowserTab {
-  tab = open_game()
-  set_book(tab, all_but([lacked]))
-  tab.store(:local, "lineup", json.encode(lineup))
-  tab.store(:local, "game", none)
-  tab.visit("/?seed=7")
+  tab = open_afresh("/?seed=7", lineup: lineup, book: all_but([lacked]))
   start_game(tab)
   tab
 }
@@ -146,7 +135,7 @@ test "the last compound that the book lacks is dealt in to every round, through 
 
 // Whether the usual deal of the saved game's round lacks this entry.
 fn was_dealt_in(tab: BrowserTab, entry: Compound) -> Bool {
-  saved = checkpoint.from_text(tab.stored(:local, "game") else "") else panic("there's no save")
+  saved = saved_game(tab)
   var rng = random.stream(saved.contest.seed, saved.contest.round_number() - 1)
   not entry.is_among(Round(edit rng, saved.lineup.size, 0).words())
 }
@@ -177,18 +166,14 @@ test "houseboat is dealt in with boat on the table, and house in the hand that s
 }
 
 test "the first person holds the half that's dealt in, and not a computer that shoots sooner" {
-  computers = ["Red", "Blue"].map(name => Player { name, control: :easy })
-  tab = start_lacking("sunflower", lineup: computers + people(["Green", "Purple"]))
+  tab = start_lacking("sunflower", lineup: colors([:easy, :easy, :person, :person]))
   in_some_game(tab, () => was_dealt_in(tab, Compound { head: "sun", tail: "flower" }))
   expect on_table(tab).has("flower") and hands(tab)[2].has("sun")
   expect_usual_shape(tab, 4)
 }
 
 test "it's dealt in to a game that starts for want of a save" {
-  tab = open_game()
-  set_book(tab, all_but(["sunflower"]))
-  tab.store(:local, "game", none)
-  tab.visit("/")
+  tab = open_afresh("/", book: all_but(["sunflower"]))
   expect wanted_line(tab) == ["Wanted: sunflower"]
 }
 
@@ -204,10 +189,7 @@ fn expect_sevens_round(tab: BrowserTab, number: Int) {
 }
 
 test "a seed in the address deals the same whatever the book lacks, even once the seed has gone" {
-  tab = open_game()
-  set_book(tab, all_but(["sunflower"]))
-  tab.store(:local, "game", none)
-  tab.visit("/?seed=7")
+  tab = open_afresh("/?seed=7", book: all_but(["sunflower"]))
   expect_sevens_round(tab, 1)
   expect wanted_line(tab).is_empty()
   waste_shots(tab, 12)
@@ -227,7 +209,7 @@ test "an old save may have had such a seed, and so deals what it would have deal
 
 // Tries straight shots on a copy of the saved game, and lets go the first that does what's asked.
 fn let_go_where(tab: BrowserTab, is_right: fn(Board, [Event]) -> Bool) -> Bool {
-  saved = checkpoint.from_text(tab.stored(:local, "game") else "") else panic("there's no save")
+  saved = saved_game(tab)
   for puck in saved.contest.round.hand() {
     for lane in 0..=100 by 2 {
       for power in 30..=100 by 5 {
@@ -415,10 +397,7 @@ test "an attempt that was saved before compounds were wanted goes on with none" 
 
 test "a first game doesn't want what was made on the daily table that came before it" {
   set_time_limit(120s)
-  tab = open_game()
-  set_book(tab, all_but(["buttermilk"]))
-  tab.store(:local, "game", none)
-  tab.visit("/?daily=2027-03-01")
+  tab = open_afresh("/?daily=2027-03-01", book: all_but(["buttermilk"]))
   play(tab, "milk", 47, 96)
   expect wanted_line(tab) == ["Found: buttermilk"]
   tab.click("Back to game")
