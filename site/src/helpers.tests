@@ -176,6 +176,14 @@ pub fn open_daily(browser: Str = "tab") -> BrowserTab {
   tab
 }
 
+// March 1's table, with a word book that has counted everything but these.
+pub fn open_daily_lacking(lacked: [Str]) -> BrowserTab {
+  tab = open_game()
+  set_book(tab, all_but(lacked))
+  tab.click("Daily")
+  tab
+}
+
 // These are March 1's par shots, as a word, a position, an aim and a power.
 pub const march_first_par = [
   ("milk", 47, 0, 96), ("tub", 16, -37, 85), ("arm", 32, 46, 87), ("boat", 15, 326, 95),

@@ -1,28 +1,13 @@
-// The line that names a round's wanted compound.
-import random
-import test_tabs { BrowserTab, becomes_true, css, wait }
-import ./board { Board, Event }
+// The line that names a round's wanted compound, and when it says that it's found.
+import test_tabs { becomes_true, css, wait }
+import ./dealing_in { expect_one_wanted, expect_usual_shape, in_some_game, start_lacking }
 import ./helpers {
-  all_but, colors, compounds_of, counts_in_book, hand_of, hands, line_up, on_table, open_afresh,
-  open_daily, open_game, open_seed, people, play, saved_game, set_book, start_game, view_of,
-  wanted_line, waste_shots,
+  all_but, compounds_of, counts_in_book, line_up, open_afresh, open_daily_lacking, open_game,
+  open_seed, play, set_book, start_game, view_of, wanted_line, waste_shots,
 }
-import ./lexicon { Compound }
-import ./players { Player }
-import ./round { Round }
-import ./shot { Shot }
+import ./shot_search { has_coupled, has_split, let_go_where, line_up_where, worth_of }
 
 with test_tabs
-
-fn words_in_play(tab: BrowserTab) -> List<Text> {
-  on_table(tab) + hands(tab).flat_map(hand => hand)
-}
-
-fn expect_one_wanted(tab: BrowserTab) {
-  entry = lexicon.compounds.first_where(it => wanted_line(tab) == ["Wanted: {it.spelling()}"])
-    else panic("no entry is wanted")
-  expect words_in_play(tab).has(entry.head) and words_in_play(tab).has(entry.tail)
-}
 
 test "a round wants one of its compounds, through a shot, Hints, a reload and the book's changes" {
   tab = open_game()
@@ -53,201 +38,6 @@ test "a reload while the finding shot slides shows it found, and another tab's r
   finder.reload()
   expect wanted_line(finder) == ["Found: restroom"] and counts_in_book(finder).get("restroom") == 1
   expect wanted_line(other) == ["Wanted: restroom"]
-}
-
-// The page wrote this three shots into seed 7, before compounds were wanted. It's been rounded.
-const old_save = """
-  \{"lineup": [\{"name": "Red", "control": "person"}, \{"name": "Blue", "control": "person"}],
-  "contest": \{"seed": 7, "player_count": 2, "round": \{"board": \{"couplings": \{"words": [
-    "road", "foot", "rest", "up", "water", "time", "back", "boat",
-    "house", "work", "room", "side", "bed", "out", "pack", "man"],
-  "bonds": [\{"head": 2, "tail": 10, "owner": 0}]}, "discs": [
-    \{"position": \{"x": 1044.15, "y": 56.98}, "velocity": \{"x": 0, "y": -0.0}, "radius": 39},
-    \{"position": \{"x": 1057.74, "y": 168.72}, "velocity": \{"x": 0, "y": -0.0}, "radius": 39},
-    \{"position": \{"x": 844.57, "y": 296.13}, "velocity": \{"x": 0, "y": 0}, "radius": 39},
-    null, null, null, null,
-    \{"position": \{"x": 419.06, "y": 183.49}, "velocity": \{"x": 0, "y": 0}, "radius": 39},
-    null, null,
-    \{"position": \{"x": 922.32, "y": 302.37}, "velocity": \{"x": 0, "y": 0}, "radius": 39},
-    \{"position": \{"x": 603.37, "y": 420}, "velocity": \{"x": 0, "y": 0}, "radius": 39},
-    null, null, null,
-    \{"position": \{"x": 606.67, "y": 60.97}, "velocity": \{"x": 0, "y": 0}, "radius": 36}]},
-  "hands": [[8, 14, 5, 4], [6, 12, 13, 3, 9]], "shooter": 1, "stage": "aiming", "idle_seats": 0},
-  "earlier_scores": []}, "last_shot": "Red made restroom for 3."}
-  """
-
-fn open_old_save() -> BrowserTab {
-  tab = open_game()
-  tab.store(:local, "game", old_save)
-  tab.visit("/")
-  tab
-}
-
-test "an old save loads as it was, and its next round wants a compound" {
-  tab = open_old_save()
-  expect view_of(tab) == [
-    "Round 1 of 4",
-    "Red 0 +3 restroom 3 house · pack · time · water",
-    "Blue 0 back · bed · out · up · work",
-    "Red made restroom for 3. Over to Blue.",
-    "Blue",
-    "road 1044.2 57",
-    "foot 1057.7 168.7",
-    "boat 419.1 183.5",
-    "side 603.4 420",
-    "man 606.7 61",
-    "rest 844.6 296.1",
-    "room 922.3 302.4",
-    "back 170 240",
-  ]
-  waste_shots(tab, 9)
-  tab.click("Next round")
-  expect_one_wanted(tab)
-}
-
-// The book has counted everything but one compound.
-fn start_lacking(lacked: Str, lineup: List<Player> = people(["Red", "Blue"])) -> BrowserTab {
-  tab = open_afresh("/?seed=7", lineup: lineup, book: all_but([lacked]))
-  start_game(tab)
-  tab
-}
-
-fn expect_usual_shape(tab: BrowserTab, players: Int) {
-  expect Set.of(words_in_play(tab)).size == 16 and on_table(tab).size == 4
-  expect hands(tab).map(hand => hand.size) == List.filled(players, 12 / players)
-}
-
-test "the last compound that the book lacks is dealt in to every round, through reloads too" {
-  set_time_limit(120s)
-  players = each(2, 3, 4)
-  tab = start_lacking("sunflower", lineup: people(["Red", "Blue", "Green", "Purple"][..players]))
-  for _ in 0..3 {
-    expect wanted_line(tab) == ["Wanted: sunflower"]
-    expect_one_wanted(tab)
-    expect_usual_shape(tab, players)
-    waste_shots(tab, 12)
-    tab.reload()
-    tab.click(css(".results .primary"))
-  }
-
-  expect wanted_line(tab) == ["Wanted: sunflower"]
-}
-
-// Whether the usual deal of the saved game's round lacks this entry.
-fn was_dealt_in(tab: BrowserTab, entry: Compound) -> Bool {
-  saved = saved_game(tab)
-  var rng = random.stream(saved.contest.seed, saved.contest.round_number() - 1)
-  not entry.is_among(Round(edit rng, saved.lineup.size, 0).words())
-}
-
-test "houseboat is dealt in with boat on the table, and house in the hand that shoots first" {
-  set_time_limit(120s)
-  houseboat = Compound { head: "house", tail: "boat" }
-  tab = start_lacking("houseboat")
-  var rounds_seen = [0, 0]
-  for _ in 0..6 {
-    for seat in 0..2 {
-      if was_dealt_in(tab, houseboat) {
-        expect on_table(tab).has("boat") and hands(tab)[seat].has("house")
-        expect wanted_line(tab) == ["Wanted: houseboat"]
-        rounds_seen[seat] += 1
-      }
-
-      if seat == 0 {
-        waste_shots(tab, 12)
-        tab.click("Next round")
-      }
-    }
-
-    start_game(tab)
-  }
-
-  expect rounds_seen.all(count => count > 0)
-}
-
-test "the first person holds the half that's dealt in, and not a computer that shoots sooner" {
-  tab = start_lacking("sunflower", lineup: colors([:easy, :easy, :person, :person]))
-  in_some_game(tab, () => was_dealt_in(tab, Compound { head: "sun", tail: "flower" }))
-  expect on_table(tab).has("flower") and hands(tab)[2].has("sun")
-  expect_usual_shape(tab, 4)
-}
-
-test "it's dealt in to a game that starts for want of a save" {
-  tab = open_afresh("/", book: all_but(["sunflower"]))
-  expect wanted_line(tab) == ["Wanted: sunflower"]
-}
-
-// These are seed 7's first two rounds, as they were dealt before compounds were wanted.
-const sevens_words = [
-  "road foot rest up water time back boat house work room side bed out pack man",
-  "sea road side black house water lady moon weed way board out work bed bird walk",
-]
-
-fn expect_sevens_round(tab: BrowserTab, number: Int) {
-  expect words_in_play(tab).sorted().join(" ")
-    == sevens_words[number - 1].words().list().sorted().join(" ")
-}
-
-test "a seed in the address deals the same whatever the book lacks, even once the seed has gone" {
-  tab = open_afresh("/?seed=7", book: all_but(["sunflower"]))
-  expect_sevens_round(tab, 1)
-  expect wanted_line(tab).is_empty()
-  waste_shots(tab, 12)
-  tab.visit("/")
-  tab.click("Next round")
-  expect_sevens_round(tab, 2)
-  expect wanted_line(tab).is_empty()
-}
-
-test "an old save may have had such a seed, and so deals what it would have dealt" {
-  tab = open_old_save()
-  set_book(tab, all_but(["sunflower"]))
-  waste_shots(tab, 9)
-  tab.click("Next round")
-  expect_sevens_round(tab, 2)
-}
-
-// Tries straight shots on a copy of the saved game, and lets go the first that does what's asked.
-fn let_go_where(tab: BrowserTab, is_right: fn(Board, [Event]) -> Bool) -> Bool {
-  saved = saved_game(tab)
-  for puck in saved.contest.round.hand() {
-    for lane in 0..=100 by 2 {
-      for power in 30..=100 by 5 {
-        var round = copy saved.contest.round
-        expect round.slide(Shot { puck, lane, power })
-        events = round.settle()
-        if not is_right(round.board, events) { continue }
-        line_up(tab, round.board.word(puck), lane, power)
-        tab.click("Slide")
-        return true
-      }
-    }
-  }
-
-  false
-}
-
-fn worth_of(board: Board, spelling: Str) -> Int? {
-  bond = try board.couplings.bonds.first_where(bond => board.couplings.spelling(bond) == spelling)
-  board.points(bond)
-}
-
-fn has_coupled(board: Board, events: [Event], spelling: Str) -> Bool {
-  events.any(event => event is :coupled(bond, _) and board.couplings.spelling(bond) == spelling)
-}
-
-fn has_split(board: Board, events: [Event], spelling: Str) -> Bool {
-  events.any(event => event is :split(bond, _) and board.couplings.spelling(bond) == spelling)
-}
-
-// Starts new games until the steps can be played in one.
-fn in_some_game(tab: BrowserTab, steps: fn() -> Bool) {
-  for _ in 0..30 {
-    if steps() { return }
-    start_game(tab)
-  }
-
-  panic("no deal allowed those steps")
 }
 
 test "it's found once the shot stops, scores as usual, and stays found after it's split" {
@@ -335,13 +125,6 @@ test "boathouse isn't the houseboat that's wanted" {
   expect tab.has_text(css(".news"), "made boathouse") and wanted_line(tab) == ["Wanted: houseboat"]
 }
 
-fn open_daily_lacking(lacked: [Str]) -> BrowserTab {
-  tab = open_game()
-  set_book(tab, all_but(lacked))
-  tab.click("Daily")
-  tab
-}
-
 test "an attempt keeps its compound from the moment it opens, and Try again chooses afresh" {
   set_time_limit(120s)
   tab = open_daily_lacking(["buttermilk", "bathtub", "sunflower"])
@@ -365,14 +148,6 @@ test "an attempt keeps its compound from the moment it opens, and Try again choo
   expect wanted_line(tab) == ["Wanted: bathtub"]
 }
 
-test "nothing is dealt in to a daily table" {
-  set_time_limit(120s)
-  (collector, newcomer) = (open_daily_lacking(["sunflower"]), open_daily(browser: "other"))
-  expect wanted_line(collector).is_empty() and wanted_line(newcomer) == ["Wanted: underarm"]
-  expect view_of(collector) == view_of(newcomer).filter(part => part != "Wanted: underarm")
-  expect hand_of(collector) == hand_of(newcomer)
-}
-
 test "par's shots don't find it" {
   set_time_limit(120s)
   tab = open_daily_lacking(["buttermilk"])
@@ -382,17 +157,6 @@ test "par's shots don't find it" {
   expect wanted_line(tab) == ["Wanted: buttermilk"]
   tab.click("Stop")
   expect wanted_line(tab) == ["Wanted: buttermilk"]
-}
-
-test "an attempt that was saved before compounds were wanted goes on with none" {
-  set_time_limit(120s)
-  tab = open_daily()
-  waste_shots(tab, 1)
-  (key, field) =
-    ("daily/attempt/2027-03-01", `"wanted":{"head":"under","tail":"arm","is_found":false},`)
-  tab.store(:local, key, (tab.stored(:local, key) else "").replace(field, ""))
-  tab.reload()
-  expect hand_of(tab).size == 7 and wanted_line(tab).is_empty()
 }
 
 test "a first game doesn't want what was made on the daily table that came before it" {
@@ -416,14 +180,14 @@ test "in a browser that won't save, the next round doesn't want what was just fo
   set_time_limit(120s)
   tab = start_lacking("sunflower")
   expect wanted_line(tab) == ["Wanted: sunflower"]
-  in_some_game(tab, () => {
-    tab.set_storage_full(false)
-    let_go_where(tab, (board, _) => {
-      tab.set_storage_full(worth_of(board, "sunflower") is not none)
-      worth_of(board, "sunflower") is not none
-    })
-  })
 
+  // The search reads each new game from its save, so the storage fills only once that's over.
+  in_some_game(
+    tab,
+    () => line_up_where(tab, (board, _) => worth_of(board, "sunflower") is not none),
+  )
+  tab.set_storage_full(true)
+  tab.click("Slide")
   wait(5s)
   expect wanted_line(tab) == ["Found: sunflower"] and counts_in_book(tab).size == 494
   waste_shots(tab, 11)
