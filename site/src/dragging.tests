@@ -1,11 +1,11 @@
+// Dragging with the mouse. touch.tests has all that a finger does.
 import test_tabs { BrowserTab, css, wait }
 import ./helpers { compounds_of, open_game, place_of, shooter }
 
 with test_tabs
 
-const table_picture = "#table"
-
-fn point(tab: BrowserTab, x: F64, y: F64) { tab.point_at(css(table_picture), x, y) }
+// These are in the table's own units.
+pub fn point(tab: BrowserTab, x: F64, y: F64) { tab.point_at(css("#table"), x, y) }
 
 fn pull_back(tab: BrowserTab) {
   point(tab, 170.0, 181.5)
@@ -13,7 +13,7 @@ fn pull_back(tab: BrowserTab) {
   point(tab, 18.0, 181.5)
 }
 
-fn nothing_was_played(tab: BrowserTab) -> Bool {
+pub fn nothing_was_played(tab: BrowserTab) -> Bool {
   wait(4s)
   shooter(tab) == ["Red"] and tab.count(css(".hand button")) == 6 and tab.count(css(".band")) == 0
 }
@@ -43,41 +43,6 @@ test "Escape gives up a pull" {
   tab.press("escape")
   tab.pointer_up()
   expect nothing_was_played(tab)
-}
-
-test "a second finger gives up a pull, and an interrupted touch is no shot" {
-  tab = open_game()
-  tab.finger_down(css(table_picture), 600.0, 100.0)
-  tab.finger_move(css(table_picture), 300.0, 100.0)
-  expect tab.texts(css(".controls b")) == ["50", "straight", "100%"]
-  expect tab.count(css(".band")) == 1
-  if each(true, false) {
-    tab.cancel_touch()
-  } else {
-    tab.finger_down(css(table_picture), 100.0, 50.0, finger: 2)
-    expect tab.count(css(".band")) == 0
-    tab.finger_up(finger: 2)
-    tab.finger_move(css(table_picture), 200.0, 100.0)
-    tab.finger_up()
-  }
-
-  expect nothing_was_played(tab)
-}
-
-// This is about 8 pixels back, and 83° from straight back.
-test "a finger's limits aren't the mouse's, and fingers don't give up its pull" {
-  tab = open_game()
-  tab.resize(568, 320)
-  point(tab, 600.0, 300.0)
-  tab.pointer_down()
-  point(tab, 580.0, 140.0)
-  for finger in 1..=2 {
-    tab.finger_down(css(table_picture), 400.0 * F64(finger), 100.0, finger: finger)
-  }
-
-  expect tab.texts(css(".controls b")) == ["50", "60.0° right", "85%"]
-  tab.pointer_up()
-  expect tab.count(css(".hand button")) == 5
 }
 
 test "a pull that's held while the shot is played another way doesn't play the rival's puck" {

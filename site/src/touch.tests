@@ -1,7 +1,8 @@
-// Which touches play a shot, on a phone. Every distance here is in screen pixels.
+// Which touches play a shot. Every distance on a Phone is in screen pixels.
 import random
 import test_tabs { BrowserTab, css, open_blank_tab, wait }
-import ./helpers { hand_of, place_of, pucks_held }
+import ./dragging { nothing_was_played, point }
+import ./helpers { hand_of, open_game, place_of, pucks_held }
 
 with test_tabs
 
@@ -195,4 +196,39 @@ test "a finger shoots exactly if it had the table to itself from first to last" 
   }
 
   expect shots > 0
+}
+
+test "a second finger gives up a pull, and an interrupted touch is no shot" {
+  tab = open_game()
+  tab.finger_down(css("#table"), 600.0, 100.0)
+  tab.finger_move(css("#table"), 300.0, 100.0)
+  expect tab.texts(css(".controls b")) == ["50", "straight", "100%"]
+  expect tab.count(css(".band")) == 1
+  if each(true, false) {
+    tab.cancel_touch()
+  } else {
+    tab.finger_down(css("#table"), 100.0, 50.0, finger: 2)
+    expect tab.count(css(".band")) == 0
+    tab.finger_up(finger: 2)
+    tab.finger_move(css("#table"), 200.0, 100.0)
+    tab.finger_up()
+  }
+
+  expect nothing_was_played(tab)
+}
+
+// This is about 8 pixels back, and 83° from straight back.
+test "a finger's limits aren't the mouse's, and fingers don't give up its pull" {
+  tab = open_game()
+  tab.resize(568, 320)
+  point(tab, 600.0, 300.0)
+  tab.pointer_down()
+  point(tab, 580.0, 140.0)
+  for finger in 1..=2 {
+    tab.finger_down(css("#table"), 400.0 * F64(finger), 100.0, finger: finger)
+  }
+
+  expect tab.texts(css(".controls b")) == ["50", "60.0° right", "85%"]
+  tab.pointer_up()
+  expect tab.count(css(".hand button")) == 5
 }
