@@ -36,43 +36,6 @@ fn make_long_news(tab: BrowserTab) {
   )
 }
 
-test "four players on a laptop can read each other's hands" {
-  tab = open_game()
-  seat(tab, people(["Christopher", "Alexandra", "Margaret", "Muhammad"]))
-  tab.resize(1280, 720)
-  expect not tab.overflows_horizontally(css(".held"))
-}
-
-test "the sliders can be used in a small window" {
-  tab = open_game()
-  tab.resize(640, 520)
-  expect tab.bounding_box("Aim").width >= 100.0
-}
-
-test "the final scores fit a phone that's on its side" {
-  set_time_limit(120s)
-  tab = open_game_of_four()
-  finish_game(tab, 4)
-  tab.resize(667, 375)
-  window = BoundingBox { x: 0.0, y: 0.0, width: 667.0, height: 375.0 }
-  expect is_inside(tab.bounding_box(css(".results")), window)
-}
-
-test "long news on a phone doesn't run under the table" {
-  tab = open_game()
-  seat(tab, people(["Christopher", "Alexandra"]))
-  make_long_news(tab)
-  tab.resize(360, 640)
-  expect not tab.bounding_box(css(".news b")).overlaps(tab.bounding_box(css("#table")))
-}
-
-test "the word book's counts show on a phone" {
-  tab = open_game()
-  tab.resize(360, 640)
-  tab.click("Word book")
-  expect not tab.overflows_horizontally(css(".entries"))
-}
-
 // These lie either side of each size at which the layout changes, from a phone to a desktop.
 const window_sizes = [
   (360, 640), (390, 800), (768, 1024), (568, 320), (667, 375), (820, 380), (1100, 510), (600, 512),
@@ -89,6 +52,11 @@ fn expect_apart(boxes: [BoundingBox]) {
   }
 }
 
+fn expect_usable_sliders(tab: BrowserTab) {
+  sliders = tab.bounding_boxes(css(".controls input"))
+  expect sliders.size == 3 and sliders.all(slider => slider.width >= 100.0)
+}
+
 // No words are cut off, spill out of their part of the page, or lie on others.
 fn expect_readable(tab: BrowserTab) {
   expect not tab.overflows_horizontally(css("html, header, .held, .controls label, .controls span"))
@@ -100,8 +68,9 @@ fn expect_readable(tab: BrowserTab) {
   }
 
   expect is_inside(tab.bounding_box(css(".news b")), tab.bounding_box(css(".news")))
+  expect not tab.bounding_box(css(".news b")).overlaps(tab.bounding_box(css("#table")))
   expect_apart(tab.bounding_boxes(css(".scores, .news, #table, .hand, .controls")))
-  expect tab.bounding_boxes(css(".controls input")).all(slider => slider.width >= 100.0)
+  expect_usable_sliders(tab)
 }
 
 // Of the first 30,000 seeds, these deal the hands with the most letters.
@@ -149,6 +118,14 @@ test "no dialog has to be scrolled sideways in any window" {
   }
 }
 
+// The test above opens the book and then shrinks the window, and this opens it in a small one.
+test "the word book's counts show on a phone" {
+  tab = open_game()
+  tab.resize(360, 640)
+  tab.click("Word book")
+  expect not tab.overflows_horizontally(css(".entries"))
+}
+
 test "New game's name fields have room for Christopher in any window" {
   set_time_limit(120s)
   tab = open_game_of_four()
@@ -193,7 +170,7 @@ fn expect_daily_readable(tab: BrowserTab) {
   expect not tab.overflows_horizontally(css(".seat-1 ul, .par-list li, .controls span, .hand"))
   expect_apart(tab.bounding_boxes(css("header > *, .player, .daily-tools > *")))
   expect_apart(tab.bounding_boxes(css(".scores, .news, #table, .hand, .controls, .par-list")))
-  expect tab.bounding_boxes(css(".controls input")).all(slider => slider.width >= 100.0)
+  expect_usable_sliders(tab)
 }
 
 test "a daily table, its date, its par and all eight words show whole in any window" {
