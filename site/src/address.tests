@@ -117,6 +117,24 @@ test "the computer's shot doesn't save a seed's game, and a person's does" {
   expect pucks_held(tab) == 9
 }
 
+test "the computer's shot doesn't save a seed's game that Back leads to, though a person has played" {
+  set_time_limit(120s)
+  tab = open_afresh("/?seed=7", lineup: colors([:easy, :person]))
+  tab.click("Daily")
+  start_game(tab)
+  wait_for_a_person(tab)
+  waste_shots(tab, 1)
+  wait_for_a_person(tab)
+  (started, saved) = (view_of(tab), tab.stored(:local, "game"))
+
+  tab.back()
+  wait_for_a_person(tab)
+  expect tab.address() == "/?seed=7" and pucks_held(tab) == 11
+  expect tab.stored(:local, "game") == saved
+  tab.forward()
+  expect tab.address() == "/" and view_of(tab) == started and pucks_held(tab) == 9
+}
+
 test "a seed's game between computers is first saved at Next round" {
   set_time_limit(120s)
   tab = open_afresh("/", lineup: colors([:easy, :easy]))

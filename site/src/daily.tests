@@ -1,5 +1,6 @@
 // Opening a daily table, playing on it, and what's kept of it and of the game that waits.
 import test_tabs { BrowserTab, becomes_true, css, open_blank_tab, open_tab, wait }
+import time
 import ./helpers {
   compounds_of, counts_in_book, figures, hand_of, hands, line_up, make_seahorse, on_table,
   open_daily, open_game, people, play, play_all, seat, shooter, view_of, waste_shots,
@@ -31,6 +32,21 @@ test "a date has the same words, places and par in any browser, on any day" {
   expect view_of(other) == opening and hand_of(other) == hand_of(tab)
   other.click("New game")
   expect other.value("Purple's name") == "Purple"
+}
+
+test "earlier dates keep their tables, at the end of a year and on a leap day too" {
+  set_time_limit(120s)
+  wait((time.parse("2028-05-15T12:00:00Z") else panic("that is no time")) - Clock.now())
+  tab = open_tab("/?daily=2027-07-04")
+  expect heading(tab) == ["2027-07-04 Par 15"]
+  expect compounds_of(tab, 1) == ["treetop 2", "footprint 3"]
+  expect hand_of(tab) == ["comb", "hand", "house", "lady", "path", "stand", "stone", "table"]
+  tab.visit("/?daily=2027-12-31")
+  expect heading(tab) == ["2027-12-31 Par 17"]
+  expect compounds_of(tab, 1) == ["downfall 3", "outset 2"]
+  tab.visit("/?daily=2028-02-29")
+  expect heading(tab) == ["2028-02-29 Par 18"]
+  expect compounds_of(tab, 1) == ["sunspot 2", "eggshell 3"]
 }
 
 test "today is the device's date, and Daily moves on at midnight though the open table doesn't" {

@@ -1,9 +1,9 @@
 // When a compound that the word book lacks is dealt in, and who gets its halves.
 import random
-import test_tabs { BrowserTab, css }
+import test_tabs { BrowserTab, becomes_true, css }
 import ./helpers {
   all_but, colors, hand_of, hands, on_table, open_afresh, open_daily, open_daily_lacking, people,
-  saved_game, start_game, view_of, wanted_line, waste_shots,
+  saved_game, shooter, start_game, view_of, wanted_line, waste_shots,
 }
 import ./lexicon { Compound }
 import ./players { Player }
@@ -96,6 +96,35 @@ test "the first person holds the half that's dealt in, and not a computer that s
   in_some_game(tab, () => was_dealt_in(tab, Compound { head: "sun", tail: "flower" }))
   expect on_table(tab).has("flower") and hands(tab)[2].has("sun")
   expect_usual_shape(tab, 4)
+}
+
+test "the half goes to each round's first person, even if the computer opens that round" {
+  set_time_limit(120s)
+  tab = start_lacking("sunflower", lineup: colors([:person, :easy, :person]))
+  var rounds_seen = [false, false, false]
+  in_some_game(tab, () => {
+    for round, (opener, holder) in [("Red", 0), ("Blue", 2), ("Green", 2)] {
+      if round > 0 { finish_round(tab) }
+      expect shooter(tab) == [opener] and wanted_line(tab) == ["Wanted: sunflower"]
+      if was_dealt_in(tab, Compound { head: "sun", tail: "flower" }) {
+        expect on_table(tab).has("flower") and hands(tab)[holder].has("sun")
+        rounds_seen[round] = true
+      }
+    }
+
+    not rounds_seen.has(false)
+  })
+}
+
+// Wastes the people's shots, waits for the computer's, and starts the next round.
+fn finish_round(tab: BrowserTab) {
+  loop {
+    expect becomes_true(30s, () => tab.is_enabled("Slide") or tab.is_visible("Next round"))
+    if tab.is_visible("Next round") { break }
+    waste_shots(tab, 1)
+  }
+
+  tab.click("Next round")
 }
 
 test "it's dealt in to a game that starts for want of a save" {

@@ -1,7 +1,8 @@
 // Show par.
 import test_tabs { BrowserTab, becomes_true, css, wait }
 import ./helpers {
-  counts_in_book, figures, hand_of, march_first_par, open_daily, play_all, view_of, waste_shots,
+  counts_in_book, figures, hand_of, march_first_par, open_afresh, open_daily, play_all, pucks_held,
+  view_of, waste_shots,
 }
 
 with test_tabs
@@ -76,4 +77,17 @@ test "leaving partway plays none of par's shots in the game" {
   tab.click("Back to game")
   wait(10s)
   expect hand_of(tab).size == 6 and tab.count(css(".par-list")) == 0 and all_saved(tab) == saved
+}
+
+test "pressing Daily on today's table changes nothing, and adds nothing to the history" {
+  set_time_limit(120s)
+  tab = open_afresh("/")
+  waste_shots(tab, 1)
+  waiting = view_of(tab)
+  tab.click("Daily")
+  waste_shots(tab, 8)
+  for button in ["Show par", "Stop", "Daily"] { tab.click(button) }
+  expect tab.is_visible("Table finished") and tab.texts(css(".par-list li")) == listed
+  tab.back()
+  expect view_of(tab) == waiting and pucks_held(tab) == 11
 }

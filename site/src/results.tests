@@ -1,6 +1,7 @@
 import test_tabs { css }
 import ./helpers {
-  compounds_of, make_seahorse, open_game, open_game_of_four, play, shooter, waste_shots,
+  compounds_of, hand_of, make_seahorse, on_table, open_afresh, open_game, open_game_of_four, people,
+  play, shooter, wanted_line, waste_shots,
 }
 
 with test_tabs
@@ -64,4 +65,20 @@ test "the third and fourth players' points count, and players who tie share the 
   expect tab.texts(css(".results h2")) == [verdict]
   expect tab.texts(css(".results b")) == ["0", "0", "2", "{points}"]
   expect tab.texts(css(".results small"))[2..] == ["2 + 0 + 0 + 0", "{points} + 0 + 0 + 0"]
+}
+
+test "three players at seed 7 have three rounds, and can all tie" {
+  set_time_limit(120s)
+  tab = open_afresh("/?seed=7", lineup: people(["Red", "Blue", "Green"]))
+  for wanted in ["roadhouse", "seaweed"] {
+    expect wanted_line(tab) == ["Wanted: {wanted}"]
+    waste_shots(tab, 12)
+    tab.click("Next round")
+  }
+
+  expect wanted_line(tab) == ["Wanted: roadside"] and shooter(tab) == ["Green"]
+  expect hand_of(tab) == ["out", "play", "side", "time"]
+  expect on_table(tab).sorted() == ["fire", "gold", "house", "road"]
+  waste_shots(tab, 12)
+  expect tab.texts(css(".results h2")) == ["Red, Blue and Green tied!"]
 }

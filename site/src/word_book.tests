@@ -1,5 +1,5 @@
-import test_tabs { BrowserTab, css, wait }
-import ./helpers { make_seahorse, open_game, play }
+import test_tabs { BrowserTab, css, role, wait }
+import ./helpers { make_seahorse, open_game, open_seed, play, pucks_held, view_of, waste_shots }
 
 with test_tabs
 
@@ -41,6 +41,17 @@ test "the computer's compounds aren't counted" {
   tab.click("Start")
   wait(10s)
   expect tab.count(css(".pair.seat-0")) > 0
+  tab.click("Word book")
+  expect tab.is_visible("Only these words couple. You've made 0 of the 495.")
+}
+
+test "a book that can't be read starts again from nothing, and the game goes on" {
+  tab = open_seed(7)
+  waste_shots(tab, 3)
+  played = view_of(tab)
+  tab.store(:local, "word_book", `{"times_made": {"sunflower": 3, "seah`)
+  tab.reload()
+  expect view_of(tab) == played and pucks_held(tab) == 9 and tab.count(role(:alert)) == 0
   tab.click("Word book")
   expect tab.is_visible("Only these words couple. You've made 0 of the 495.")
 }
