@@ -8,6 +8,7 @@ import ./board { Event }
 import ./ledger { Ledger, Outcome }
 import ./players { Lineup, Player }
 import ./puzzle { Puzzle }
+import ./scene { Scene }
 import ./shot { Shot }
 import ./word_book
 
@@ -36,7 +37,7 @@ live other_tabs = storage.watch(result_prefix, on.outside_change: read_results()
 
 pub live is_open = @sitting is not none
 pub live is_showing_par = @par_attempt is not none
-pub live latest = if @is_showing_par { @par_attempt } else { @sitting?.attempt }
+pub live scene = @sitting.map(current => scene_of(current.attempt))
 pub live next_par_shot = next_of_par()
 
 pub live result = if @sitting is some(current) {
@@ -48,10 +49,21 @@ pub live result = if @sitting is some(current) {
 pub live is_practice = @sitting?.attempt.is_practice(@result) else false
 
 // The computer plays par's shots, so nobody can aim meanwhile, and the word book leaves them out.
-pub live lineup: Lineup = [
+live lineup: Lineup = [
   if @is_showing_par { Player { name: "Par", control: :sharp } } else { Player { name: "You" } },
   Player { name: "Webster", control: :easy },
 ]
+
+// Par's shots take the attempt's place on the table, but they find nothing that it wants.
+fn scene_of(attempt: Attempt) -> Scene {
+  playing = @par_attempt else attempt
+  Scene {
+    lineup: @lineup,
+    round: playing.round,
+    last_shot: playing.last_shot,
+    wanted: attempt.wanted,
+  }
+}
 
 pub fn today() -> Date {
   locale.local_date(Clock.now()) else panic("the device doesn't know its own time zone")

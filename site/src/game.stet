@@ -11,6 +11,7 @@ import ./players { Lineup }
 import ./preferences
 import ./puzzle
 import ./round { Round }
+import ./scene { Scene }
 import ./shot { Angle, Lane, Power, Shot }
 import ./sound
 import ./word_book
@@ -27,21 +28,32 @@ live save = storage.slot<Checkpoint?>(save_key, none, from_text: read_save, show
 var own_game = @save.value
 var has_person_played = false  // Since the page came to this address.
 
-// A shot is played to its end here as soon as it's let go, and saved. The contest, which is what
-// the page draws, then catches up a step at a time.
 var latest = game_for_address()
 
+live game_scene = Scene {
+  lineup: @latest.lineup,
+  round: @latest.contest.round,
+  last_shot: @latest.last_shot,
+  wanted: @latest.wanted,
+}
+
+// A shot is played to its end here as soon as it's let go, and saved.
+live ahead = daily.scene else @game_scene
+
+// The round that's drawn then catches up a step at a time.
+pub var round = @ahead.round
+
+// These wait until it has, so that they don't give away how the shot ends.
+pub var last_shot = @ahead.last_shot
+pub var wanted = @ahead.wanted
 pub var contest = @latest.contest
-var daily_round: Round? = none  // This catches up with a daily attempt in the same way.
-pub var last_shot = @latest.last_shot
-pub var wanted = @latest.wanted
-pub var shot = first_try(@contest.round)
+
+pub var shot = first_try(@round)
 pub var tables_shown = 0
 
 pub live is_unsaved = @save.has_failed
 pub live ordinary_lineup = @latest.lineup
-pub live lineup = if daily.is_open { daily.lineup } else { @ordinary_lineup }
-pub live round = @daily_round else @contest.round
+pub live lineup = @ahead.lineup
 pub live board = @round.board
 pub live stage = @round.stage
 pub live shooter = @round.shooter
@@ -145,17 +157,15 @@ fn begin_round() {
 
 fn show_latest() {
   @tables_shown += 1
-  @contest = @latest.contest
-  @daily_round = daily.latest?.round
+  @round = @ahead.round
   ready_next_shot()
   effects.clear()
 }
 
 fn ready_next_shot() {
-  @last_shot = daily.latest?.last_shot else @latest.last_shot
-
-  // Par's shots aren't the attempt's, and so find nothing.
-  @wanted = if daily.sitting is some(sitting) { sitting.attempt.wanted } else { @latest.wanted }
+  @last_shot = @ahead.last_shot
+  @wanted = @ahead.wanted
+  @contest = @latest.contest
   @shot = first_try(@round)
 }
 
@@ -186,13 +196,7 @@ pub fn slide() {
 }
 
 fn launch(chosen: Shot) {
-  is_sliding = if edit @daily_round is some(round) {
-    round.slide(chosen)
-  } else {
-    @contest.slide(chosen)
-  }
-
-  if not is_sliding { panic("a shot was lined up that can't be played") }
+  if not @round.slide(chosen) { panic("a shot was lined up that can't be played") }
   events = if daily.is_open { daily.play_shot(chosen) } else { play_in_game(chosen) }
 
   // These are counted with the save, so that a reload can't miss one or count it again.
@@ -219,9 +223,7 @@ fn may_save() -> Bool {
 
 // What's drawn between shots is what was played ahead, and so what a reload would bring back,
 // unless it's par's, or a game that may not be saved yet.
-tested claim if @stage != :sliding {
-  @contest == @latest.contest and @daily_round == daily.latest?.round
-}
+tested claim if @stage != :sliding { @round == @ahead.round and @contest == @latest.contest }
 
 task play_shot {
   run while @stage == :sliding
@@ -243,12 +245,7 @@ task play_shot {
 fn advance(edit unplayed_ms: F64) {
   var events = List<Event>()
   while unplayed_ms >= step_ms {
-    if edit @daily_round is some(round) {
-      round.step(edit events)
-    } else {
-      @contest.step(edit events)
-    }
-
+    @round.step(edit events)
     unplayed_ms -= step_ms
   }
 
