@@ -2,6 +2,7 @@
 import icons { Icon }
 import widgets/tooltips { Tooltips }
 import ./address
+import ./computer  // Nothing calls it, but its task has to start with the page.
 import ./controls { Controls, Hand }
 import ./copier { BrowserCopier, Copier }
 import ./daily

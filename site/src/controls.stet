@@ -1,4 +1,5 @@
 // The shooter's hand, and the sliders that line up a shot.
+import ./aiming
 import ./daily
 import ./game
 import ./preferences
@@ -17,11 +18,11 @@ pub view Hand() {
       <button
         class="plain letters-{word.size}"
         class.has-partner={
-          preferences.shows_hints and game.can_aim and not game.board.partners_for(puck).is_empty()
+          preferences.shows_hints and aiming.can_aim and not game.board.partners_for(puck).is_empty()
         }
-        aria-pressed={game.stage == :aiming and game.shot.puck == puck}
-        disabled={not game.can_aim}
-        on.click={game.choose_puck(puck)}
+        aria-pressed={game.stage == :aiming and aiming.shot.puck == puck}
+        disabled={not aiming.can_aim}
+        on.click={aiming.choose_puck(puck)}
       >
         {word}
       </button>
@@ -30,32 +31,32 @@ pub view Hand() {
 }
 
 pub view Controls() {
-  <fieldset class="controls" aria-label="The shot" disabled={not game.can_aim}>
+  <fieldset class="controls" aria-label="The shot" disabled={not aiming.can_aim}>
     <Slider
       label="Position"
-      reading="{game.shot.lane}"
+      reading="{aiming.shot.lane}"
       low={0}
       high={100}
-      setting={game.shot.lane}
-      on.move={game.set_lane(value)}
+      setting={aiming.shot.lane}
+      on.move={aiming.set_lane(value)}
     />
     <Slider
       label="Aim"
-      reading={wording.aim(game.shot.angle)}
+      reading={wording.aim(aiming.shot.angle)}
       low={-widest_angle}
       high={widest_angle}
-      setting={game.shot.angle}
-      on.move={game.set_angle(value)}
+      setting={aiming.shot.angle}
+      on.move={aiming.set_angle(value)}
     />
     <Slider
       label="Power"
-      reading="{game.shot.power}%"
+      reading="{aiming.shot.power}%"
       low={1}
       high={100}
-      setting={game.shot.power}
-      on.move={game.set_power(value)}
+      setting={aiming.shot.power}
+      on.move={aiming.set_power(value)}
     />
-    <button class="primary" on.click={game.slide()}>"Slide"</button>
+    <button class="primary" on.click={aiming.slide()}>"Slide"</button>
   </fieldset>
 }
 

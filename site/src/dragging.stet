@@ -1,5 +1,6 @@
 // The drag that's under way on the table, if there is one.
 import browser
+import ./aiming
 import ./game
 import ./screen
 import ./sling { Sling }
@@ -23,11 +24,11 @@ pub fn press(event: PointerEvent) {
     }
   }
 
-  if not game.can_aim or event.button != 0 or @sling is not none { return }
+  if not aiming.can_aim or event.button != 0 or @sling is not none { return }
   @pressed = event
   @sling = Sling(
     if event.touch { :finger(screen.pixel_length(event)) } else { :mouse },
-    game.shot,
+    aiming.shot,
     point_of(event),
   )
   move(event)
@@ -47,7 +48,7 @@ pub fn move(event: PointerEvent) {
   if event.id != @pressed.id { return }
   point = point_of(event)
   if edit @sling is some(held) { held.move_to(point) }
-  if @sling is some(held) { game.aim_like(held.aimed_shot()) }
+  if @sling is some(held) { aiming.aim_like(held.aimed_shot()) }
 }
 
 pub fn release(event: PointerEvent) {
@@ -55,7 +56,7 @@ pub fn release(event: PointerEvent) {
   if event.id != @pressed.id { return }
   move(event)
   held = @sling.take() else return
-  if held.is_taut() { game.slide() }
+  if held.is_taut() { aiming.slide() }
 }
 
 pub fn interrupt(event: PointerEvent) {
@@ -68,7 +69,7 @@ pub fn cancel() { @sling = none }
 // A drag mustn't outlast its turn, or the way that the table lay when it began. Nor is a release
 // always reported once another window has the focus.
 task cancel_stale_drag {
-  restart on game.can_aim, game.tables_shown, screen.is_tall
+  restart on aiming.can_aim, game.tables_shown, screen.is_tall
 
   loop {
     cancel()

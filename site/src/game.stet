@@ -1,18 +1,17 @@
 // The game or the daily table that's being played on this page, and the shot that's being lined up.
 import storage
 import ./address
+import ./aiming
 import ./board { Event }
 import ./checkpoint { Checkpoint }
 import ./daily
 import ./effects
 import ./motion
-import ./planner { Planner, Skill }
 import ./players { Lineup }
 import ./preferences
 import ./puzzle
-import ./round { Round }
 import ./scene { Scene }
-import ./shot { Angle, Lane, Power, Shot }
+import ./shot { Shot }
 import ./sound
 import ./word_book
 
@@ -48,7 +47,6 @@ pub var last_shot = @ahead.last_shot
 pub var wanted = @ahead.wanted
 pub var contest = @latest.contest
 
-pub var shot = first_try(@round)
 pub var tables_shown = 0
 
 pub live is_unsaved = @save.has_failed
@@ -58,7 +56,6 @@ pub live board = @round.board
 pub live stage = @round.stage
 pub live shooter = @round.shooter
 pub live player = @lineup[@shooter]
-pub live can_aim = @stage == :aiming and @player.control == :person
 
 fn read_save(text: Str) -> Checkpoint?? { some(some(try checkpoint.from_text(text))) }
 
@@ -118,8 +115,6 @@ fn resume_game() {
 
 fn is_own_game() -> Bool { @own_game?.contest.seed == @latest.contest.seed }
 
-fn first_try(waiting: Round) -> Shot { Shot { puck: waiting.hand().first() else 0 } }
-
 pub fn start(new_lineup: Lineup) {
   sound.wake()
   daily.close()
@@ -166,36 +161,10 @@ fn ready_next_shot() {
   @last_shot = @ahead.last_shot
   @wanted = @ahead.wanted
   @contest = @latest.contest
-  @shot = first_try(@round)
+  aiming.start_afresh()
 }
 
-pub fn choose_puck(puck: Int) {
-  if @can_aim and @round.hand().has(puck) { @shot.puck = puck }
-}
-
-pub fn set_lane(lane: Lane) {
-  if @can_aim { @shot.lane = lane }
-}
-
-pub fn set_angle(angle: Angle) {
-  if @can_aim { @shot.angle = angle }
-}
-
-pub fn set_power(power: Power) {
-  if @can_aim { @shot.power = power }
-}
-
-// Takes all but the puck from another shot.
-pub fn aim_like(other: Shot) {
-  if @can_aim { @shot = Shot { ..other, puck: @shot.puck } }
-}
-
-pub fn slide() {
-  sound.wake()
-  if @can_aim { launch(@shot) }
-}
-
-fn launch(chosen: Shot) {
+pub fn launch(chosen: Shot) {
   if not @round.slide(chosen) { panic("a shot was lined up that can't be played") }
   events = if daily.is_open { daily.play_shot(chosen) } else { play_in_game(chosen) }
 
@@ -255,31 +224,3 @@ fn advance(edit unplayed_ms: F64) {
   }
 }
 
-task play_for_computer {
-  run while @stage == :aiming
-  restart on @tables_shown
-
-  skill = @player.control.skill else return
-  await sleep(700ms)
-  chosen = daily.next_par_shot else await plan(skill)
-
-  // It lines the shot up in plain view, so that the others can see what it's trying.
-  resting = @shot
-  for twentieths in 1..=20 {
-    @shot = resting.blended(chosen, F64(twentieths) / 20.0)
-    await sleep(25ms)
-  }
-
-  await sleep(700ms)
-  launch(chosen)
-}
-
-fn plan(skill: Skill) -> Shot {
-  var planner = Planner(@round, skill, Random.below(seed_count))
-  while not planner.is_done() {
-    planner.try_a_shot()
-    await sleep(1ms)
-  }
-
-  planner.play()
-}

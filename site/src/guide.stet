@@ -1,4 +1,5 @@
 // What's drawn while a shot is lined up: the puck, its path, and hints about its partners.
+import ./aiming
 import ./daily
 import ./dragging
 import ./forecast { Outcome, forecast }
@@ -10,8 +11,8 @@ import ./screen
 
 // This goes under the pucks.
 pub view Halos() {
-  if not preferences.shows_hints or not game.can_aim { return }
-  for partner in game.board.partners_for(game.shot.puck) {
+  if not preferences.shows_hints or not aiming.can_aim { return }
+  for partner in game.board.partners_for(aiming.shot.puck) {
     disc = game.board.disc(partner)
     <circle
       class="halo"
@@ -24,9 +25,9 @@ pub view Halos() {
 }
 
 pub view Guide() {
-  live word = game.board.word(game.shot.puck)
+  live word = game.board.word(aiming.shot.puck)
   live radius = layout.radius_for(@word)
-  live expected = forecast(game.board, game.shot)
+  live expected = forecast(game.board, aiming.shot)
   live end = @expected.path.last() else panic("a path has at least its start")
 
   <g class="guide seat-{game.shooter}">
@@ -34,7 +35,7 @@ pub view Guide() {
     <g class="ghost" transform={screen.upright_at(@end)}><circle r={@radius}/></g>
     if is_first_shot() { <PullHint/> }
     <g class="ready">
-      <pucks.Puck piece={pucks.piece_at(@word, game.shot.start())}/>
+      <pucks.Puck piece={pucks.piece_at(@word, aiming.shot.start())}/>
     </g>
     if preferences.shows_hints and caption(@expected.outcome) is some(words) {
       <g class="caption" transform={screen.upright_at(screen.room_for_label(@end))}>
@@ -45,7 +46,7 @@ pub view Guide() {
 }
 
 fn is_first_shot() -> Bool {
-  game.can_aim
+  aiming.can_aim
     and (daily.is_open or game.contest.round_number() == 1)
     and game.last_shot.is_empty()
     and dragging.sling is none
@@ -53,7 +54,7 @@ fn is_first_shot() -> Bool {
 
 // Arrows that run backward from the puck, to show the gesture.
 view PullHint() {
-  live start = game.shot.start()
+  live start = aiming.shot.start()
 
   <g class="pull-hint" transform="translate({@start.x} {@start.y})">
     for x in [-62, -90, -118] { <path d="M {x} -17 l -15 17 l 15 17"/> }

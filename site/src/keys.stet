@@ -1,5 +1,6 @@
 // Playing from the keyboard. The arrows follow the way that the table lies on the screen.
 import widgets/shortcuts { Command }
+import ./aiming
 import ./game
 import ./screen
 import ./shot { widest_angle }
@@ -35,17 +36,17 @@ pub fn press(event: KeyEvent) {
   move = @listener.press(event, @commands) else return
   match move {
     :next_puck => choose_next_puck()
-    :shift(by) => game.set_lane((game.shot.lane + by).clamp(0, 100))
-    :turn(by) => game.set_angle((game.shot.angle + by).clamp(-widest_angle, widest_angle))
-    :push(by) => game.set_power((game.shot.power + by).clamp(1, 100))
+    :shift(by) => aiming.set_lane((aiming.shot.lane + by).clamp(0, 100))
+    :turn(by) => aiming.set_angle((aiming.shot.angle + by).clamp(-widest_angle, widest_angle))
+    :push(by) => aiming.set_power((aiming.shot.power + by).clamp(1, 100))
 
     // A key that's held down mustn't go on to play the next turn.
-    :slide => if not event.repeat { game.slide() }
+    :slide => if not event.repeat { aiming.slide() }
   }
 }
 
 fn choose_next_puck() {
   hand = game.round.hand()
-  position = hand.find(game.shot.puck) else return
-  game.choose_puck(hand[(position + 1) % hand.size])
+  position = hand.find(aiming.shot.puck) else return
+  aiming.choose_puck(hand[(position + 1) % hand.size])
 }

@@ -1,4 +1,5 @@
 // The line above the table, which says what the last shot did and what happens next.
+import ./aiming
 import ./daily
 import ./game
 import ./wording
@@ -20,7 +21,7 @@ fn prompt() -> Text {
   }
 
   name = game.player.name
-  if not game.can_aim { return "Over to {name}, lining up a shot…" }
+  if not aiming.can_aim { return "Over to {name}, lining up a shot…" }
   turn = if game.lineup.count(player => player.control == :person) == 1 {
     "Your turn"
   } else {

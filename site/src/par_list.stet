@@ -1,4 +1,5 @@
 // The shots that score par, as the sliders would show them.
+import ./aiming
 import ./daily
 import ./game
 import ./puzzle { Puzzle }
@@ -8,7 +9,9 @@ pub view ParList(puzzle: Puzzle) {
   <ol class="par-list" aria-label="Par's shots">
     for number, shot in puzzle.par_shots key number {
       <li
-        aria-current={daily.is_showing_par and game.stage != :over and game.shot.puck == shot.puck}
+        aria-current={
+          daily.is_showing_par and game.stage != :over and aiming.shot.puck == shot.puck
+        }
       >
         <b>"{number + 1}. {puzzle.opening.board.word(shot.puck)}"</b>
         " "<span>"Position {shot.lane}"</span>

@@ -1,4 +1,5 @@
 // The table and everything that's drawn on it.
+import ./aiming
 import ./dragging
 import ./effects { Effects }
 import ./game
@@ -16,7 +17,7 @@ pub view Stage() {
         viewBox={screen.view_box}
         role="img"
         aria-label="The table"
-        class.can-aim={game.can_aim}
+        class.can-aim={aiming.can_aim}
         class.is-held={dragging.sling is not none}
         on.pointerdown={dragging.press(event)}
         on.pointermove={dragging.move(event)}
@@ -49,7 +50,7 @@ view Band() {
     <line x1={anchor.x} y1={anchor.y} x2={hand.x} y2={hand.y}/>
     <g transform={screen.upright_at(hand)}>
       <circle r="21"/>
-      <text>"{game.shot.power}"</text>
+      <text>"{aiming.shot.power}"</text>
     </g>
   </g>
 }
