@@ -1,22 +1,22 @@
 // The shot that's being lined up, by a person's controls or by the computer.
-import ./game
 import ./round { Round }
 import ./shot { Angle, Lane, Power, Shot }
+import ./shown
 import ./sound
 
-pub var shot = first_try(game.round)
+pub var shot = first_try(shown.round)
 
 // A person's controls do nothing unless this is true.
-pub live can_aim = game.stage == :aiming and game.player.control == :person
+pub live can_aim = shown.stage == :aiming and shown.player.control == :person
 
 fn first_try(waiting: Round) -> Shot { Shot { puck: waiting.hand().first() else 0 } }
 
-pub fn start_afresh() { @shot = first_try(game.round) }
+pub fn start_afresh() { @shot = first_try(shown.round) }
 
 pub fn show_computers(lined_up: Shot) { @shot = lined_up }
 
 pub fn choose_puck(puck: Int) {
-  if @can_aim and game.round.hand().has(puck) { @shot.puck = puck }
+  if @can_aim and shown.round.hand().has(puck) { @shot.puck = puck }
 }
 
 pub fn set_lane(lane: Lane) {
@@ -38,5 +38,5 @@ pub fn aim_like(other: Shot) {
 
 pub fn slide() {
   sound.wake()
-  if @can_aim { game.launch(@shot) }
+  if @can_aim { shown.launch(@shot) }
 }

@@ -7,7 +7,6 @@ import ./controls { Controls, Hand }
 import ./copier { BrowserCopier, Copier }
 import ./daily
 import ./dragging
-import ./game
 import ./help { Help }
 import ./keys
 import ./news { News }
@@ -16,6 +15,7 @@ import ./preferences
 import ./save_notice { SaveNotice }
 import ./scores { Scores }
 import ./setup { Setup }
+import ./shown
 import ./sound
 import ./stage { Stage }
 import ./word_book { WordBook }
@@ -37,8 +37,8 @@ view Page() {
     if daily.is_par_listed and daily.sitting is some(sitting) { <ParList puzzle={sitting.puzzle}/> }
     <SaveNotice/>
     <Tooltips/>
-    if @popup is some(shown) {
-      match shown {
+    if @popup is some(opened) {
+      match opened {
         :help => <Help on.close={@popup = none}/>
         :setup => <Setup on.close={@popup = none}/>
         :word_book => <WordBook on.close={@popup = none}/>
@@ -54,10 +54,10 @@ view Header() {
       if daily.sitting is some(sitting) {
         <span>"{sitting.puzzle.date}"</span>" "<b>"Par {sitting.puzzle.par}"</b>
       } else {
-        "Round {game.contest.round_number()} of {game.contest.round_count()}"
+        "Round {shown.contest.round_number()} of {shown.contest.round_count()}"
       }
     </p>
-    if game.wanted is some(wanted) {
+    if shown.wanted is some(wanted) {
       <p class="wanted" class.is-found={wanted.is_found} aria-live="polite">
         if wanted.is_found { "Found: " } else { "Wanted: " }
         <b>{wanted.entry().spelling()}</b>

@@ -1,17 +1,17 @@
 // Takes the computer's turns, and plays par's shots.
 import ./aiming
 import ./daily
-import ./game
 import ./planner { Planner, Skill }
 import ./shot { Shot }
+import ./shown
 
 const seed_count = 1_000_000_000
 
 task take_turn {
-  run while game.stage == :aiming
-  restart on game.tables_shown
+  run while shown.stage == :aiming
+  restart on shown.table_count
 
-  skill = game.player.control.skill else return
+  skill = shown.player.control.skill else return
   await sleep(700ms)
   chosen = daily.next_par_shot else await plan(skill)
 
@@ -23,11 +23,11 @@ task take_turn {
   }
 
   await sleep(700ms)
-  game.launch(chosen)
+  shown.launch(chosen)
 }
 
 fn plan(skill: Skill) -> Shot {
-  var planner = Planner(game.round, skill, Random.below(seed_count))
+  var planner = Planner(shown.round, skill, Random.below(seed_count))
   while not planner.is_done() {
     planner.try_a_shot()
     await sleep(1ms)

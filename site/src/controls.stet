@@ -1,26 +1,28 @@
 // The shooter's hand, and the sliders that line up a shot.
 import ./aiming
 import ./daily
-import ./game
 import ./preferences
 import ./shot { widest_angle }
+import ./shown
 import ./wording
 
 pub view Hand() {
   <div
-    class="hand seat-{game.shooter}"
+    class="hand seat-{shown.shooter}"
     class.is-daily={daily.is_open}
     role="group"
     aria-label="Pucks in hand"
   >
-    for puck in game.round.hand() {
-      word = game.board.word(puck)
+    for puck in shown.round.hand() {
+      word = shown.board.word(puck)
       <button
         class="plain letters-{word.size}"
         class.has-partner={
-          preferences.shows_hints and aiming.can_aim and not game.board.partners_for(puck).is_empty()
+          preferences.shows_hints
+            and aiming.can_aim
+            and not shown.board.partners_for(puck).is_empty()
         }
-        aria-pressed={game.stage == :aiming and aiming.shot.puck == puck}
+        aria-pressed={shown.stage == :aiming and aiming.shot.puck == puck}
         disabled={not aiming.can_aim}
         on.click={aiming.choose_puck(puck)}
       >

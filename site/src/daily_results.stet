@@ -4,9 +4,10 @@ import widgets/dialog
 import ./address
 import ./copier { Copier }
 import ./daily
-import ./game
+import ./navigation
 import ./par
 import ./puzzle { Puzzle }
+import ./shown
 
 pub view DailyResults(puzzle: Puzzle) {
   var today = daily.today()
@@ -41,14 +42,14 @@ pub view DailyResults(puzzle: Puzzle) {
     }
   </h2>
   <dl>
-    <div><dt>"Score"</dt><dd>"{par.score(game.round)}"</dd></div>
+    <div><dt>"Score"</dt><dd>"{par.score(shown.round)}"</dd></div>
     <div><dt>"Par"</dt><dd>"{puzzle.par}"</dd></div>
     if @dates_result is some(score) { <div><dt>"Result"</dt><dd>"{score}"</dd></div> }
     <div><dt>"Streak"</dt><dd>"{daily.ledger.streak(@today)}"</dd></div>
   </dl>
   <div class="choices">
-    <button class="primary" autofocus on.click={game.try_again()}>"Try again"</button>
-    <button on.click={game.show_par()}>"Show par"</button>
+    <button class="primary" autofocus on.click={navigation.try_again()}>"Try again"</button>
+    <button on.click={navigation.show_par()}>"Show par"</button>
     if @dates_result is some(score) {
       <button on.click={copy_result(score)}>"Copy result"</button>
     }

@@ -1,8 +1,8 @@
 // The drag that's under way on the table, if there is one.
 import browser
 import ./aiming
-import ./game
 import ./screen
+import ./shown
 import ./sling { Sling }
 import ./vector { Vector }
 
@@ -69,7 +69,7 @@ pub fn cancel() { @sling = none }
 // A drag mustn't outlast its turn, or the way that the table lay when it began. Nor is a release
 // always reported once another window has the focus.
 task cancel_stale_drag {
-  restart on aiming.can_aim, game.tables_shown, screen.is_tall
+  restart on aiming.can_aim, shown.table_count, screen.is_tall
 
   loop {
     cancel()

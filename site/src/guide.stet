@@ -3,20 +3,20 @@ import ./aiming
 import ./daily
 import ./dragging
 import ./forecast { Outcome, forecast }
-import ./game
 import ./layout
 import ./preferences
 import ./pucks
 import ./screen
+import ./shown
 
 // This goes under the pucks.
 pub view Halos() {
   if not preferences.shows_hints or not aiming.can_aim { return }
-  for partner in game.board.partners_for(aiming.shot.puck) {
-    disc = game.board.disc(partner)
+  for partner in shown.board.partners_for(aiming.shot.puck) {
+    disc = shown.board.disc(partner)
     <circle
       class="halo"
-      data-around={game.board.word(partner)}
+      data-around={shown.board.word(partner)}
       cx={disc.position.x}
       cy={disc.position.y}
       r={disc.radius + 7.0}
@@ -25,12 +25,12 @@ pub view Halos() {
 }
 
 pub view Guide() {
-  live word = game.board.word(aiming.shot.puck)
+  live word = shown.board.word(aiming.shot.puck)
   live radius = layout.radius_for(@word)
-  live expected = forecast(game.board, aiming.shot)
+  live expected = forecast(shown.board, aiming.shot)
   live end = @expected.path.last() else panic("a path has at least its start")
 
-  <g class="guide seat-{game.shooter}">
+  <g class="guide seat-{shown.shooter}">
     <polyline points={@expected.path.map(point => "{point.x},{point.y}").join(" ")}/>
     <g class="ghost" transform={screen.upright_at(@end)}><circle r={@radius}/></g>
     if is_first_shot() { <PullHint/> }
@@ -47,8 +47,8 @@ pub view Guide() {
 
 fn is_first_shot() -> Bool {
   aiming.can_aim
-    and (daily.is_open or game.contest.round_number() == 1)
-    and game.last_shot.is_empty()
+    and (daily.is_open or shown.contest.round_number() == 1)
+    and shown.last_shot.is_empty()
     and dragging.sling is none
 }
 

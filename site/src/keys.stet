@@ -1,9 +1,9 @@
 // Playing from the keyboard. The arrows follow the way that the table lies on the screen.
 import widgets/shortcuts { Command }
 import ./aiming
-import ./game
 import ./screen
 import ./shot { widest_angle }
+import ./shown
 
 pub type Move = next_puck | shift(by: Int) | turn(by: Int) | push(by: Int) | slide
 
@@ -46,7 +46,7 @@ pub fn press(event: KeyEvent) {
 }
 
 fn choose_next_puck() {
-  hand = game.round.hand()
+  hand = shown.round.hand()
   position = hand.find(aiming.shot.puck) else return
   aiming.choose_puck(hand[(position + 1) % hand.size])
 }

@@ -1,8 +1,8 @@
 // The shots that score par, as the sliders would show them.
 import ./aiming
 import ./daily
-import ./game
 import ./puzzle { Puzzle }
+import ./shown
 import ./wording
 
 pub view ParList(puzzle: Puzzle) {
@@ -10,7 +10,7 @@ pub view ParList(puzzle: Puzzle) {
     for number, shot in puzzle.par_shots key number {
       <li
         aria-current={
-          daily.is_showing_par and game.stage != :over and aiming.shot.puck == shot.puck
+          daily.is_showing_par and shown.stage != :over and aiming.shot.puck == shot.puck
         }
       >
         <b>"{number + 1}. {puzzle.opening.board.word(shot.puck)}"</b>

@@ -2,11 +2,12 @@
 import icons { Icon }
 import widgets/dialog
 import ./game
+import ./navigation
 import ./players { Control, Player, most_players, seat_colors }
 import ./preferences
 
 pub view Setup(on.close) {
-  var entered: List<Player> = game.ordinary_lineup
+  var entered: List<Player> = game.latest.lineup
   var was_refused = false
   live lineup = players.lineup_from(@entered) else panic("the form has two to four seats")
   live can_start = players.have_different_names(@lineup)
@@ -15,7 +16,7 @@ pub view Setup(on.close) {
     @was_refused = not @can_start
     if @was_refused { return }
     preferences.save_lineup(@lineup)
-    game.start(@lineup)
+    navigation.start_game(@lineup)
     on.close()
   }
 

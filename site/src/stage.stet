@@ -2,11 +2,11 @@
 import ./aiming
 import ./dragging
 import ./effects { Effects }
-import ./game
 import ./guide { Guide, Halos }
 import ./pucks
 import ./results { Results }
 import ./screen
+import ./shown
 import ./surface { Surface }
 
 pub view Stage() {
@@ -27,14 +27,14 @@ pub view Stage() {
         <pucks.Finishes/>
         <g transform={screen.table_transform}>
           <Surface/>
-          if game.stage == :aiming { <Halos/> }
-          <pucks.Pucks board={game.board}/>
+          if shown.stage == :aiming { <Halos/> }
+          <pucks.Pucks board={shown.board}/>
           <Band/>
-          if game.stage == :aiming { <Guide/> }
+          if shown.stage == :aiming { <Guide/> }
           <Effects/>
         </g>
       </svg>
-      if game.stage == :over { <Results/> }
+      if shown.stage == :over { <Results/> }
     </div>
   </div>
 }
@@ -46,7 +46,7 @@ view Band() {
 
   (anchor, hand) = sling.band()
 
-  <g class="band seat-{game.shooter}">
+  <g class="band seat-{shown.shooter}">
     <line x1={anchor.x} y1={anchor.y} x2={hand.x} y2={hand.y}/>
     <g transform={screen.upright_at(hand)}>
       <circle r="21"/>
