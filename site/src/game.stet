@@ -1,9 +1,9 @@
-// The ordinary game: which one an address shows, and when it's saved. daily.stet does the same for
-// the daily tables.
-import storage
+// The ordinary game: which one an address shows, and when it may replace the saved one. daily.stet
+// does the same for the daily tables.
 import ./address
 import ./board { Event }
 import ./checkpoint { Checkpoint }
+import ./game_save
 import ./players { Lineup }
 import ./preferences
 import ./scene { Scene }
@@ -11,17 +11,18 @@ import ./shot { Shot }
 import ./word_book
 
 const seed_count = 1_000_000_000
-const save_key = "game"
 
-// Its game is taken up only as the page comes to an address, so that a game in another tab doesn't
-// disturb this one.
-live save = storage.slot<Checkpoint?>(save_key, none, from_text: read_save, shows_notice: false)
+// How the game on this page stands to the saved one.
+type Standing =
+  | fresh   // It was dealt for this address, and hasn't been saved.
+  | known   // It's been read from the save or written there, but no person has played here yet.
+  | played  // A person has played since the page came to this address.
 
-// The game that this page last read or tried to save, which goes on even if the save has gone.
-var own_game = @save.value
-var has_person_played = false  // Since the page came to this address.
+data Current { game: Checkpoint, standing: Standing }
 
-pub var latest = game_for_address()
+var current = choose_for_address()
+
+pub live latest = @current.game
 
 pub live scene = Scene {
   lineup: @latest.lineup,
@@ -30,71 +31,73 @@ pub live scene = Scene {
   wanted: @latest.wanted,
 }
 
-pub live is_unsaved = @save.has_failed
-
-fn read_save(text: Str) -> Checkpoint?? { some(some(try checkpoint.from_text(text))) }
-
-// The slot won't do for this, since it stops following the storage once a save has failed.
-fn stored_game() -> Checkpoint? { checkpoint.from_text(try Storage.get(:local, save_key)) }
-
-fn save_game() {
-  @own_game = @latest
-  @save.set(@latest)
-
-  // A reload that found the older save would undo the shots since then.
-  if @save.has_failed { _ = Storage.set(:local, save_key, none) }
-}
-
-fn game_for_address() -> Checkpoint {
+// The saved game goes on, unless the address has another seed.
+fn choose_for_address() -> Current {
   seed = address.seed()
-  if @own_game is some(own) and (seed is none or seed == own.contest.seed) { return own }
-  Checkpoint(
+  if game_save.last_known is some(game) and (seed is none or seed == game.contest.seed) {
+    return Current { game, standing: :known }
+  }
+
+  game = Checkpoint(
     preferences.lineup,
     seed else Random.below(seed_count),
     seed is not none,
     word_book.counts,
   )
+  Current { game, standing: :fresh }
 }
 
+// A person's play is a shot, Start, Play again or Next round.
+type Occasion = opening | persons_play | computers_shot
+
+// This is the whole rule for when the game is saved.
+fn may_save(occasion: Occasion) -> Bool {
+  seed = @latest.contest.seed
+  match (occasion, @current.standing) {
+    // Once a person plays here, this game has the save.
+    (:persons_play, _) | (_, :played) => true
+
+    // Until then, the computer only keeps the saved game up to date. It doesn't save a seed's game
+    // that's just been opened, or replace a game that another tab has saved.
+    (:computers_shot, :fresh) => false
+    (:computers_shot, :known) => (game_save.stored()?.contest.seed else seed) == seed
+
+    // Opening a game never replaces a save. It fills an empty one, unless the seed in the address
+    // would bring the same game back.
+    (:opening, :fresh) => game_save.stored() is none and address.seed() is none
+    (:opening, :known) => game_save.stored() is none
+  }
+}
+
+fn save_if_allowed(occasion: Occasion) {
+  if not may_save(occasion) { return }
+  game_save.write(@latest)
+  if occasion == :opening { @current.standing = :known }
+  if occasion == :persons_play { @current.standing = :played }
+}
+
+// The page has come to an address, whether or not that shows the game.
 pub fn choose_again() {
-  if stored_game() is some(saved) { @own_game = saved }
-  @has_person_played = false
-  @latest = game_for_address()
+  game_save.read_again()
+  @current = choose_for_address()
 }
 
-pub fn open() {
-  // Nothing else would bring back a deal that isn't in the address, or the shots of one that is.
-  if stored_game() is none and (address.seed() is none or is_own_game()) { save_game() }
-}
+// The address shows the game, and not a daily table.
+pub fn open() { save_if_allowed(:opening) }
 
-fn is_own_game() -> Bool { @own_game?.contest.seed == @latest.contest.seed }
-
-pub fn start(new_lineup: Lineup) {
-  @latest = Checkpoint(new_lineup, Random.below(seed_count), false, word_book.counts)
-  begin_round()
+pub fn start(lineup: Lineup) {
+  @current.game = Checkpoint(lineup, Random.below(seed_count), false, word_book.counts)
+  save_if_allowed(:persons_play)
 }
 
 pub fn start_next_round() {
-  @latest.start_next_round(word_book.counts)
-  begin_round()
+  @current.game.start_next_round(word_book.counts)
+  save_if_allowed(:persons_play)
 }
 
-fn begin_round() {
-  @has_person_played = true
-  save_game()
-}
-
-pub fn play_shot(chosen: Shot) -> List<Event> {
+pub fn play_shot(shot: Shot) -> List<Event> {
   is_person = @latest.lineup[@latest.contest.round.shooter].control == :person
-  events = @latest.play(chosen)
-  if is_person { @has_person_played = true }
-  if may_save() { save_game() }
+  events = @current.game.play(shot)
+  save_if_allowed(if is_person { :persons_play } else { :computers_shot })
   events
-}
-
-// Until a person plays here, the computer's shots only keep the saved game up to date. They don't
-// save a seed's game that's just been opened, or replace a game that another tab has saved.
-fn may_save() -> Bool {
-  seed = @latest.contest.seed
-  @has_person_played or (is_own_game() and (stored_game()?.contest.seed else seed) == seed)
 }

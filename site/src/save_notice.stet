@@ -1,12 +1,12 @@
 // Says that the browser wouldn't save. Stet's own notice lies over the sliders, and knows only of
 // slots.
 import ./daily
-import ./game
+import ./game_save
 import ./preferences
 import ./word_book
 
 pub view SaveNotice() {
-  if game.is_unsaved or daily.is_unsaved or preferences.is_unsaved or word_book.is_unsaved {
+  if game_save.is_unsaved or daily.is_unsaved or preferences.is_unsaved or word_book.is_unsaved {
     <Notice/>
   }
 }
