@@ -32,7 +32,7 @@ pub fn Attempt.new(puzzle: Puzzle, counts: Counts) -> Attempt {
   claim identical(result.round, puzzle.opening)
   claim is_well_chosen(result.wanted, result.round.words(), counts)
 
-  Attempt { round: puzzle.opening, wanted: choose(puzzle.opening.words(), counts) }
+  Attempt { round: puzzle.opening, wanted: choose(puzzle.opening.board.couplings, counts) }
 }
 
 // Plays a shot to its end, all at once.

@@ -49,7 +49,12 @@ pub fn Checkpoint.new(
     lacking: to_deal_in(is_seed_shared, counts),
     holder: first_person(lineup, 0),
   )
-  Checkpoint { wanted: choose(contest.round.words(), counts), contest, lineup, is_seed_shared }
+  Checkpoint {
+    wanted: choose(contest.round.board.couplings, counts),
+    contest,
+    lineup,
+    is_seed_shared,
+  }
 }
 
 fn to_deal_in(is_seed_shared: Bool, counts: Counts) -> List<Compound> {
@@ -144,7 +149,7 @@ pub fn Checkpoint.start_next_round(edit self, counts: Counts) {
     lacking: to_deal_in(@is_seed_shared, counts),
     holder: first_person(@lineup, @contest.next_first_seat()),
   )
-  @wanted = choose(@contest.round.words(), counts)
+  @wanted = choose(@contest.round.board.couplings, counts)
   @last_shot = ""
 }
 

@@ -43,9 +43,9 @@ spec fn offers_one_of(lacking: [Compound], round: Round) -> Bool {
 
 // The compound that's dealt first is one of these, and is set up for the holder to make.
 spec fn deals_in_one_of(lacking: [Compound], holder: Int, round: Round) -> Bool {
-  if round.words().size != 16 { return false }
-  first = Compound { head: round.words()[0], tail: round.words()[8] }
-  lacking.has(first) and round.is_set_up(first, holder)
+  round.board.couplings.dealt().first() is some(first)
+    and lacking.has(first)
+    and round.is_set_up(first, holder)
 }
 
 // A deal depends only on these, so a game that's reloaded has the same rounds to come.

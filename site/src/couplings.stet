@@ -36,14 +36,26 @@ pub type Couplings { pub readonly words: List<Text>, pub readonly bonds: List<Bo
 
 pub Couplings is Json
 
-// Makes a loose puck of each half. The heads come first, and then the tails in the same order.
+// The pucks for the head and the tail of the compound at this place, in a deal of `count`.
+pub fn halves_at(place: Int, count: Int) -> (Int, Int) { (place, count + place) }
+
+// Makes a loose puck of each half.
 pub fn Couplings.new(dealt: [Compound]) -> Couplings {
   proved require every entry in dealt { is_listed(entry.head, entry.tail) }
   claim result.words == dealt.map(entry => entry.head) + dealt.map(entry => entry.tail)
-  claim result.bonds.is_empty()
+  claim result.dealt() == dealt and result.bonds.is_empty()
 
   words = dealt.map(entry => entry.head) + dealt.map(entry => entry.tail)
   Couplings { words, bonds: [] }
+}
+
+// The compounds that the pucks were dealt from, in the order of the deal.
+pub fn Couplings.dealt(self) -> List<Compound> {
+  count = @words.size / 2
+  List.filled_by(count, place => {
+    (head, tail) = halves_at(place, count)
+    Compound { head: @words[head], tail: @words[tail] }
+  })
 }
 
 pub fn Couplings.is_loose(self, puck: Int) -> Bool {

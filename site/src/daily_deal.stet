@@ -2,7 +2,7 @@
 // other in the hand.
 import random { Rng }
 import ./board { Board }
-import ./couplings { Couplings }
+import ./couplings { Couplings, halves_at }
 import ./layout
 import ./lexicon { Compound, compounds, is_listed }
 import ./motion { Disc }
@@ -31,8 +31,8 @@ pub fn deal(edit rng: Rng) -> Round {
   pairings = choose_words(edit rng)
   var board = Board(Couplings(pairings.map(pairing => pairing.entry)))
   var targets = List<Int>(), hand = List<Int>()
-  for head, pairing in pairings {
-    tail = head + pairings.size
+  for place, pairing in pairings {
+    (head, tail) = halves_at(place, pairings.size)
     is_head_out = pairing.on_table == pairing.entry.head
     targets.push(if is_head_out { head } else { tail })
     hand.push(if is_head_out { tail } else { head })

@@ -1,6 +1,6 @@
 // Chooses a round's words, and who gets each of them.
 import random { Rng }
-import ./couplings { Couplings }
+import ./couplings { Couplings, halves_at }
 import ./lexicon { Compound, compounds, is_listed }
 
 pub const opening_count = 4  // These pucks start on the table, so that the first shot has a target.
@@ -31,10 +31,10 @@ pub fn deal(
   require if including is some(entry) { is_listed(entry.head, entry.tail) }
 
   claim if including is some(entry) {
-    result.couplings.words[0] == entry.head
-      and result.hands[first_seat].has(0)
-      and result.couplings.words[pair_count] == entry.tail
-      and result.opening.has(pair_count)
+    (head, tail) = halves_at(0, pair_count)
+    result.couplings.dealt().first() == entry
+      and result.hands[first_seat].has(head)
+      and result.opening.has(tail)
   }
 
   claim every hand in result.hands { hand.size * player_count == held_count }
@@ -64,7 +64,7 @@ fn alphabetized(take hands: List<List<Int>>, words: [Text]) -> List<List<Int>> {
 // One half of each of the first few compounds starts on the table. Their other halves come first
 // among the held pucks, so that everyone gets a partner for one.
 fn set_aside_opening(edit rng: Rng, is_first_in_order: Bool) -> (List<Int>, List<Int>) {
-  claim if is_first_in_order { result.1[0] == 0 and result.0[0] == pair_count }
+  claim if is_first_in_order { (result.1[0], result.0[0]) == halves_at(0, pair_count) }
   claim result.0.size == opening_count and result.1.size == held_count
   claim every puck: Int {
     result.0.count_of(puck) + result.1.count_of(puck) == times_dealt(puck)
@@ -78,7 +78,8 @@ fn set_aside_opening(edit rng: Rng, is_first_in_order: Bool) -> (List<Int>, List
         == if 0 <= puck < pair or pair_count <= puck < pair_count + pair { 1 } else { 0 }
     }
 
-    var halves = [pair, pair + pair_count]
+    (head, tail) = halves_at(pair, pair_count)
+    var halves = [head, tail]
     if pair > 0 or not is_first_in_order { rng.shuffle(edit halves) }
     held.push(halves[0])
     if pair < opening_count { opening.push(halves[1]) } else { held.push(halves[1]) }

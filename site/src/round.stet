@@ -70,9 +70,7 @@ pub fn Round.new(
 ) -> Round {
   require 0 <= first_seat < player_count
   claim if including is some(it) {
-    result.words()[0] == it.entry.head
-      and result.words()[8] == it.entry.tail
-      and result.is_set_up(it.entry, it.holder)
+    result.board.couplings.dealt().first() == it.entry and result.is_set_up(it.entry, it.holder)
   }
 
   claim result.stage == :aiming and result.shooter == first_seat

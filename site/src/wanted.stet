@@ -2,7 +2,7 @@
 // round and not in it, so it can't affect play.
 import json { Json }
 import ./board { Event }
-import ./couplings { Bond }
+import ./couplings { Bond, Couplings }
 import ./lexicon { Compound, compounds, is_listed }
 
 pub type Wanted { head: Text, tail: Text, pub readonly is_found: Bool = false }
@@ -41,25 +41,26 @@ spec fn would_do(entry: Compound, words: [Text], counts: Counts) -> Bool {
   words.has(entry.head) and words.has(entry.tail) and (counts.get(entry.spelling()) else 0) <= 0
 }
 
-pub fn choose(words: [Text], counts: Counts) -> Wanted? {
-  claim is_well_chosen(result, words, counts)
+pub fn choose(couplings: Couplings, counts: Counts) -> Wanted? {
+  claim is_well_chosen(result, couplings.words, counts)
 
   // A compound that's dealt in is dealt first, and is always the one that's wanted.
-  claim if words.size == 16 {
-    first = Compound { head: words[0], tail: words[8] }
-    if lacking(counts).has(first) { result?.entry() == first }
+  claim if couplings.dealt().first() is some(first) and lacking(counts).has(first) {
+    result?.entry() == first
   }
 
+  words = couplings.words
   candidates = lacking(counts).filter(entry => entry.is_among(words))
-  best = try candidates.min_by(entry => rank(entry, words))
+
+  // One that was dealt whole is best, since it has a half in a hand. Ties go by the order of the
+  // deal, which is random.
+  best = couplings.dealt().first_where(entry => candidates.has(entry))
+    else try candidates.min_by(entry => puck_for(entry.head, words))
   Wanted { head: best.head, tail: best.tail }
 }
 
-// The compounds that were dealt whole come first, and in the order of the deal, which is random.
-// Each has a half in a hand, and their tails are the second half of the words.
-fn rank(entry: Compound, words: [Text]) -> (Bool, Int) {
-  head = words.find(entry.head) else panic("the word isn't in the round")
-  (words.get(head + words.size / 2) != entry.tail, head)
+fn puck_for(word: Text, words: [Text]) -> Int {
+  words.find(word) else panic("the word isn't in the round")
 }
 
 pub spec fn is_formed(entry: Compound, words: [Text], events: [Event]) -> Bool {

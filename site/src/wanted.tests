@@ -1,8 +1,11 @@
 import ./helpers { all_but }
 import ./vector { Vector }
 
-// These are dealt as sunflower, houseboat and teapot.
-const dealt: List<Text> = ["sun", "house", "tea", "flower", "boat", "pot"]
+const dealt = Couplings([
+  Compound { head: "sun", tail: "flower" },
+  Compound { head: "house", tail: "boat" },
+  Compound { head: "tea", tail: "pot" },
+])
 
 fn chosen_for(counts: Counts) -> Text? { choose(dealt, counts)?.entry().spelling() }
 
@@ -26,16 +29,17 @@ test "a compound that was dealt whole is preferred, and counting others doesn't 
   expect chosen_for(Map()) == "sunflower"
   expect chosen_for(all_but(["boathouse", "teahouse", "teapot"])) == "teapot"
   expect chosen_for(all_but(["sunflower", "teapot"])) == "sunflower"
+  expect chosen_for(all_but(["boathouse", "flowerpot", "teahouse"])) == "teahouse"
 }
 
 test "it's found only by coupling its own halves in its own order, and then stays found" {
   var wanted = choose(dealt, all_but(["houseboat"])) else panic("houseboat is in the round")
   (houseboat, at) = (Bond { head: 1, tail: 4, owner: 0 }, Vector {})
-  wanted.watch(dealt, [Event.coupled(Bond { head: 4, tail: 1, owner: 0 }, at)])
-  wanted.watch(dealt, [Event.knock(1, 4, 900.0), Event.split(houseboat, at)])
+  wanted.watch(dealt.words, [Event.coupled(Bond { head: 4, tail: 1, owner: 0 }, at)])
+  wanted.watch(dealt.words, [Event.knock(1, 4, 900.0), Event.split(houseboat, at)])
   expect not wanted.is_found
-  wanted.watch(dealt, [Event.coupled(houseboat, at), Event.split(houseboat, at)])
+  wanted.watch(dealt.words, [Event.coupled(houseboat, at), Event.split(houseboat, at)])
   expect wanted.is_found
-  wanted.watch(dealt, [])
+  wanted.watch(dealt.words, [])
   expect wanted.is_found
 }
