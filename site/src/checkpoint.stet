@@ -5,9 +5,8 @@
 import json { Json }
 import ./board { Board, Event }
 import ./contest { Contest }
-import ./deal
+import ./deal { Request }
 import ./layout
-import ./lexicon { Compound }
 import ./players { Lineup, Player }
 import ./report { report }
 import ./shot { Shot }
@@ -43,12 +42,7 @@ pub fn Checkpoint.new(
   // Friends who share a seed are dealt the same, whatever their word books have.
   claim if is_seed_shared { identical(result.contest, Contest(seed, (old lineup).size)) }
 
-  contest = Contest(
-    seed,
-    lineup.size,
-    lacking: to_deal_in(is_seed_shared, counts),
-    holder: first_person(lineup, 0),
-  )
+  contest = Contest(seed, lineup.size, request: request_for(lineup, 0, is_seed_shared, counts))
   Checkpoint {
     wanted: choose(contest.round.board.couplings, counts),
     contest,
@@ -57,8 +51,12 @@ pub fn Checkpoint.new(
   }
 }
 
-fn to_deal_in(is_seed_shared: Bool, counts: Counts) -> List<Compound> {
-  if is_seed_shared { [] } else { lacking(counts) }
+// Asks for a compound that the word book lacks, for the first person to shoot.
+fn request_for(lineup: Lineup, first_seat: Int, is_seed_shared: Bool, counts: Counts) -> Request? {
+  if is_seed_shared { return none }
+  choices = lacking(counts)
+  if choices.is_empty() { return none }
+  Request { choices, holder: first_person(lineup, first_seat) }
 }
 
 fn first_person(lineup: Lineup, first_seat: Int) -> Int {
@@ -145,10 +143,8 @@ pub fn Checkpoint.start_next_round(edit self, counts: Counts) {
   }
 
   if @contest.round.stage != :over or @contest.is_over() { return }
-  @contest.start_next_round(
-    lacking: to_deal_in(@is_seed_shared, counts),
-    holder: first_person(@lineup, @contest.next_first_seat()),
-  )
+  request = request_for(@lineup, @contest.next_first_seat(), @is_seed_shared, counts)
+  @contest.start_next_round(request: request)
   @wanted = choose(@contest.round.board.couplings, counts)
   @last_shot = ""
 }

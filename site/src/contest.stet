@@ -2,8 +2,8 @@
 import json { Json }
 import random
 import ./board { Event }
-import ./lexicon { Compound }
-import ./round { DealtIn, Round }
+import ./deal { Request }
+import ./round { Round }
 import ./shot { Shot }
 
 pub type PlayerCount = Int where 2 <= it <= 4
@@ -21,31 +21,22 @@ pub type Contest {
 
 pub Contest is Json
 
-// If one of `lacking` has to be dealt in, the seat `holder` gets its first half.
-pub fn Contest.new(
-  seed: Int,
-  player_count: PlayerCount,
-  lacking: [Compound] = [],
-  holder: Int = 0,
-) -> Contest {
-  claim offers_one_of(lacking, result.round)
-  claim result.has_usual_deal() or deals_in_one_of(lacking, holder, result.round)
+pub fn Contest.new(seed: Int, player_count: PlayerCount, request: Request? = none) -> Contest {
+  claim result.is_dealt_for(request)
   claim result.round_number() == 1 and result.round.shooter == 0
   claim result.seed == seed and result.player_count == player_count
 
-  Contest { seed, player_count, round: deal_round(seed, player_count, 0, lacking, holder) }
+  Contest { seed, player_count, round: deal_round(seed, player_count, 0, request) }
 }
 
-// Unless there are no such compounds, the round has both halves of one.
-spec fn offers_one_of(lacking: [Compound], round: Round) -> Bool {
-  lacking.is_empty() or any entry in lacking { entry.is_among(round.words()) }
+// The round has both halves of a compound that was asked for, by chance or because it was dealt in.
+spec fn Contest.is_dealt_for(self, request: Request?) -> Bool {
+  asked = request else return @has_usual_deal()
+  offers_a_choice(@round, asked) and (@has_usual_deal() or @round.grants(asked))
 }
 
-// The compound that's dealt first is one of these, and is set up for the holder to make.
-spec fn deals_in_one_of(lacking: [Compound], holder: Int, round: Round) -> Bool {
-  round.board.couplings.dealt().first() is some(first)
-    and lacking.has(first)
-    and round.is_set_up(first, holder)
+spec fn offers_a_choice(round: Round, request: Request) -> Bool {
+  any entry in request.choices { entry.is_among(round.words()) }
 }
 
 // A deal depends only on these, so a game that's reloaded has the same rounds to come.
@@ -53,22 +44,21 @@ fn deal_round(
   seed: Int,
   player_count: PlayerCount,
   earlier_rounds: Int,
-  lacking: [Compound],
-  holder: Int,
+  request: Request?,
 ) -> Round {
-  claim offers_one_of(lacking, result)
+  claim if request is some(asked) { offers_a_choice(result, asked) }
 
   var rng = random.stream(seed, earlier_rounds)
   first_seat = earlier_rounds % player_count
   usual = Round(edit rng, player_count, first_seat)
-  if lacking.is_empty() or lacking.any(entry => entry.is_among(usual.words())) { return usual }
-  dealt_in = DealtIn { entry: lacking[rng.below(lacking.size)], holder }
-  Round(edit rng, player_count, first_seat, including: dealt_in)
+  asked = request else return usual
+  if asked.choices.any(entry => entry.is_among(usual.words())) { return usual }
+  Round(edit rng, player_count, first_seat, request: request)
 }
 
 // Whether the round is just as the seed deals it, with nothing dealt in.
 pub spec fn Contest.has_usual_deal(self) -> Bool {
-  identical(@round, deal_round(@seed, @player_count, @earlier_scores.size, [], 0))
+  identical(@round, deal_round(@seed, @player_count, @earlier_scores.size, none))
 }
 
 // Other files can change the round only by playing it, and so can't deal it again.
@@ -118,7 +108,7 @@ pub fn Contest.total(self, seat: Int) -> Int {
 }
 
 // Does nothing unless a round has ended and there's another to play.
-pub fn Contest.start_next_round(edit self, lacking: [Compound] = [], holder: Int = 0) {
+pub fn Contest.start_next_round(edit self, request: Request? = none) {
   // Nobody gains or loses a point between rounds.
   claim every seat in 0..@player_count {
     if @total(seat) returns now {
@@ -132,13 +122,12 @@ pub fn Contest.start_next_round(edit self, lacking: [Compound] = [], holder: Int
     @round_number() == old @round_number() + 1
       and @round.stage == :aiming
       and @round.shooter == old @round_number() % @player_count
-      and offers_one_of(lacking, @round)
-      and (@has_usual_deal() or deals_in_one_of(lacking, holder, @round))
+      and @is_dealt_for(request)
   }
 
   if @round.stage != :over or @is_over() { return }
   @earlier_scores.push(List.filled_by(@player_count, seat => @round.points(seat)))
-  @round = deal_round(@seed, @player_count, @earlier_scores.size, lacking, holder)
+  @round = deal_round(@seed, @player_count, @earlier_scores.size, request)
 }
 
 // The seats with the highest total. Players who tie share the lead.

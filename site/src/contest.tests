@@ -79,7 +79,7 @@ test "any one compound can be dealt in, among 16 different words, for any seat t
   for seed, entry in lexicon.compounds {
     players = 2 + seed % 3
     holder = seed / 3 % players
-    round = Contest(seed, players, lacking: [entry], holder: holder).round
+    round = Contest(seed, players, request: Request { choices: [entry], holder }).round
     usual = Contest(seed, players).round
     expect entry.is_among(round.words()) and Set.of(round.words()).size == 16
     if entry.is_among(usual.words()) {

@@ -11,6 +11,10 @@ const pair_count = puck_count / 2
 
 pub data Deal { couplings: Couplings, opening: List<Int>, hands: List<List<Int>> }
 
+// Asks for one of these compounds to be dealt in. It's dealt first, with its first half in the
+// holder's hand and its second on the table.
+pub data Request { choices: List<Compound>, holder: Int } where not choices.is_empty()
+
 pub spec fn times_held(hands: [List<Int>], puck: Int) -> Int {
   hands.sum(hand => hand.count(held => held == puck))
 }
@@ -19,21 +23,15 @@ spec fn times_dealt(puck: Int) -> Int {
   if 0 <= puck < puck_count { 1 } else { 0 }
 }
 
-// The pucks are shared out starting with the first seat. If `including` is given, that seat gets
-// its first half, and its second starts on the table.
-pub fn deal(
-  edit rng: Rng,
-  player_count: Int,
-  first_seat: Int,
-  including: Compound? = none,
-) -> Deal {
+pub fn deal(edit rng: Rng, player_count: Int, first_seat: Int, request: Request? = none) -> Deal {
   require 2 <= player_count <= 4, 0 <= first_seat < player_count
-  require if including is some(entry) { is_listed(entry.head, entry.tail) }
+  require if request is some(asked) { 0 <= asked.holder < player_count }
 
-  claim if including is some(entry) {
+  claim if request is some(asked) {
     (head, tail) = halves_at(0, pair_count)
-    result.couplings.dealt().first() == entry
-      and result.hands[first_seat].has(head)
+    result.couplings.dealt().first() is some(first)
+      and asked.choices.has(first)
+      and result.hands[asked.holder].has(head)
       and result.opening.has(tail)
   }
 
@@ -46,9 +44,12 @@ pub fn deal(
     result.opening.count_of(puck) + times_held(result.hands, puck) == times_dealt(puck)
   }
 
-  couplings = Couplings(choose_compounds(edit rng, pair_count, including))
-  (opening, held) = set_aside_opening(edit rng, is_first_in_order: including is not none)
-  hands = alphabetized(share_out(held, player_count, first_seat), couplings.words)
+  couplings = Couplings(choose_compounds(edit rng, pair_count, request))
+  (opening, held) = set_aside_opening(edit rng, is_first_in_order: request is not none)
+
+  // The seat that shoots first is served first, unless another is to hold the first puck.
+  first_served = request?.holder else first_seat
+  hands = alphabetized(share_out(held, player_count, first_served), couplings.words)
   Deal { opening, hands, couplings }
 }
 
@@ -88,23 +89,23 @@ fn set_aside_opening(edit rng: Rng, is_first_in_order: Bool) -> (List<Int>, List
   (opening, held)
 }
 
-fn share_out(pucks: [Int], player_count: Int, first_seat: Int) -> List<List<Int>> {
-  require 2 <= player_count <= 4, 0 <= first_seat < player_count, pucks.size == held_count
-  claim result.size == player_count and result[first_seat].has(pucks[0])
+fn share_out(pucks: [Int], player_count: Int, first_served: Int) -> List<List<Int>> {
+  require 2 <= player_count <= 4, 0 <= first_served < player_count, pucks.size == held_count
+  claim result.size == player_count and result[first_served].has(pucks[0])
   claim every hand in result { hand.size * player_count == held_count }
   claim every puck: Int { times_held(result, puck) == pucks.count_of(puck) }
 
   var hands = List.filled(player_count, List<Int>())
   for turn, puck in pucks {
-    invariant if turn > 0 { hands[first_seat].has(pucks[0]) }
+    invariant if turn > 0 { hands[first_served].has(pucks[0]) }
     invariant every seat, hand in hands {
       hand.size
-        == (first_seat + turn) / player_count
-          + Int(seat < (first_seat + turn) % player_count)
-          - Int(seat < first_seat)
+        == (first_served + turn) / player_count
+          + Int(seat < (first_served + turn) % player_count)
+          - Int(seat < first_served)
     }
 
-    hands[(first_seat + turn) % player_count].push(puck)
+    hands[(first_served + turn) % player_count].push(puck)
   }
 
   hands
@@ -112,15 +113,19 @@ fn share_out(pucks: [Int], player_count: Int, first_seat: Int) -> List<List<Int>
 
 // Whole compounds are dealt, so every puck has a partner. They're drawn to share no word, and to
 // make many other compounds between them, since those are what a player can steal with.
-fn choose_compounds(edit rng: Rng, count: Int, first: Compound?) -> List<Compound> {
+fn choose_compounds(edit rng: Rng, count: Int, request: Request?) -> List<Compound> {
   require count >= 1
-  require if first is some(entry) { is_listed(entry.head, entry.tail) }
   claim result.size == count
-  claim if first is some(entry) { result[0] == entry }
+  claim if request is some(asked) { asked.choices.has(result[0]) }
   claim every entry in result { is_listed(entry.head, entry.tail) }
 
   var chosen = List<Compound>()
-  if first is some(entry) { chosen.push(entry) }
+  if request is some(asked) {
+    entry = asked.choices[rng.below(asked.choices.size)]
+    if not is_listed(entry.head, entry.tail) { panic("only an entry can be dealt in") }
+    chosen.push(entry)
+  }
+
   for _ in chosen.size..count {
     index = rng.weighted(weights_after(chosen)) else panic("the list has run out of words")
     chosen.push(compounds[index])

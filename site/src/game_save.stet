@@ -21,9 +21,9 @@ pub fn read_again() {
   if stored() is some(game) { @last_known = game }
 }
 
-pub fn write(game: Checkpoint) {
-  @last_known = game
+pub fn write(take game: Checkpoint) {
   @slot.set(game)
+  @last_known = game
 
   // A reload that found the older save would undo the shots since then.
   if @slot.has_failed { _ = Storage.set(:local, key, none) }

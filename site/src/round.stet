@@ -3,7 +3,7 @@ import json { Json }
 import random { Rng }
 import ./board { Board, Event }
 import ./couplings { Bond }
-import ./deal { Deal }
+import ./deal { Deal, Request }
 import ./fair_play { extends, is_fair, is_robbed, is_short }
 import ./layout
 import ./lexicon { Compound }
@@ -59,20 +59,14 @@ spec fn are_in_turn(hands: [List<Int>], next: Int) -> Bool {
   }
 }
 
-// A compound that's dealt in, and the seat that holds its first half.
-pub data DealtIn { entry: Compound, holder: Int }
-
 pub fn Round.new(
   edit rng: Rng,
   player_count: Int,
   first_seat: Int,
-  including: DealtIn? = none,
+  request: Request? = none,
 ) -> Round {
   require 0 <= first_seat < player_count
-  claim if including is some(it) {
-    result.board.couplings.dealt().first() == it.entry and result.is_set_up(it.entry, it.holder)
-  }
-
+  claim if request is some(asked) { result.grants(asked) }
   claim result.stage == :aiming and result.shooter == first_seat
   claim result.idle_seats == 0
   claim result.hands.size == player_count and result.board.couplings.bonds.is_empty()
@@ -93,12 +87,8 @@ pub fn Round.new(
     }
   }
 
-  Deal { couplings, opening, hands } = take deal.deal(
-    edit rng,
-    player_count,
-    including?.holder else first_seat,
-    including: including?.entry,
-  )
+  Deal { couplings, opening, hands } =
+    take deal.deal(edit rng, player_count, first_seat, request: request)
   var board = Board(couplings)
 
   // Each opening puck has a strip of the table to itself, so none is hidden or touches another.
@@ -148,6 +138,14 @@ pub spec fn Round.is_set_up(self, entry: Compound, seat: Int) -> Bool {
     and any puck in 0..@words().size {
       @words()[puck] == entry.tail and @board.discs[puck] is not none
     }
+}
+
+// Whether the compound that was dealt first is one of those asked for, and is set up for the
+// holder.
+pub spec fn Round.grants(self, request: Request) -> Bool {
+  @board.couplings.dealt().first() is some(first)
+    and request.choices.has(first)
+    and @is_set_up(first, request.holder)
 }
 
 // Returns false, and changes nothing, unless the table is ready and the puck is the shooter's.
