@@ -6,10 +6,11 @@ import ./checkpoint
 import ./daily_deal { you }
 import ./ledger { Ledger, Outcome }
 import ./par
+import ./players { Player }
 import ./puzzle { Puzzle }
-import ./report { report }
 import ./round { Round }
 import ./shot { Shot }
+import ./turn
 import ./wanted { Counts, Wanted, choose, is_formed, is_well_chosen }
 
 pub type Attempt {
@@ -36,25 +37,26 @@ pub fn Attempt.new(puzzle: Puzzle, counts: Counts) -> Attempt {
 }
 
 // Plays a shot to its end, all at once.
-pub fn Attempt.play(edit self, shot: Shot, names: [Text], is_tables_day: Bool) -> List<Event> {
+pub fn Attempt.play(edit self, shot: Shot, lineup: [Player], is_tables_day: Bool) -> List<Event> {
   require @round.stage == :aiming, @round.hand().has(shot.puck)
   claim @round.hands == [(old @round.hand()).filter(puck => puck != shot.puck)]
 
   // The first shot alone decides whether it counts toward a streak.
   claim @is_on_time == if (old @round.hand()).size == 8 { is_tables_day } else { old @is_on_time }
 
+  // The same compound is wanted, and only a person's shot can find it.
   claim @wanted?.entry() == old @wanted?.entry()
   claim if old @wanted is some(sought) {
-    @wanted?.is_found == (sought.is_found or is_formed(sought.entry(), old @round.words(), result))
+    @wanted?.is_found
+      == (sought.is_found
+        or (lineup[you].control == :person
+          and is_formed(sought.entry(), old @round.words(), result)))
   }
 
   if @round.hand().size == daily_deal.shot_count { @is_on_time = is_tables_day }
-  before = copy @round.board
-  _ = @round.slide(shot)
-  events = @round.settle()
-  @last_shot = report(names, you, before.word(shot.puck), before, @round.board, events)
-  if edit @wanted is some(wanted) { wanted.watch(before.couplings.words, events) }
-  events
+  played = turn.play(edit @round, shot)
+  played.record(lineup, edit @last_shot, edit @wanted)
+  played.events
 }
 
 fn Attempt.outcome(self) -> Outcome {

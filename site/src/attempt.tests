@@ -1,10 +1,9 @@
 import random
+import ./players { usual_lineup }
 import ./samples { march }
 
-const names: List<Text> = ["You", "Webster"]
-
 fn waste_shot(edit attempt: Attempt, is_tables_day: Bool = true) {
-  _ = attempt.play(Shot { puck: attempt.round.hand()[0], power: 1 }, names, is_tables_day)
+  _ = attempt.play(Shot { puck: attempt.round.hand()[0], power: 1 }, usual_lineup, is_tables_day)
 }
 
 test "an attempt that's read back after every shot is as it was" {
@@ -14,7 +13,11 @@ test "an attempt that's read back after every shot is as it was" {
     var attempt = Attempt(puzzle, Map())
     while attempt.round.stage == :aiming {
       (lane, angle, power) = (rng.between(0, 100), rng.between(-150, 150), rng.between(15, 100))
-      _ = attempt.play(Shot { puck: attempt.round.hand()[0], lane, angle, power }, names, true)
+      _ = attempt.play(
+        Shot { puck: attempt.round.hand()[0], lane, angle, power },
+        usual_lineup,
+        true,
+      )
       expect from_text(json.encode(attempt), puzzle) == attempt
     }
   }

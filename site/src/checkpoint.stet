@@ -8,7 +8,6 @@ import ./contest { Contest }
 import ./deal { Request }
 import ./layout
 import ./players { Lineup, Player }
-import ./report { report }
 import ./shot { Shot }
 import ./wanted { Counts, Wanted, choose, is_complete, is_formed, is_well_chosen, lacking }
 
@@ -122,16 +121,9 @@ pub fn Checkpoint.play(edit self, shot: Shot) -> List<Event> {
           and is_formed(sought.entry(), was.words(), result)))
   }
 
-  (shooter, before) = (@contest.round.shooter, copy @contest.round.board)
-  _ = @contest.slide(shot)
-  events = @contest.settle()
-  names = @lineup.map(player => player.name)
-  @last_shot = report(names, shooter, before.word(shot.puck), before, @contest.round.board, events)
-  if @lineup[shooter].control == :person and edit @wanted is some(wanted) {
-    wanted.watch(before.couplings.words, events)
-  }
-
-  events
+  played = @contest.play(shot)
+  played.record(@lineup, edit @last_shot, edit @wanted)
+  played.events
 }
 
 // Does nothing unless a round has ended and there's another to play.
@@ -156,10 +148,15 @@ pub fn wanting_changes_no_shot(take game: Checkpoint, shot: Shot) -> ProofOnly<B
   claim result
 
   var bare = copy game.contest
-  _ = bare.slide(shot)
-  _ = bare.settle()
+  _ = bare.play(shot)
+
+  // The page draws the shot by sliding the round itself.
+  var drawn = copy game.contest.round
+  _ = drawn.slide(shot)
+  _ = drawn.settle()
+
   _ = game.play(shot)
-  proof_only(identical(game.contest, bare))
+  proof_only(identical(game.contest, bare) and identical(game.contest.round, drawn))
 }
 
 pub fn from_text(text: Str) -> Checkpoint? {

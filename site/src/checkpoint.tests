@@ -10,7 +10,7 @@ fn reloaded(game: Checkpoint) -> Checkpoint {
   from_text(json.encode(game)) else panic("a real game couldn't be read back")
 }
 
-// The other game is never saved, and moves a step at a time, as the table on the page does.
+// The other game is never saved, and a copy of its round moves a step at a time, as on the page.
 test "a game that's reloaded at every chance goes just as one that isn't" (
   seed: Int,
   player_count: PlayerCount,
@@ -30,10 +30,11 @@ test "a game that's reloaded at every chance goes just as one that isn't" (
         power: rng.between(15, 100),
       }
 
-      var events = List<Event>()
-      expect unbroken.slide(shot)
-      while unbroken.round.stage == :sliding { unbroken.step(edit events) }
-      expect game.play(shot) == events
+      var drawn = copy unbroken.round, events = List<Event>()
+      expect drawn.slide(shot)
+      while drawn.stage == :sliding { drawn.step(edit events) }
+      _ = unbroken.play(shot)
+      expect game.play(shot) == events and game.contest.round == drawn
     }
 
     expect reloaded(game) == game and game.contest == unbroken

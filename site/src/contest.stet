@@ -1,10 +1,10 @@
 // A whole game, which is several rounds with fresh words in each.
 import json { Json }
 import random
-import ./board { Event }
 import ./deal { Request }
 import ./round { Round }
 import ./shot { Shot }
+import ./turn { Turn }
 
 pub type PlayerCount = Int where 2 <= it <= 4
 
@@ -62,9 +62,7 @@ pub spec fn Contest.has_usual_deal(self) -> Bool {
 }
 
 // Other files can change the round only by playing it, and so can't deal it again.
-pub fn Contest.slide(edit self, shot: Shot) -> Bool { @round.slide(shot) }
-pub fn Contest.step(edit self, edit events: List<Event>) { @round.step(edit events) }
-pub fn Contest.settle(edit self) -> List<Event> { @round.settle() }
+pub fn Contest.play(edit self, shot: Shot) -> Turn { turn.play(edit @round, shot) }
 
 spec fn rounds_for(player_count: PlayerCount) -> Int {
   if player_count == 3 { 3 } else { 4 }

@@ -100,11 +100,11 @@ fn first_attempt(puzzle: Puzzle) -> Attempt {
 }
 
 pub fn play_shot(shot: Shot) -> List<Event> {
-  names = @lineup.map(player => player.name)
-  if edit @par_attempt is some(shown) { return shown.play(shot, names, false) }
+  seated = copy @lineup
+  if edit @par_attempt is some(pars) { return pars.play(shot, seated, false) }
 
   var Sitting { puzzle, attempt } = @sitting else panic("no daily table is open")
-  events = attempt.play(shot, names, today() == puzzle.date)
+  events = attempt.play(shot, seated, today() == puzzle.date)
   if attempt.round.stage == :over {
     // This tab may not have heard yet that another has finished.
     read_results()
@@ -130,8 +130,8 @@ pub fn show_par() {
 pub fn stop_par() { @par_attempt = none }
 
 fn next_of_par() -> Shot? {
-  (shots, shown) = ((try @sitting).puzzle.par_shots, try @par_attempt)
-  shots.get(shots.size - shown.round.hand().size)
+  (shots, pars) = ((try @sitting).puzzle.par_shots, try @par_attempt)
+  shots.get(shots.size - pars.round.hand().size)
 }
 
 fn keep(next: Sitting) {
