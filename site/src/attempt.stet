@@ -2,10 +2,8 @@
 import json { Json }
 import time { Date }
 import ./board { Event }
-import ./checkpoint
-import ./daily_deal { you }
+import ./daily_rules { you }
 import ./ledger { Ledger, Outcome }
-import ./par
 import ./players { Player }
 import ./puzzle { Puzzle }
 import ./round { Round }
@@ -53,14 +51,14 @@ pub fn Attempt.play(edit self, shot: Shot, lineup: [Player], is_tables_day: Bool
           and is_formed(sought.entry(), old @round.words(), result)))
   }
 
-  if @round.hand().size == daily_deal.shot_count { @is_on_time = is_tables_day }
+  if @round.hand().size == daily_rules.shot_count { @is_on_time = is_tables_day }
   played = turn.play(edit @round, shot)
   played.record(lineup, edit @last_shot, edit @wanted)
   played.events
 }
 
 fn Attempt.outcome(self) -> Outcome {
-  Outcome { score: par.score(@round), is_on_time: @is_on_time }
+  Outcome { score: daily_rules.score(@round), is_on_time: @is_on_time }
 }
 
 // Makes a finished attempt its date's result, unless there's one already.
@@ -83,5 +81,5 @@ pub fn from_text(text: Str, puzzle: Puzzle) -> Attempt? {
   (round, opening) = (attempt.round, puzzle.opening)
   is_this_table = round.board.couplings.words == opening.board.couplings.words
     and round.hand().all(puck => opening.hand().has(puck))
-  if is_this_table and checkpoint.is_believable_table(round.board) { attempt } else { none }
+  if is_this_table and round.board.is_believable() { attempt } else { none }
 }

@@ -63,6 +63,19 @@ pub fn Board.is_still(self) -> Bool {
   not @discs.any(disc => disc?.is_moving() else false)
 }
 
+// Whether a saved table could be one at rest. The claims say nothing of sizes, speeds or places,
+// where a wild number could hang the page.
+pub fn Board.is_believable(self) -> Bool {
+  for puck, slot in @discs {
+    disc = slot else continue
+    if disc.is_moving() or disc.radius != layout.radius_for(@word(puck)) { return false }
+    if not (0.0 < disc.position.x < 2.0 * layout.length) { return false }
+    if not (0.0 < disc.position.y < layout.width) { return false }
+  }
+
+  true
+}
+
 // The point where a compound's halves join, which is what counts as its place.
 pub fn Board.clasp(self, bond: Bond) -> Vector { @disc(bond.head).edge_toward(@disc(bond.tail)) }
 

@@ -3,7 +3,7 @@
 // It has the table itself, and not just the seed and the shots. Those would replay as some other
 // game once the word list or the physics had changed.
 import json { Json }
-import ./board { Board, Event }
+import ./board { Event }
 import ./contest { Contest }
 import ./deal { Request }
 import ./layout
@@ -164,23 +164,12 @@ pub fn from_text(text: Str) -> Checkpoint? {
   if checkpoint.is_believable() { checkpoint } else { none }
 }
 
-// The claims say nothing of sizes, speeds or points, where a wild number could hang the page.
+// The claims say nothing of points, where a wild number could overflow a total.
 fn Checkpoint.is_believable(self) -> Bool {
   most_points = layout.Zone.brink.points * deal.puck_count / 2
   for seat in 0..@lineup.size {
     if not @contest.scores(seat).all(points => 0 <= points <= most_points) { return false }
   }
 
-  is_believable_table(@contest.round.board)
-}
-
-pub fn is_believable_table(board: Board) -> Bool {
-  for puck, slot in board.discs {
-    disc = slot else continue
-    if disc.is_moving() or disc.radius != layout.radius_for(board.word(puck)) { return false }
-    if not (0.0 < disc.position.x < 2.0 * layout.length) { return false }
-    if not (0.0 < disc.position.y < layout.width) { return false }
-  }
-
-  true
+  @contest.round.board.is_believable()
 }

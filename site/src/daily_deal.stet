@@ -3,15 +3,12 @@
 import random { Rng }
 import ./board { Board }
 import ./couplings { Couplings, halves_at }
+import ./daily_rules { shot_count, webster }
 import ./layout
 import ./lexicon { Compound, compounds, is_listed }
 import ./motion { Disc }
 import ./round { Round }
 import ./vector { Vector }
-
-pub const shot_count = 8
-pub const you = 0
-pub const webster = 1
 
 const gap = 24.0  // Pucks start at least this far from each other, and from the rails.
 

@@ -1,4 +1,5 @@
 import random
+import ./daily_rules { you }
 import ./lexicon { are_partners, is_listed }
 import ./shot { Shot }
 

@@ -4,8 +4,8 @@ import widgets/dialog
 import ./address
 import ./copier { Copier }
 import ./daily
+import ./daily_rules
 import ./navigation
-import ./par
 import ./puzzle { Puzzle }
 import ./shown
 
@@ -42,7 +42,7 @@ pub view DailyResults(puzzle: Puzzle) {
     }
   </h2>
   <dl>
-    <div><dt>"Score"</dt><dd>"{par.score(shown.round)}"</dd></div>
+    <div><dt>"Score"</dt><dd>"{daily_rules.score(shown.round)}"</dd></div>
     <div><dt>"Par"</dt><dd>"{puzzle.par}"</dd></div>
     if @dates_result is some(score) { <div><dt>"Result"</dt><dd>"{score}"</dd></div> }
     <div><dt>"Streak"</dt><dd>"{daily.ledger.streak(@today)}"</dd></div>

@@ -5,7 +5,8 @@ import ./layout
 import ./shot { Shot }
 import ./vector { Vector }
 
-pub type Outcome =
+// What will become of the puck, or of the first that it meets.
+pub type Prospect =
   | stops
   | falls_short
   | falls_off
@@ -15,7 +16,7 @@ pub type Outcome =
   | steals(broken: Text, formed: Text)
 
 // The path has the puck's start, each place where it meets a rail, and its end.
-pub data Forecast { path: List<Vector>, outcome: Outcome }
+pub data Forecast { path: List<Vector>, prospect: Prospect }
 
 pub fn forecast(take board: Board, shot: Shot) -> Forecast {
   var path: List<Vector> = [shot.start()]
@@ -27,8 +28,8 @@ pub fn forecast(take board: Board, shot: Shot) -> Forecast {
     // It doesn't matter here who would own a compound.
     board.step(0, edit events)
     position = board.discs[shot.puck]?.position else before
-    if outcome_of(board, shot.puck, events) is some(outcome) {
-      return Forecast { path: path + [position], outcome }
+    if prospect_of(board, shot.puck, events) is some(prospect) {
+      return Forecast { path: path + [position], prospect }
     }
 
     if events.any(event => event is :rail(puck, _) and puck == shot.puck) { path.push(position) }
@@ -36,9 +37,9 @@ pub fn forecast(take board: Board, shot: Shot) -> Forecast {
 }
 
 // This is none while the puck is still sliding freely.
-fn outcome_of(board: Board, puck: Int, events: [Event]) -> Outcome? {
+fn prospect_of(board: Board, puck: Int, events: [Event]) -> Prospect? {
   if events.any(event => event is :knock(striker, _, _) and striker == puck) {
-    return outcome_of_knock(board, events)
+    return prospect_of_knock(board, events)
   }
 
   disc = board.discs[puck] else return :falls_off
@@ -46,7 +47,7 @@ fn outcome_of(board: Board, puck: Int, events: [Event]) -> Outcome? {
   if disc.position.x < layout.foul_line { :falls_short } else { :stops }
 }
 
-fn outcome_of_knock(board: Board, events: [Event]) -> Outcome {
+fn prospect_of_knock(board: Board, events: [Event]) -> Prospect {
   var broken: Text? = none, formed: Text? = none
   for event in events {
     if event is :coupled(bond, _) { formed = board.couplings.spelling(bond) }

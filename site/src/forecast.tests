@@ -5,15 +5,15 @@ test "a word that's split as soon as it's made isn't promised" {
   var board = empty_board()
   board.place(sun, Vector { x: 541.0, y: 170.0 })
   board.place(tea, Vector { x: 581.0, y: 240.0 })
-  expect forecast(board, Shot { puck: flower, power: 100 }).outcome == :bounces
+  expect forecast(board, Shot { puck: flower, power: 100 }).prospect == :bounces
 }
 
 fn spellings(board: Board) -> List<Text> {
   board.couplings.bonds.map(bond => board.couplings.spelling(bond))
 }
 
-// Plays the shot as far as its first hit, and tells the outcome from the compounds alone.
-fn seen_outcome(before: Board, shot: Shot) -> Outcome {
+// Plays the shot as far as its first hit, and tells the prospect from the compounds alone.
+fn seen_prospect(before: Board, shot: Shot) -> Prospect {
   var board = copy before, events = List<Event>()
   board.place(shot.puck, shot.start(), velocity: shot.velocity())
   while events.is_empty() and not board.is_still() { board.step(0, edit events) }
@@ -27,7 +27,7 @@ fn seen_outcome(before: Board, shot: Shot) -> Outcome {
 }
 
 // Two pucks lie either side of the path, so that the flower meets them in one step, or nearly.
-test "the outcome is what becomes of the compounds, however the first hit is shared" {
+test "the prospect is what becomes of the compounds, however the first hit is shared" {
   (left, right) = each((sun, tea), (tea, sun), (sun, pot), (pot, sun), (tea, pot), (pot, tea))
 
   // At the smaller spread the two touch, so a tea and a pot couple before the shot.
@@ -42,7 +42,7 @@ test "the outcome is what becomes of the compounds, however the first hit is sha
       board.step(1, edit events)
 
       shot = Shot { puck: flower, power }
-      expect forecast(copy board, shot).outcome == seen_outcome(board, shot)
+      expect forecast(copy board, shot).prospect == seen_prospect(board, shot)
     }
   }
 }

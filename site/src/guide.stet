@@ -2,7 +2,7 @@
 import ./aiming
 import ./daily
 import ./dragging
-import ./forecast { Outcome, forecast }
+import ./forecast { Prospect, forecast }
 import ./layout
 import ./preferences
 import ./pucks
@@ -37,7 +37,7 @@ pub view Guide() {
     <g class="ready">
       <pucks.Puck piece={pucks.piece_at(@word, aiming.shot.start())}/>
     </g>
-    if preferences.shows_hints and caption(@expected.outcome) is some(words) {
+    if preferences.shows_hints and caption(@expected.prospect) is some(words) {
       <g class="caption" transform={screen.upright_at(screen.room_for_label(@end))}>
         <text>{words}</text>
       </g>
@@ -61,7 +61,7 @@ view PullHint() {
   </g>
 }
 
-table caption(outcome: Outcome) -> Text? {
+table caption(prospect: Prospect) -> Text? {
   :couples(formed)   => formed
   :steals(_, formed) => "{formed}!"
   :splits(_)         => "split!"

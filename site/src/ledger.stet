@@ -2,7 +2,7 @@
 import json { Json }
 import time { Date }
 
-// It's on time if its first shot was played on its table's date.
+// A date's result. It's on time if its first shot was played on its table's date.
 pub data Outcome { score: Int, is_on_time: Bool }
 pub Outcome is Json { is_saved = true }
 

@@ -1,7 +1,7 @@
 // Finds a daily table's par by playing it. It tries a fixed number of shots, and never looks at the
 // clock, so that every device finds the same ones.
 import random { Rng }
-import ./daily_deal { webster, you }
+import ./daily_rules { score, you }
 import ./round { Round }
 import ./shot { Shot, angle_nearest }
 import ./vector { Vector }
@@ -11,22 +11,6 @@ pub type Par = Int where 10 <= it <= highest
 
 // A browser plays about a thousand a second.
 const tries_per_turn = 28
-
-pub fn score(round: Round) -> Int {
-  claim result
-    == round.board.couplings.bonds.sum(bond => if bond.owner == 0 {
-      round.board.points(bond)
-    } else {
-      0
-    })
-      - round.board.couplings.bonds.sum(bond => if bond.owner == 1 {
-        round.board.points(bond)
-      } else {
-        0
-      })
-
-  round.points(you) - round.points(webster)
-}
 
 // Returns shots that play the round to its end, and their score, unless that wouldn't do for a par.
 pub fn find(take round: Round, edit rng: Rng) -> (List<Shot>, Par)? {

@@ -6,7 +6,13 @@ import ./round { Round }
 import ./shot { Shot }
 import ./wanted { Wanted }
 
-pub type Turn { shooter: Int, puck: Int, before: Board, after: Board, pub readonly events: List<Event> }
+pub type Turn {
+  shooter: Int,
+  puck: Int,
+  before: Board,
+  after: Board,
+  pub readonly events: List<Event>,
+}
 
 // Playing knows nothing of the players or of what's wanted, so neither can affect it.
 pub fn play(edit round: Round, shot: Shot) -> Turn {

@@ -1,6 +1,7 @@
 import ./board { Board }
 import ./couplings { Couplings }
 import ./lexicon { Compound }
+import ./vector { Vector }
 
 test "compounds of your own worth 5 and 3, and one of Webster's worth 2, score 6" {
   var board = Board(Couplings([
