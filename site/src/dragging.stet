@@ -3,12 +3,15 @@ import browser
 import ./aiming
 import ./screen
 import ./shown
-import ./sling { Sling }
+import ./sling { Pointer, Sling }
 import ./vector { Vector }
 
-pub var sling: Sling? = none
-var pressed = PointerEvent {}  // The press that began it.
-var fingers = Set<Int>()       // The ids of all that are on the table, whether or not they pull.
+data Drag { first_press: PointerEvent, sling: Sling }
+
+var drag: Drag? = none
+var fingers = Set<Int>()  // The ids of all that are on the table, whether or not they pull.
+
+pub live sling = @drag?.sling
 
 pub fn press(event: PointerEvent) {
   if event.touch {
@@ -19,44 +22,40 @@ pub fn press(event: PointerEvent) {
 
     @fingers.add(event.id)
     if @fingers.size > 1 {
-      if @pressed.touch { cancel() }
+      if @drag?.first_press.touch == true { cancel() }
       return
     }
   }
 
-  if not aiming.can_aim or event.button != 0 or @sling is not none { return }
-  @pressed = event
-  @sling = Sling(
-    if event.touch { :finger(screen.pixel_length(event)) } else { :mouse },
-    aiming.shot,
-    point_of(event),
-  )
+  if not aiming.can_aim or event.button != 0 or @drag is not none { return }
+  pointer: Pointer = if event.touch { :finger(screen.pixel_length(event)) } else { :mouse }
+  @drag = Drag { first_press: event, sling: Sling(pointer, aiming.shot, point_of(event, event)) }
   move(event)
 }
 
 // A finger is followed on the screen, so a table that scrolls under it doesn't make a pull.
-fn point_of(event: PointerEvent) -> Vector {
+fn point_of(event: PointerEvent, first_press: PointerEvent) -> Vector {
   if not event.touch { return screen.table_point(event) }
   screen.table_point(PointerEvent {
-    ..@pressed,
-    x: @pressed.x + event.client_x - @pressed.client_x,
-    y: @pressed.y + event.client_y - @pressed.client_y,
+    ..first_press,
+    x: first_press.x + event.client_x - first_press.client_x,
+    y: first_press.y + event.client_y - first_press.client_y,
   })
 }
 
 pub fn move(event: PointerEvent) {
-  if event.id != @pressed.id { return }
-  point = point_of(event)
-  if edit @sling is some(held) { held.move_to(point) }
-  if @sling is some(held) { aiming.aim_like(held.aimed_shot()) }
+  var held = @drag else return
+  if event.id != held.first_press.id { return }
+  held.sling.move_to(point_of(event, held.first_press))
+  aiming.aim_like(held.sling.aimed_shot())
+  @drag = held
 }
 
 pub fn release(event: PointerEvent) {
   _ = @fingers.swap_remove(event.id)
-  if event.id != @pressed.id { return }
+  if @drag?.first_press.id != event.id { return }
   move(event)
-  held = @sling.take() else return
-  if held.is_taut() { aiming.slide() }
+  if @drag.take()?.sling.is_taut() == true { aiming.slide() }
 }
 
 pub fn interrupt(event: PointerEvent) {
@@ -64,7 +63,7 @@ pub fn interrupt(event: PointerEvent) {
   cancel()
 }
 
-pub fn cancel() { @sling = none }
+pub fn cancel() { @drag = none }
 
 // A drag mustn't outlast its turn, or the way that the table lay when it began. Nor is a release
 // always reported once another window has the focus.
