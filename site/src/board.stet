@@ -153,7 +153,7 @@ fn Board.drop_fallen(edit self, edit events: List<Event>) {
   }
 }
 
-// Clears away any puck that stopped short of the foul line, along with its partner.
+// Clears away any puck that stopped short of the red line, along with its partner.
 pub fn Board.sweep(edit self, edit events: List<Event>) {
   claim clears(old self, self, puck => is_short(old self, puck))
   claim extends(events, old events)
@@ -165,7 +165,7 @@ pub fn Board.sweep(edit self, edit events: List<Event>) {
     invariant explains_losses(old self, self, events, (old events).size)
 
     disc = @discs[puck] else continue
-    if disc.position.x >= layout.foul_line { continue }
+    if disc.position.x >= layout.red_line { continue }
     events.append(@remove(puck).map(((lost, lost_disc)) => Event.swept(lost, lost_disc)))
   }
 }

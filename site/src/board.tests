@@ -120,7 +120,7 @@ test "a compound may hang over the end, so long as its clasp is on the table" {
   expect board.couplings.bonds.map(bond => board.points(bond)) == [5]
 }
 
-test "a puck that stops short of the foul line is swept away" {
+test "a puck that stops short of the red line is swept away" {
   var board = empty_board()
   _ = slide(edit board, sun, 100.0, 270.0, 0)
   _ = slide(edit board, pot, 300.0, 295.0, 0)
@@ -252,7 +252,7 @@ test "a loose puck is swept by where its center is" {
   expect words_on(board) == ["pot"]
 }
 
-test "a compound is swept whole if either center is short of the foul line" {
+test "a compound is swept whole if either center is short of the red line" {
   (degrees, nearer_radius) = each((0, 36.0), (180, 45.0))
   var over = sunflower_at(Vector { x: 270.1 + nearer_radius, y: 240.0 }, degrees)
   expect settle(edit over, 1).is_empty() and compounds_on(over) == ["sunflower 0"]

@@ -154,6 +154,7 @@ pub fn wanting_changes_no_shot(take game: Checkpoint, shot: Shot) -> ProofOnly<B
   var drawn = copy game.contest.round
   _ = drawn.slide(shot)
   _ = drawn.settle()
+  prove identical(bare.round, drawn)
 
   _ = game.play(shot)
   proof_only(identical(game.contest, bare) and identical(game.contest.round, drawn))

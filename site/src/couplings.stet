@@ -22,6 +22,8 @@ pub type Couplings { pub readonly words: List<Text>, pub readonly bonds: List<Bo
   // A puck has at most one partner.
   // allow(slow-guard): a round has 16 pucks
   claim every puck in 0..@words.size { @bonds.count(bond => bond.holds(puck)) <= 1 }
+  // This follows from that count, but the prover doesn't see so. It needs this form to show that
+  // the first bond found for a puck is its only one, as in `bond_of`.
   // allow(slow-guard): a round has 16 pucks
   claim every one in @bonds {
     every other in @bonds {

@@ -29,7 +29,7 @@ test "pulling back from the launch line and letting go slides the puck" {
   expect compounds_of(tab, 0) == ["seahorse 2"]
 }
 
-test "a tap behind the foul line only moves the puck" {
+test "a tap behind the red line only moves the puck" {
   tab = open_game()
   point(tab, 200.0, 396.0)
   tab.pointer_down()

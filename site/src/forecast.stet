@@ -44,7 +44,7 @@ fn prospect_of(board: Board, puck: Int, events: [Event]) -> Prospect? {
 
   disc = board.discs[puck] else return :falls_off
   if disc.is_moving() { return none }
-  if disc.position.x < layout.foul_line { :falls_short } else { :stops }
+  if disc.position.x < layout.red_line { :falls_short } else { :stops }
 }
 
 fn prospect_of_knock(board: Board, events: [Event]) -> Prospect {

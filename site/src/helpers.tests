@@ -116,7 +116,7 @@ pub fn place_of(tab: BrowserTab, selector: Str) -> (F64, F64) {
   (numbers[0], numbers[1])
 }
 
-// Plays shots that are too weak to cross the foul line, and so leave the table as it is.
+// Plays shots that are too weak to cross the red line, and so leave the table as it is.
 pub fn waste_shots(tab: BrowserTab, count: Int) {
   for _ in 0..count {
     tab.type("Power", "1")

@@ -3,8 +3,9 @@ pub const length = 1080.0
 pub const width = 480.0
 pub const launch_line = 170.0
 
-// This leaves room for the largest puck to be launched beside another that only just crossed it.
-pub const foul_line = 270.0
+// A puck that stops short of this is removed. It leaves room for the largest puck to be launched
+// beside another that only just crossed it.
+pub const red_line = 270.0
 
 pub const largest_radius = 45.0
 
@@ -12,7 +13,7 @@ pub const largest_radius = 45.0
 pub fn radius_for(word: Str) -> F64 { min(27.0 + 3.0 * F64(word.size), largest_radius) }
 
 pub table Zone | start: F64 | end: F64 | points: Int {
-  near         | foul_line  | 570.0    | 1
+  near         | red_line   | 570.0    | 1
   middle       | 570.0      | 790.0    | 2
   far          | 790.0      | 960.0    | 3
   brink        | 960.0      | length   | 5
@@ -24,7 +25,7 @@ pub fn points_at(distance: F64) -> Int {
     if zone.start <= distance < zone.end { result == zone.points }
   }
 
-  claim (result > 0) == (foul_line <= distance < length)
+  claim (result > 0) == (red_line <= distance < length)
 
   // These are spelled out, so that they don't follow a slip in the table.
   claim (result == 1) == (270.0 <= distance < 570.0)

@@ -1,4 +1,5 @@
-// Tells what a shot did, from the table before and after it and the events in between.
+// Tells what a shot did, from the table before and after it and the events in between. It's in
+// the past tense, which reads well whether a player is called Ada or You.
 import ./board { Board, Event }
 import ./couplings { Bond }
 import ./wording { listed }

@@ -23,7 +23,7 @@ test "a round opens with four pucks lying apart, and every puck has a partner in
 
     expect board.is_still()
     for puck in opening {
-      expect layout.foul_line < board.disc(puck).position.x < layout.length
+      expect layout.red_line < board.disc(puck).position.x < layout.length
       expect opening.all(other => other == puck or not board.disc(puck).touches(board.disc(other)))
     }
   }
@@ -66,7 +66,7 @@ test "a shot moves the played puck from its hand to the launch line, and nothing
 fn expect_sound(board: Board) {
   for puck, slot in board.discs {
     disc = slot else continue
-    expect disc.position.x >= layout.foul_line
+    expect disc.position.x >= layout.red_line
     expect disc.radius - 1.0 <= disc.position.y <= layout.width - disc.radius + 1.0
     for other in 0..puck {
       other_disc = board.discs[other] else continue

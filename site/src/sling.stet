@@ -1,5 +1,5 @@
 // Turns a drag into a shot. Pulling back from anywhere on the table aims, as with a slingshot, and
-// a drag that starts behind the foul line can first carry the puck sideways.
+// a drag that starts behind the red line can first carry the puck sideways.
 import ./layout
 import ./shot { Power, Shot, angle_nearest, lane_nearest }
 import ./vector { Vector }
@@ -22,7 +22,7 @@ pub type Sling {
 }
 
 pub fn Sling.new(pointer: Pointer, shot: Shot, point: Vector) -> Sling {
-  if point.x >= layout.foul_line {
+  if point.x >= layout.red_line {
     return Sling { pointer, shot, anchor: point, hand: point, grip: :pulling }
   }
 

@@ -20,7 +20,7 @@ test "a tap, a push forward and a pull that's taken back are no shot" {
   }
 }
 
-test "a press behind the foul line calls the puck over, unless it's on the puck" {
+test "a press behind the red line calls the puck over, unless it's on the puck" {
   expect dragged([(170.0, 84.0)]).aimed_shot().lane == 10
   expect dragged([(170.0, 270.0)]).aimed_shot().lane == 50
 }

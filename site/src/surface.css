@@ -2,7 +2,7 @@
 .plank { stroke: #8a5a2430; stroke-width: 1 }
 .apron { fill: #5a2c0818 }
 .launch-line { stroke: #5a2c0870; stroke-width: 2; stroke-dasharray: 2 9; stroke-linecap: round }
-.foul-line { stroke: #a3261b; stroke-width: 5 }
+.red-line { stroke: #a3261b; stroke-width: 5 }
 .cushion { fill: none; stroke: #24130a; stroke-width: 5; stroke-linejoin: round }
 
 .zone rect { fill: #c2571a; opacity: 0 }

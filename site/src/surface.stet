@@ -30,9 +30,9 @@ pub view Surface() {
     <Planks/>
     for zone in Zone.all { <ZoneMarkings zone={zone}/> }
     <rect width={layout.length} height={layout.width} fill="url(#lamplight)"/>
-    <rect class="apron" width={layout.foul_line} height={layout.width}/>
+    <rect class="apron" width={layout.red_line} height={layout.width}/>
     <path class="launch-line" d="M {layout.launch_line} 0 V {layout.width}"/>
-    <path class="foul-line" d="M {layout.foul_line} 0 V {layout.width}"/>
+    <path class="red-line" d="M {layout.red_line} 0 V {layout.width}"/>
     <path class="cushion" d="M {layout.length} -2 H -2 V {layout.width + 2.0} H {layout.length}"/>
   </g>
 }

@@ -1,5 +1,4 @@
-// The sentences that the page puts together. They're in the past tense, which reads well whether a
-// player is called Ada or You.
+// Short phrases that several parts of the page use. The news of a shot is in report.stet.
 import ./shot { Angle }
 
 pub fn listed(items: [Text]) -> Text {
@@ -7,6 +6,7 @@ pub fn listed(items: [Text]) -> Text {
   if items.size == 1 { last } else { "{items[..items.size - 1].join(", ")} and {last}" }
 }
 
+// It's in the past tense, as the news is, so that it suits a player who's called You.
 pub fn verdict(winners: [Text]) -> Text {
   "{listed(winners)} {if winners.size == 1 { "won!" } else { "tied!" }}"
 }
