@@ -1,4 +1,4 @@
-import test_tabs { css, wait }
+import test_tabs { becomes_true, css, open_tab, wait }
 import ./helpers {
   compounds_of, line_up, make_seahorse, open_game, open_game_of_four, open_seed, place_of, play,
   shooter, waste_shots,
@@ -24,6 +24,16 @@ test "a seed deals its own words, and another deals others" {
     == ["boat · house · pack · rest · time · water", "back · bed · man · out · up · work"]
   tab.visit("/?seed=8")
   expect tab.texts(css("#table .puck")) != dealt
+}
+
+test "README.md's first shot plays as it says" {
+  tab = open_tab("/?seed=7")
+  expect tab.texts(css(".player h2")) == ["You", "Webster"]
+  line_up(tab, "rest", 65, 60)
+  expect tab.texts(css(".caption")) == ["restroom"]
+  tab.click("Slide")
+  expect becomes_true(5s, () => shooter(tab) == ["Webster"])
+  expect tab.texts(css(".last-shot")) == ["You made restroom for 3."]
 }
 
 test "the sliders move the chosen puck, and say how they're set" {
