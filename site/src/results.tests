@@ -1,7 +1,7 @@
-import test_tabs { css }
+import test_tabs { css, wait }
 import ./helpers {
   compounds_of, hand_of, make_seahorse, on_table, open_afresh, open_game, open_game_of_four, people,
-  play, shooter, wanted_line, waste_shots,
+  play, saved_game, shooter, wanted_line, waste_shots,
 }
 
 with test_tabs
@@ -23,6 +23,18 @@ test "a round's compounds are added to the totals when it ends, and the next sta
 
   waste_shots(tab, 12)
   expect tab.is_visible("End of round 2") and tab.texts(css(".results b")) == ["+0", "+0"]
+  expect tab.texts(css(".total")) == ["2", "0"]
+}
+
+test "the totals wait for a round's last shot to stop, though it's already saved" {
+  tab = open_game()
+  make_seahorse(tab)
+  waste_shots(tab, 10)
+  tab.type("Power", "1")
+  tab.click("Slide")
+  wait(100ms)
+  expect saved_game(tab).contest.total(0) == 2 and tab.texts(css(".total")) == ["0", "0"]
+  wait(1s)
   expect tab.texts(css(".total")) == ["2", "0"]
 }
 
